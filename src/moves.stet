@@ -1,0 +1,45 @@
+// How the learner's choices move them through an exercise.
+import ./exercise { Exercise, Target }
+
+pub type Choice = repeat | slower | more | yes | no | skip
+
+pub table Speed | percent: Int {
+  normal        | 100
+  slow          | 80
+  slowest       | 60
+}
+
+table slower_than(speed: Speed) -> Speed {
+  :normal           => :slow
+  :slow or :slowest => :slowest
+}
+
+// A place in an exercise. The default is its start.
+pub data Position { step: Size = 0, cue: Size = 0, speed: Speed = :normal }
+
+// What the voice is asked to say. Positions that have the same prompt share its sound.
+pub data Prompt { text: Text, speed: Speed }
+
+pub fn Position.prompt(self, exercise: Exercise) -> Prompt {
+  Prompt { text: exercise.steps[@step].cues[@cue], speed: @speed }
+}
+
+// Returns none if the choice ends the exercise.
+pub fn Position.after(self, choice: Choice, exercise: Exercise) -> Position? {
+  step = exercise.steps[@step]
+  match choice {
+    :repeat => self
+    :slower => Position { ..self, speed: slower_than(@speed) }
+    :more => Position { ..self, cue: min(@cue + 1, step.cues.size - 1) }
+    :yes => start_of(step.after_yes)
+    :no => start_of(step.after_no)
+    :skip => start_of(step.after_skip)
+  }
+}
+
+fn start_of(target: Target) -> Position? {
+  match target {
+    :step(step) => Position { step }
+    :end => none
+  }
+}
