@@ -1,0 +1,102 @@
+// Decides which samples go to the player, and works out from its confirmations what was heard.
+//
+// The player sees one stream, with the cues end to end. Places in it are counted in samples.
+import ./moves { Position }
+
+pub type Sample = u16
+
+// The whole sound of one prompt.
+pub type Clip = List<Sample> where it.size > 0
+
+// This is well below PIPE_BUF, so a pipe takes a piece whole or not at all.
+const piece_size = 256
+
+// The cue that's being sent, which began at `start` in the stream.
+data Sending { cue: Position, clip: Clip, start: Size }
+
+// A cue that's no longer being sent. If it was stopped, `start..end` is less than its `length`.
+data Span { cue: Position, start: Size, end: Size, length: Size }
+
+// The last word on a cue: the player confirmed `confirmed` of its `length` samples.
+pub data Played { cue: Position, start: Size, confirmed: Size, length: Size }
+
+pub fn Played.is_heard(self) -> Bool { @confirmed == @length }
+
+pub data ImpossibleCount { count: Int, confirmed: Size, sent: Size }
+
+pub ImpossibleCount is Shown {
+  fn text(self) -> LogLine {
+    "the player confirmed {@count} samples, where only {@confirmed} to {@sent} were possible"
+  }
+}
+
+pub type Playback {
+  pub readonly allowance: Size,
+  pub readonly sent: Size = 0,
+  pub readonly confirmed: Size = 0,
+  sending: Sending? = none,
+  unconfirmed: List<Span> = [],
+}
+
+pub fn Playback.new(allowance: Size) -> Playback { Playback { allowance } }
+
+// This counts all that's in the pipe, the player and the sound card.
+pub fn Playback.unplayed(self) -> Int { @sent - @confirmed }
+
+pub fn Playback.is_sending(self) -> Bool { @sending is not none }
+
+// Replaces the cue that's being sent, if there is one.
+pub fn Playback.start(edit self, cue: Position, take clip: Clip) {
+  @stop()
+  @sending = Sending { cue, clip, start: @sent }
+}
+
+// Drops the rest of the cue. What the player already has will still be played.
+pub fn Playback.stop(edit self) {
+  Sending { cue, clip, start } = @sending.take() else return
+  if start < @sent {
+    @unconfirmed.push(Span { cue, start, end: @sent, length: clip.size })
+  }
+}
+
+// Returns the samples that may be sent now, if any.
+pub fn Playback.next_piece(self) -> [Sample] {
+  sending = @sending else return []
+  sending.clip[@sent - sending.start..].first_items(min(piece_size, @allowance - @unplayed()))
+}
+
+// Records that the player has been given `next_piece`.
+pub fn Playback.advance(edit self) {
+  @sent += @next_piece().size
+  if @sending is some(sending) and @sent == sending.start + sending.clip.size { @stop() }
+}
+
+// `count` is the number of samples that the player says it has played since it started.
+pub fn Playback.confirm(edit self, count: Int) {
+  if count < @confirmed or count > @sent {
+    fail ImpossibleCount { count, confirmed: @confirmed, sent: @sent }
+  }
+
+  @confirmed = count
+}
+
+// Removes and returns the cues that the player has finished with, oldest first.
+pub fn Playback.take_played(edit self) -> List<Played> {
+  confirmed = @confirmed
+  finished = @unconfirmed.filter(span => span.end <= confirmed)
+  @unconfirmed.retain(span => span.end > confirmed)
+  finished.map(span => span.played(confirmed))
+}
+
+// Like `take_played`, for when the player will confirm nothing more.
+pub fn Playback.take_remaining(edit self) -> List<Played> {
+  @stop()
+  confirmed = @confirmed
+  begun = @unconfirmed.filter(span => span.start < confirmed)
+  @unconfirmed.clear()
+  begun.map(span => span.played(confirmed))
+}
+
+fn Span.played(self, confirmed: Size) -> Played {
+  Played { cue: @cue, start: @start, confirmed: min(confirmed, @end) - @start, length: @length }
+}

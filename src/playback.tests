@@ -1,0 +1,99 @@
+fn cue(step: Size) -> Position { Position { step } }
+
+fn Playback.send_all(edit self) -> List<Sample> {
+  var samples = List<Sample>()
+  while not @next_piece().is_empty() {
+    samples.extend(@next_piece())
+    @advance()
+  }
+
+  samples
+}
+
+test "sound goes out in small pieces, up to the allowance" {
+  var playback = Playback.new(600)
+  playback.start(cue(0), List.filled(1000, Sample(7)))
+  expect playback.next_piece().size == 256
+  expect playback.send_all().size == 600
+  playback.confirm(10)
+  expect playback.send_all().size == 10
+}
+
+test "a cue is heard at its last sample, and not one sooner" {
+  var playback = Playback.new(9)
+  playback.start(cue(0), [1, 2, 3])
+  expect playback.send_all() == [1, 2, 3]
+  playback.confirm(2)
+  expect playback.take_played() == []
+  playback.confirm(3)
+  expect playback.take_played().map(played => played.is_heard()) == [true]
+  expect playback.take_remaining() == []
+}
+
+test "the next cue's samples don't make a skipped one heard" {
+  var playback = Playback.new(2)
+  playback.start(cue(0), [1, 2, 3])
+  expect playback.send_all() == [1, 2]
+  playback.start(cue(1), [4, 5, 6])
+  expect playback.send_all() == []
+  playback.confirm(1)
+  expect playback.send_all() == [4]
+  playback.confirm(3)
+  expect playback.take_played() == [Played { cue: cue(0), start: 0, confirmed: 2, length: 3 }]
+}
+
+test "a count can't go backward, or past what was sent" {
+  var playback = Playback.new(9)
+  playback.start(cue(0), [1, 2, 3])
+  _ = playback.send_all()
+  playback.confirm(2)
+  expect playback.confirm(each(-1, 1, 4)) fails ImpossibleCount { confirmed: 2, sent: 3, .. }
+}
+
+type Few = Int where 1 <= it <= 6
+type Action = start(Few) | stop | send | play(Few)
+
+// The model marks each sample with its cue and its place, and looks only at what comes out.
+test "the list matches what came out of the speaker" (allowance: Few, actions: List<Action>) {
+  var playback = Playback.new(allowance), listed = List<Played>(), lengths = List<Int>()
+  var unsent = List<Sample>(), buffer = List<Sample>(), speaker = List<Sample>()
+  for action in actions {
+    match action {
+      :start(length) => {
+        unsent = List.filled_by(length, at => Sample(lengths.size * 10 + at))
+        playback.start(cue(lengths.size), unsent)
+        lengths.push(length)
+      }
+      :stop => {
+        unsent.clear()
+        playback.stop()
+      }
+      :send => {
+        for sample in playback.send_all() {
+          expect sample == unsent.remove(0)
+          buffer.push(sample)
+        }
+
+        expect buffer.size <= allowance
+        expect buffer.size == allowance or unsent.is_empty()
+      }
+      :play(count) => {
+        for _ in 0..min(count, buffer.size) { speaker.push(buffer.remove(0)) }
+        playback.confirm(speaker.size)
+        listed.append(playback.take_played())
+      }
+    }
+  }
+
+  listed.append(playback.take_remaining())
+  var expected = List<(Int, Int, Bool)>()
+  for number, length in lengths {
+    count = speaker.count(sample => sample / 10 == number)
+    if count > 0 {
+      expected.push((number, count, speaker.has(Sample(number * 10 + length - 1))))
+    }
+  }
+
+  expect listed.map(played => (Int(played.cue.step), Int(played.confirmed), played.is_heard()))
+    == expected
+}
