@@ -1,0 +1,48 @@
+// Keeps the clips that the voice has made, and decides which it should be making.
+import ./moves { Prompt }
+import ./playback { Clip }
+
+// How many clips to keep besides the wanted ones, for exercises that come back to a word.
+const spare_clips = 32
+
+pub type Library {
+  // The oldest is first.
+  pub readonly clips: Map<Prompt, Clip> = Map(),
+  // These aren't guessed at again, or a voice that always fails would be run in a loop.
+  pub readonly failed: Set<Prompt> = Set(),
+}
+
+pub fn Library.new() -> Library { Library {} }
+
+// To make room, this drops the oldest clips that aren't `wanted`.
+pub fn Library.add(edit self, prompt: Prompt, take clip: Clip, wanted: [Prompt]) {
+  spares = @clips.keys().filter(kept => not wanted.has(kept))
+  dropped = spares.first_items(max(spares.size - spare_clips, 0))
+  @clips.retain((kept, _) => not dropped.has(kept))
+  @clips[prompt] = clip
+  @failed.swap_remove(prompt)
+}
+
+pub fn Library.add_failure(edit self, prompt: Prompt) { @failed.add(prompt) }
+
+// Returns all that the voice should be working on now. Any other work is to be stopped.
+//
+// `guesses` has the likeliest first, and `running` is what the voice is working on already.
+pub fn Library.assign(
+  self,
+  awaited: Prompt?,
+  guesses: [Prompt],
+  running: [Prompt],
+  jobs: Size,
+) -> List<Prompt> {
+  // Even with a job to spare, a guess would compete for the processor, or for the voice's own
+  // server. Pausing it wouldn't do either, since it may hold a lock that the awaited one needs.
+  if awaited is some(prompt) { return [prompt] }
+
+  // A guess that's under way keeps its job, or every change in the order would waste its work.
+  needed = guesses.filter(guess => not @clips.has(guess) and not @failed.has(guess))
+  var assigned = needed.filter(guess => running.has(guess))
+  assigned.append(needed.filter(guess => not running.has(guess)))
+  assigned.truncate(jobs)
+  assigned
+}
