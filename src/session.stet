@@ -1,0 +1,84 @@
+// The state of one practice session. It uses no ports: the runner tells it what has happened, and
+// asks it what the voice and the player should be given.
+import ./exercise { Exercise }
+import ./forecast { Habits }
+import ./library { Library }
+import ./moves { Choice, Position, Prompt }
+import ./playback { Clip, Playback }
+
+pub type Session {
+  pub readonly exercise: Exercise,
+  pub readonly position: Position = Position {},
+  // The prompt that the learner has asked for, if it isn't ready yet.
+  pub readonly awaited: Prompt? = none,
+  pub readonly is_over: Bool = false,
+  pub playback: Playback,
+  library: Library = Library.new(),
+  habits: Habits = Habits.new(),
+  guesses: List<Prompt> = [],
+  max_guesses: Size,
+}
+
+// Begins by asking for the first cue. `allowance` is in samples.
+pub fn Session.new(take exercise: Exercise, allowance: Size, max_guesses: Size) -> Session {
+  var session = Session { exercise, playback: Playback.new(allowance), max_guesses }
+  session.request(Position {})
+  session
+}
+
+pub fn Session.choose(edit self, choice: Choice) {
+  @hush()
+  @habits.add(choice)
+  match @position.after(choice, @exercise) {
+    some(next) => @request(next)
+    none => @is_over = true
+  }
+}
+
+// Stops the cue, whether it's playing or still being made.
+pub fn Session.hush(edit self) {
+  @playback.stop()
+  @awaited = none
+}
+
+pub fn Session.end(edit self) {
+  @hush()
+  @is_over = true
+}
+
+fn Session.request(edit self, position: Position) {
+  @position = position
+  @guesses = @habits.likely_prompts(position, @exercise)
+  @guesses.truncate(@max_guesses)
+
+  prompt = position.prompt(@exercise)
+  match @library.clips.get(prompt) {
+    some(clip) => @playback.start(position, clip)
+    none => @awaited = prompt
+  }
+}
+
+// Whether some of the cue that the learner asked for has yet to be sent.
+pub fn Session.is_busy(self) -> Bool { @awaited is not none or @playback.is_sending() }
+
+// Returns all that the voice should be working on, given what it's working on now.
+pub fn Session.voice_work(self, running: [Prompt], jobs: Size) -> List<Prompt> {
+  @library.assign(@awaited, @guesses, running, jobs)
+}
+
+pub fn Session.add_clip(edit self, prompt: Prompt, take clip: Clip) {
+  if @awaited == prompt {
+    @awaited = none
+    @playback.start(@position, clip)
+  }
+
+  @library.add(prompt, clip, @guesses + [@position.prompt(@exercise)])
+}
+
+// Returns true if the learner was waiting for this prompt.
+pub fn Session.add_failure(edit self, prompt: Prompt) -> Bool {
+  @library.add_failure(prompt)
+  if @awaited != prompt { return false }
+  @awaited = none
+  true
+}

@@ -1,0 +1,65 @@
+import ./exercise { parse }
+import ./samples
+
+fn prompt(text: Str) -> Prompt { Prompt { text, speed: :normal } }
+
+fn drinks() -> Session {
+  Session.new(parse(samples.drinks), allowance: 2, max_guesses: 4)
+}
+
+// Sends one piece, and has the player confirm it.
+fn Session.play_piece(edit self) -> List<u16> {
+  piece = copy @playback.next_piece()
+  @playback.advance()
+  @playback.confirm(@playback.sent)
+  piece
+}
+
+test "the first cue is made alone, and then the guesses" {
+  var session = drinks()
+  expect session.voice_work([], 2) == [prompt("k")]
+  session.add_clip(prompt("k"), [1, 2, 3])
+  expect session.play_piece() == [1, 2]
+  expect session.voice_work([], 2) == [prompt("cof"), prompt("t")]
+}
+
+test "a guess is silent until it's asked for, and then plays at once" {
+  var session = drinks()
+  session.add_clip(prompt("cof"), [4, 5])
+  expect session.play_piece() == []
+  session.choose(:more)
+  expect session.awaited is none and session.play_piece() == [4, 5]
+}
+
+test "a choice stops the old cue, even if the new one isn't ready" {
+  var session = drinks()
+  session.add_clip(prompt("k"), [1, 2, 3])
+  _ = session.play_piece()
+  choice = each(Choice.all)
+  session.choose(choice)
+  expected: List<u16> = if choice is :repeat { [1, 2] } else { [] }
+  expect session.play_piece() == expected
+}
+
+test "a cue that was skipped or hushed while it was being made stays silent" {
+  var session = drinks()
+  if each(true, false) { session.choose(:skip) } else { session.hush() }
+  session.add_clip(prompt("k"), [1, 2, 3])
+  expect session.play_piece() == []
+}
+
+test "a guess that failed is tried again when it's asked for" {
+  var session = drinks()
+  expect not session.add_failure(prompt("cof"))
+  session.choose(:more)
+  expect session.voice_work([], 2) == [prompt("cof")]
+  expect session.add_failure(prompt("cof")) and not session.is_busy()
+}
+
+test "skipping the last step stops its cue and ends the session" {
+  var session = drinks()
+  session.choose(:skip)
+  session.add_clip(prompt("m"), [1, 2, 3])
+  session.choose(:skip)
+  expect session.is_over and session.play_piece() == []
+}
