@@ -1,0 +1,126 @@
+// Runs the voice program in background children, one for each prompt.
+import children
+import exec
+import system
+import ./moves { Prompt }
+import ./playback { Clip }
+
+// A voice that writes without end is stopped here, before it can fill the memory.
+const max_clip_seconds = 300
+
+pub data Options { program: Setting, rate: Int, time_limit: Duration }
+
+pub type Outcome = made(Prompt, Clip) | failed(Prompt, reason: LogLine)
+
+// No prompt can be made, so the session can't go on.
+pub data CannotRun { reason: LogLine }
+
+pub CannotRun is Shown {
+  fn text(self) -> LogLine { "can't run the voice: {@reason}" }
+}
+
+data Job { prompt: Prompt, output: List<u8> = [] }
+
+pub type Voice {
+  options: Options,
+  // Children are known by number, since one that was stopped may still be exiting when its prompt
+  // is started again. It has no job, so what it writes is dropped.
+  children: children.Children<Int>,
+  jobs: Map<Int, Job> = Map(),
+  next_number: Int = 0,
+}
+
+pub fn Voice.new(options: Options) -> Voice {
+  // A child is sent its text in one go, which needs no room in the queue.
+  Voice { options, children: children.Children<Int>.new(0) }
+}
+
+pub fn Voice.running(self) -> List<Prompt> { @jobs.map((_, job) => job.prompt) }
+
+// Makes `prompts` all that's being worked on. The other children are killed before any is started.
+pub fn Voice.work_on(edit self, prompts: [Prompt]) {
+  for number, job in @jobs {
+    if not prompts.has(job.prompt) { @children.stop(number) }
+  }
+
+  @jobs.retain((_, job) => prompts.has(job.prompt))
+
+  running = @running()
+  for prompt in prompts {
+    if not running.has(prompt) { @start(prompt) }
+  }
+}
+
+fn Voice.start(edit self, prompt: Prompt) {
+  options = exec.Start {
+    input: :pipe,
+    output: :pipe,
+    error: :inherit,
+    group: :tree(0s),  // It's usually a script, and stopping it has to stop the synthesizer too.
+    input_permit: exec.any_input(),
+  }
+
+  number = @next_number
+  @next_number += 1
+  command: Command = "{@options.program} {@options.rate} {prompt.speed.percent}"
+  if not @children.add(number, exec.start(command, options), @options.time_limit) {
+    panic("a child's number is only used once")
+  }
+
+  @jobs[number] = Job { prompt }
+
+  // If the child didn't start, its `exited` event will say why.
+  _ = @children.send(number, "{prompt.text}\n")
+  @children.close(number)
+}
+
+// Waits until a child has news. A cancel loses nothing.
+pub fn Voice.wait(edit self) { @children.wait() }
+
+pub fn Voice.next_outcome(edit self) -> Outcome? {
+  while @children.next() is some(event) {
+    match event {
+      :output(number, bytes) => {
+        edit job = @jobs.get(number) else continue
+        job.output.extend(bytes)
+        if job.is_too_long(@options.rate) { @children.stop(number) }
+      }
+      :exited(number, result) => {
+        job = @jobs.swap_remove(number) else continue
+        return job.outcome(result, @options.rate)
+      }
+      :error(_, _) | :writable(_) => {}
+    }
+  }
+
+  none
+}
+
+fn Job.is_too_long(self, rate: Int) -> Bool { @output.size / 2 > max_clip_seconds * rate }
+
+fn Job.outcome(self, result: exec.RunResult, rate: Int) -> Outcome {
+  if @is_too_long(rate) {
+    return :failed(@prompt, "it wrote over {max_clip_seconds}s of sound")
+  }
+
+  reason: LogLine = match result.status {
+    :exited(0) if not result.complete => "it left a process running"
+    :exited(0) if @output.is_empty() => "it wrote no sound"
+    :exited(0) if @output.size % 2 != 0 => "it stopped halfway through a sample"
+    :exited(0) => return :made(@prompt, decode(@output))
+    :exited(code) => "it exited with {code}"
+    :killed(signal) => "it was killed by signal {signal}"
+    :timed_out => "it took too long"
+    :needs_terminal => "it needed the terminal"
+    :too_large | :canceled => "it was stopped"
+    :not_runnable => fail CannotRun { reason: "it isn't a program" }
+    :failed(e) if e is :missing | :denied => fail CannotRun { reason: "{e}" }
+    :failed(e) => "it didn't start: {e}"
+  }
+
+  :failed(@prompt, reason)
+}
+
+fn decode(bytes: [u8]) -> Clip {
+  List.filled_by(bytes.size / 2, at => bytes.le16(at * 2) else panic("the sample is in range"))
+}

@@ -1,0 +1,64 @@
+import exec { FakeExec, FakeStreams, Script, Scripts }
+
+with Exec, Scripts = FakeExec.new(), Net = FakeStreams.new()
+
+fn prompt(text: Str) -> Prompt { Prompt { text, speed: :slow } }
+
+fn new_voice() -> Voice {
+  Voice.new(Options { program: "say", rate: 10, time_limit: 30s })
+}
+
+fn Voice.describe_next(edit self) -> Text {
+  loop {
+    match @next_outcome() {
+      some(:made(made, clip)) => return "{made.text}: {clip}"
+      some(:failed(failed, reason)) => return "{failed.text}: {reason}"
+      none => @wait()
+    }
+  }
+}
+
+fn outcome_of(script: Script) -> Text {
+  Exec.register("say", script)
+  var voice = new_voice()
+  voice.work_on([prompt("-tea")])
+  voice.describe_next()
+}
+
+test "the voice gets the rate, the speed and the text, and its output becomes a clip" {
+  expect outcome_of(Script {
+    steps: [:read_to_end, :stdout("\u{1}"), :sleep(1s), :stdout("\u{2}")],
+  }) == "-tea: [513]"
+
+  expect Exec.calls == [["say", "10", "80"]] and Exec.stdin_of(0) == "-tea\n"
+}
+
+test "a voice that goes wrong makes no clip" {
+  expect outcome_of(Script { steps: [:stdout("ab")], code: 3 }) == "-tea: it exited with 3"
+  expect outcome_of(Script { steps: [:stdout("ab"), :sleep(1h)] }) == "-tea: it took too long"
+  expect outcome_of(Script {}) == "-tea: it wrote no sound"
+  expect outcome_of(Script { steps: [:stdout("abc")] })
+    == "-tea: it stopped halfway through a sample"
+  expect outcome_of(Script { steps: [:stdout("ab".repeat(3001))] })
+    == "-tea: it wrote over 300s of sound"
+  expect outcome_of(Script { runnable: false }) fails CannotRun { .. }
+}
+
+test "work that's still wanted carries on, and the rest is killed" {
+  Exec.register("say", Script { steps: [:sleep(1s), :stdout("\u{1}\u{2}")], ignores_signals: true })
+  var voice = new_voice()
+  voice.work_on([prompt("a"), prompt("b")])
+  voice.work_on([prompt("b")])
+  expect Exec.calls.size == 2 and Exec.signals.has(:kill)
+  expect voice.describe_next() == "b: [513]" and voice.running() == []
+}
+
+test "a killed child isn't mistaken for a later one with the same prompt" {
+  Exec.register("say", Script { steps: [:stdout("\u{1}"), :sleep(1s), :stdout("\u{2}")] })
+  var voice = new_voice()
+  voice.work_on([prompt("a")])
+  voice.wait()
+  voice.work_on([])
+  voice.work_on([prompt("a")])
+  expect voice.describe_next() == "a: [513]"
+}
