@@ -1,0 +1,133 @@
+// The player program, which runs for the whole session. It reads raw samples, and prints a line
+// with the number that it has played so far whenever that grows.
+import exec
+import net
+import streams
+import system
+import tasks
+import ./playback { Playback, Sample }
+
+// How long the player may owe a confirmation, beyond the time that its sound takes to play.
+const patience = 5s
+
+// How soon to try a full pipe again. It only fills if the allowance is more than it holds.
+const retry_delay = 10ms
+
+// A count has at most 19 digits.
+const max_line_bytes = 64
+
+pub data Options { program: Setting, rate: Int, allowance: Duration }
+
+pub type Fault = cannot_run(LogLine) | ended | stalled | not_a_count
+
+pub Fault is Shown {
+  fn text(self) -> LogLine {
+    match self {
+      :cannot_run(reason) => "can't run the player: {reason}"
+      :ended => "the player ended early"
+      :stalled => "the player isn't confirming what it plays"
+      :not_a_count => "the player printed something other than a count of samples"
+    }
+  }
+}
+
+// Dropping it kills the program.
+pub type Player {
+  child: exec.Child,
+  input: net.ConnId,
+  output: net.ConnId,
+  lines: streams.LineReader,
+  time_limit: Duration,
+  // When the next confirmation is due. It's none while nothing is unplayed.
+  deadline: MonotonicTime? = none,
+  is_blocked: Bool = false,
+  is_finishing: Bool = false,
+}
+
+pub fn Player.start(options: Options) -> Player {
+  start = exec.Start {
+    input: :pipe,
+    output: :pipe,
+    error: :inherit,
+    group: :tree(0s),  // It has to outlast a Ctrl-C, to confirm its last samples.
+    input_permit: exec.any_input(),
+  }
+
+  child = match exec.start("{options.program} {options.rate}", start) {
+    :started(started) => started
+    :not_runnable => fail Fault.cannot_run("it isn't a program")
+    :failed(cause) => fail Fault.cannot_run("{cause}")
+  }
+
+  input = Exec.stream(child, :input) else panic("the input is a pipe")
+  output = Exec.stream(child, :output) else panic("the output is a pipe")
+  lines = streams.LineReader.new_fail_fast(max_line_bytes)
+  Player { child, input, output, lines, time_limit: options.allowance + patience }
+}
+
+// Sends as many pieces as the allowance has room for.
+pub fn Player.feed(edit self, edit playback: Playback) {
+  @is_blocked = false
+  while not playback.next_piece().is_empty() {
+    @is_blocked = not try_write(@input, playback.next_piece())
+    if @is_blocked { return }
+    playback.advance()
+    if @deadline is none { @deadline = Clock.monotonic() + @time_limit }
+  }
+}
+
+// This never waits or queues, since bytes that were left to write would go out after a skip.
+fn try_write(pipe: net.ConnId, piece: [Sample]) -> Bool {
+  var bytes = List<u8>()
+  for sample in piece { bytes.put_le16(sample) }
+  match Net.write_some(pipe, bytes) {
+    :sent(count) if count == bytes.size => true
+    // `listen` reports a player that has gone, once it has read the last confirmations.
+    :sent(0) | :closed => false
+    :sent(_) | :secured => panic("a pipe takes a piece whole or not at all")
+  }
+}
+
+// Waits until the player needs attention, and returns any bytes that it printed, for `listen`.
+// A cancel loses nothing.
+pub fn Player.wait(self) -> List<u8> {
+  until_due = @deadline.map(deadline => deadline - Clock.monotonic()) else forever
+  var bytes = List<u8>()
+  _ = tasks.limit_waits(
+    if @is_blocked { retry_delay } else { until_due },
+    () => Net.read(@output, edit bytes, 4096),
+  )
+  bytes
+}
+
+// Passes the player's confirmations on, and fails if it has ended or stalled.
+pub fn Player.listen(edit self, take bytes: List<u8>, edit playback: Playback) {
+  // Look once more before blaming the player, since this program may have been suspended.
+  now = Clock.monotonic()
+  has_ended = Net.read_some(@output, edit bytes, 4096) is not :ok(_)
+
+  before = playback.confirmed
+  while @lines.next_from_buffer(edit bytes, false) catch _ { fail Fault.not_a_count } {
+    playback.confirm(@lines.line().trim().to_int() else fail Fault.not_a_count)
+  }
+
+  if playback.unplayed() == 0 {
+    @deadline = none
+    if @is_finishing { return }
+  } else if playback.confirmed > before {
+    @deadline = now + @time_limit
+  }
+
+  if has_ended { fail Fault.ended }
+  if @deadline is some(deadline) and now >= deadline { fail Fault.stalled }
+}
+
+// Ends the player's input, and waits for it to confirm what it already has.
+pub fn Player.finish(edit self, edit playback: Playback) {
+  @is_finishing = true
+  Net.close(@input)
+  while playback.unplayed() > 0 { @listen(@wait(), edit playback) }
+
+  // Everything is confirmed, so how it exits no longer matters.
+  _ = tasks.limit_waits(1s, () => exec.wait_for_end(@child))
+}
