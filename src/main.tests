@@ -1,0 +1,105 @@
+// These tests run the real main on a simulated machine.
+import exec
+import tasks
+import server/scenarios { CommandResult, HostProcess, becomes_true, run_command, start_command }
+import ./samples
+import ./stand_ins { Recording, Speaker }
+
+with Speaker = Recording {}
+
+fn arguments(voice: Str = "say", player: Str = "play", file: Str = "drinks") -> Text {
+  "{file} --voice {voice} --player {player} --rate 1000 --allowance 50ms"
+}
+
+fn with_tool(scene: fn()) {
+  files: [(Str, [u8])] = [("drinks", samples.drinks), ("broken", "step a\ncue a\nyes b")]
+  scenarios.run(main, autostart: false, files: files, other_programs: stand_ins.run, scene)
+}
+
+fn pause(time: Duration) { _ = tasks.sleep(time) }
+
+fn press(app: HostProcess, keys: Str, then_wait: Duration) {
+  app.type_text(keys)
+  pause(then_wait)
+}
+
+fn quit(app: HostProcess) {
+  app.type_text("q")
+  expect app.wait_for_exit(1s) == 0
+}
+
+test "piped keys are followed, and the last cue is played to its end" with scenarios {
+  with_tool(() => {
+    result = run_command(arguments(), input: "ms")
+    expect result.exit_code == 0 and Speaker.runs() == [("cof 80", 625)]
+    expect result.stdout.contains("\nWhat do you drink?\nCue 2 of 3, slow (one moment)\n")
+    expect Speaker.most_unplayed() == 50
+  })
+}
+
+test "a cue that was guessed starts at once" with scenarios {
+  with_tool(() => {
+    app = start_command(arguments())
+    pause(5s)
+    press(app, "m", 30ms)
+    expect Speaker.runs().map(run => run.0) == ["k 100", "cof 100"]
+    quit(app)
+  })
+}
+
+test "after a skip, no more of the old cue is sent" with scenarios {
+  with_tool(() => {
+    app = start_command(arguments())
+    pause(20s)
+    press(app, "m", 200ms)
+    app.type_text("k")
+    expect becomes_true(20ms, () => app.stdout().ends_with("Cue 1 of 2\n"))
+    sent = Speaker.runs()[1].1
+    pause(2s)
+    expect sent < 300 and Speaker.runs() == [("k 100", 500), ("cof 100", sent), ("m 100", 500)]
+    expect Speaker.most_unplayed() == 50
+  })
+}
+
+test "a cue that wasn't guessed doesn't wait for the guess that's running" with scenarios {
+  with_tool(() => {
+    app = start_command("{arguments()} --jobs 1")
+    pause(2.5s)
+    press(app, "n", 2.1s)
+    expect Speaker.runs().map(run => run.0) == ["k 100", "a cup of 100"]
+  })
+}
+
+test "asking for a guess that's half made doesn't start it over" with scenarios {
+  with_tool(() => {
+    app = start_command(arguments())
+    pause(3s)
+    press(app, "m", 1.2s)
+    expect Speaker.runs().map(run => run.0) == ["k 100", "cof 100"]
+  })
+}
+
+test "a voice that always fails is reported for each request, and isn't run in a loop"
+    with scenarios {
+  with_tool(() => {
+    app = start_command("{arguments(voice: "false")} --guesses 3")
+    pause(1m)
+    press(app, "r", 1m)
+    expect app.stdout().count("The voice failed: it exited with 1. Press r to try again.") == 2
+
+    // There are two requests and three guesses, and the repeat brings one new guess in.
+    expect Exec.calls.count(words => words[0] == "false") == 2 + 3 + 1
+    quit(app)
+  })
+}
+
+test "a mistake in the exercise or the command line is reported" with scenarios {
+  with_tool(() => {
+    expect run_command(arguments(file: "broken")) == CommandResult {
+      exit_code: 1,
+      stderr: "prompts: line 3 of the exercise: no step has this name\n",
+    }
+
+    expect run_command("{arguments()} --jobs 0").exit_code == 2
+  })
+}

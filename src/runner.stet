@@ -1,0 +1,88 @@
+// The event loop. It waits for the learner, the player and the voice at the same time.
+import error
+import tasks
+import ./keyboard { Action, Keyboard }
+import ./player { Player }
+import ./screen
+import ./session { Session }
+import ./voice { Voice }
+
+pub type Runner {
+  session: Session,
+  voice: Voice,
+  player: Player,
+  jobs: Size,
+  keyboard: Keyboard = Keyboard.new(),
+  has_input: Bool = true,
+}
+
+pub fn Runner.new(
+  take session: Session,
+  take voice: Voice,
+  take player: Player,
+  jobs: Size,
+) -> Runner {
+  Runner { session, voice, player, jobs }
+}
+
+// Runs the session until it's over, or the task is canceled.
+pub fn Runner.run(edit self) {
+  screen.show_help()
+  screen.show_cue(@session)
+  while not @is_done() {
+    @player.feed(edit @session.playback)
+    @voice.work_on(@session.voice_work(@voice.running(), @jobs))
+    @handle_next_events()
+  }
+
+  @session.end()
+  @voice.work_on([])
+  @player.finish(edit @session.playback)
+}
+
+// When the input ends, the last cue that it asked for is still played.
+fn Runner.is_done(self) -> Bool {
+  @session.is_over or tasks.is_canceled() or not (@has_input or @session.is_busy())
+}
+
+// Nothing is sent in here, so every key that has been read takes effect before the next piece.
+fn Runner.handle_next_events(edit self) {
+  (_, printed, typed) =
+    tasks.race(() => @voice.wait(), () => @player.wait(), () => wait_for_keys(@has_input))
+
+  @player.listen(printed, edit @session.playback)
+  @collect_clips()
+  match typed {
+    :ok(bytes) => for action in @keyboard.read(bytes) { @act(action) }
+    :closed => @has_input = false
+    :timed_out | :canceled => {}
+    :failed(_) | :malformed => fail error.other("can't read the keyboard")
+  }
+}
+
+fn wait_for_keys(has_input: Bool) -> Stdin.read {
+  if has_input { return Stdin.read(256) }
+  _ = tasks.sleep(forever)
+  :canceled
+}
+
+fn Runner.collect_clips(edit self) {
+  while @voice.next_outcome() is some(outcome) {
+    match take outcome {
+      :made(prompt, clip) => @session.add_clip(prompt, clip)
+      :failed(prompt, reason) => if @session.add_failure(prompt) { screen.show_failure(reason) }
+    }
+  }
+}
+
+fn Runner.act(edit self, action: Action) {
+  if @session.is_over { return }
+  match action {
+    :choose(choice) => {
+      @session.choose(choice)
+      if not @session.is_over { screen.show_cue(@session) }
+    }
+    :hush => @session.hush()
+    :quit => @session.end()
+  }
+}

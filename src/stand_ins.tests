@@ -1,0 +1,73 @@
+// A voice and a player for the simulated machine. Both work at 1,000 samples a second.
+import io
+import tasks
+
+const texts: List<Text> = ["k", "cof", "coffee", "a cup of", "t", "tea", "m", "milk"]
+
+pub fn run(program: Str) -> u8 {
+  {
+    match program {
+      "say" => say()
+      "play" => play(until: none)
+      "play-briefly" => play(until: 700)
+      else => return 1
+    }
+  } catch _ {
+    return 1
+  }
+
+  0
+}
+
+// Takes 2 s, and writes 500 samples at normal speed. Each says which prompt it's part of.
+fn say() {
+  speed = Env.args()[1].to_int() else panic("the speed is a number")
+  text = io.read_stdin().trim().utf8_lossy()
+  index = texts.find(text) else panic("the text is one of the exercise's")
+  _ = tasks.sleep(2s)
+  var bytes = List<u8>()
+  for _ in 0..500 * 100 / speed { bytes.put_le16(u16(index * 1000 + speed)) }
+  io.write_stdout(bytes)
+}
+
+// Takes all that it's sent at once, and plays 10 samples every 10 ms.
+fn play(until: Int?) {
+  while until != Speaker.played() {
+    wait = if Speaker.unplayed() == 0 { forever } else { 10ms }
+    match tasks.limit_waits(wait, () => Stdin.read(65536)) {
+      :ok(bytes) => Speaker.receive(bytes)
+      else => {
+        if Speaker.unplayed() == 0 { return }
+        io.write_stdout("{Speaker.play(10)}\n")
+      }
+    }
+  }
+}
+
+pub shared port Speaker = Recording { receive, play, played, unplayed, most_unplayed, runs }
+
+pub data Recording { samples: List<u16> = [], count: Int = 0, peak: Int = 0 }
+
+pub fn Recording.receive(edit self, bytes: [u8]) {
+  for pair in bytes.chunks(2) {
+    @samples.push(pair.le16(0) else panic("samples arrive whole"))
+  }
+
+  @peak = max(@peak, @unplayed())
+}
+
+pub fn Recording.play(edit self, count: Int) -> Int {
+  @count += min(count, @unplayed())
+  @count
+}
+
+pub fn Recording.played(self) -> Int { @count }
+pub fn Recording.unplayed(self) -> Int { @samples.size - @count }
+pub fn Recording.most_unplayed(self) -> Int { @peak }
+
+// What the player was sent, as each prompt's text and speed, and its number of samples.
+pub fn Recording.runs(self) -> List<(Text, Int)> {
+  @samples
+    .chunks_by(sample => sample)
+    .map(run => ("{texts[run[0] / 1000]} {run[0] % 1000}", Int(run.size)))
+}
