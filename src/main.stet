@@ -1,6 +1,8 @@
-// prompts EXERCISE --voice PROGRAM --player PROGRAM
+// prompts EXERCISE --voice PROGRAM --player PROGRAM --log FILE
 import cli
+import error
 import io
+import ./cue_log
 import ./exercise
 import ./player { Player }
 import ./runner { Runner }
@@ -12,6 +14,7 @@ data Options {
   exercise: cli.File,
   voice: cli.Setting,            // the program that turns text into samples
   player: cli.Setting,           // the program that plays samples and confirms them
+  log: cli.File,                 // the CSV file to add the played cues to
   allowance: Allowance = 200ms,  // the most unplayed sound that the player may have
   rate: Rate = 22050,            // samples per second
   guesses: Size = 8,             // how many later cues to have ready
@@ -23,6 +26,7 @@ Options is cli.Cli {
   exercise as "EXERCISE"
   voice as "--voice PROGRAM"
   player as "--player PROGRAM"
+  log as "--log FILE"
   allowance as "--allowance DURATION"
   timeout as "--timeout DURATION"
 }
@@ -35,6 +39,9 @@ type Timeout = Duration where it > 0s
 fn practice(options: Options) {
   Options { allowance, rate, .. } = options
   steps = exercise.parse(io.read_text(options.exercise.path()))
+  if io.is_same_file(options.exercise.path(), options.log.path()) {
+    fail error.other("--log names the exercise")
+  }
 
   // This rounds down, so that it's never more than was asked for.
   allowance_samples = allowance.micros() * rate / 1_000_000
@@ -48,7 +55,7 @@ fn practice(options: Options) {
     Player.start(player.Options { program: options.player.setting(), rate, allowance }),
     options.jobs,
   )
-  runner.run()
+  cue_log.with_log(options.log.path(), save => runner.run(save))
 }
 
 fn main() -> u8 {

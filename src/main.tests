@@ -1,14 +1,17 @@
 // These tests run the real main on a simulated machine.
+import csv
 import exec
 import tasks
-import server/scenarios { CommandResult, HostProcess, becomes_true, run_command, start_command }
+import server/scenarios {
+  CommandResult, HostProcess, becomes_true, read_file, run_command, start_command,
+}
 import ./samples
 import ./stand_ins { Recording, Speaker }
 
 with Speaker = Recording {}
 
 fn arguments(voice: Str = "say", player: Str = "play", file: Str = "drinks") -> Text {
-  "{file} --voice {voice} --player {player} --rate 1000 --allowance 50ms"
+  "{file} --voice {voice} --player {player} --log cues.csv --rate 1000 --allowance 50ms"
 }
 
 fn with_tool(scene: fn()) {
@@ -26,6 +29,12 @@ fn press(app: HostProcess, keys: Str, then_wait: Duration) {
 fn quit(app: HostProcess) {
   app.type_text("q")
   expect app.wait_for_exit(1s) == 0
+}
+
+// The saved rows, without their times.
+fn saved() -> List<Text> {
+  rows = csv.rows(read_file("cues.csv") else panic("there's a list"), ',')
+  rows[1..].map(row => row[1..].join(","))
 }
 
 test "piped keys are followed, and the last cue is played to its end" with scenarios {
@@ -101,5 +110,55 @@ test "a mistake in the exercise or the command line is reported" with scenarios 
     }
 
     expect run_command("{arguments()} --jobs 0").exit_code == 2
+  })
+}
+
+test "the list has the cues that were played, and none that were only prepared" with scenarios {
+  with_tool(() => {
+    app = start_command(arguments())
+    pause(20s)
+    press(app, "m", 200ms)
+    press(app, "s", 10s)
+    press(app, "ny", 10s)
+    app.type_text("yy")
+    expect app.wait_for_exit(1s) == 0
+    expect saved() == [
+      "coffee,1,k,100,heard,500,500",
+      "coffee,2,cof,100,cut short,{Speaker.runs()[1].1},500",
+      "coffee,2,cof,80,heard,625,625",
+      "tea,1,t,100,heard,500,500",
+    ]
+  })
+}
+
+test "when the player dies, only what it confirmed is listed" with scenarios {
+  with_tool(() => {
+    app = start_command(arguments(player: "play-briefly"))
+    pause(5s)
+    app.type_text("m")
+    expect app.wait_for_exit(1s) == 1 and app.stderr() == "prompts: the player ended early\n"
+    expect saved() == ["coffee,1,k,100,heard,500,500", "coffee,2,cof,100,cut short,200,500"]
+  })
+}
+
+test "a cue that has been played outlasts a power cut" with scenarios {
+  with_tool(() => {
+    _ = start_command(arguments())
+    pause(3s)
+    scenarios.power_loss()
+    expect saved() == ["coffee,1,k,100,heard,500,500"]
+  })
+}
+
+test "a session doesn't begin or go on if its list can't be saved" with scenarios {
+  with_tool(() => {
+    app = start_command(arguments())
+    pause(1s)
+    scenarios.main_host().set_disk_fault(:full)
+    expect app.wait_for_exit(5s) == 1 and app.stderr().contains("cues.csv")
+
+    other =
+      run_command(arguments().replace("cues.csv", each("drinks", "new.csv", "missing/new.csv")))
+    expect other.exit_code == 1 and other.stdout == "" and read_file("drinks") == samples.drinks
   })
 }

@@ -1,7 +1,9 @@
 // The event loop. It waits for the learner, the player and the voice at the same time.
 import error
 import tasks
+import ./cue_log
 import ./keyboard { Action, Keyboard }
+import ./playback { Played }
 import ./player { Player }
 import ./screen
 import ./session { Session }
@@ -25,19 +27,40 @@ pub fn Runner.new(
   Runner { session, voice, player, jobs }
 }
 
-// Runs the session until it's over, or the task is canceled.
-pub fn Runner.run(edit self) {
+// Runs the session until it's over, or the task is canceled. However it ends, `save` has by then
+// been given a row for each cue that was played.
+pub fn Runner.run(edit self, save: fn(Text)) {
+  @follow_learner(save) catch e {
+    @save_remaining(save)
+    fail e
+  }
+
+  @save_remaining(save)
+}
+
+fn Runner.follow_learner(edit self, save: fn(Text)) {
   screen.show_help()
   screen.show_cue(@session)
   while not @is_done() {
     @player.feed(edit @session.playback)
     @voice.work_on(@session.voice_work(@voice.running(), @jobs))
     @handle_next_events()
+    played = @session.playback.take_played()
+    @save_rows(played, save)
   }
 
   @session.end()
   @voice.work_on([])
   @player.finish(edit @session.playback)
+}
+
+fn Runner.save_remaining(edit self, save: fn(Text)) {
+  remaining = @session.playback.take_remaining()
+  @save_rows(remaining, save)
+}
+
+fn Runner.save_rows(self, cues: [Played], save: fn(Text)) {
+  for played in cues { save(cue_log.row(played, @session.exercise, Clock.now())) }
 }
 
 // When the input ends, the last cue that it asked for is still played.
