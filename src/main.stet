@@ -2,12 +2,18 @@
 import cli
 import error
 import io
+import sockets
+import terminal
 import ./cue_log
 import ./exercise
 import ./player { Player }
 import ./runner { Runner }
 import ./session { Session }
 import ./voice { Voice }
+
+// After a signal, this is long enough for the player to finish the largest allowance, and for the
+// list to be saved.
+const grace = 30s
 
 // Plays the spoken cues of a speech exercise, and prepares the likely next ones in the background.
 data Options {
@@ -58,8 +64,19 @@ fn practice(options: Options) {
   cue_log.with_log(options.log.path(), save => runner.run(save))
 }
 
-fn main() -> u8 {
-  options = cli.read<Options>("prompts") catch e { return cli.report(e) }
+fn run(options: Options) -> u8 {
   practice(options) catch e { return io.report(1, "prompts: {e}") }
   0
+}
+
+fn main() -> u8 {
+  options = cli.read<Options>("prompts") catch e { return cli.report(e) }
+  (exit_code, received) = if Terminal.is_terminal(:input) and Terminal.is_terminal(:output) {
+    terminal.in_place(grace, _ => run(options)) catch e { return io.report(1, "prompts: {e}") }
+  } else {
+    sockets.until_signal([:int, :term, :hup, :quit], grace, () => run(options))
+  }
+
+  if received is some(signal) { Signals.exit_with_signal(signal) }
+  exit_code
 }

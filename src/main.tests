@@ -2,6 +2,7 @@
 import csv
 import exec
 import tasks
+import unix
 import server/scenarios {
   CommandResult, HostProcess, becomes_true, read_file, run_command, start_command,
 }
@@ -160,5 +161,65 @@ test "a session doesn't begin or go on if its list can't be saved" with scenario
     other =
       run_command(arguments().replace("cues.csv", each("drinks", "new.csv", "missing/new.csv")))
     expect other.exit_code == 1 and other.stdout == "" and read_file("drinks") == samples.drinks
+  })
+}
+
+test "a disk that hangs holds up neither the sound nor the keys" with scenarios {
+  with_tool(() => {
+    app = start_command(arguments())
+    pause(1s)
+    scenarios.main_host().set_disk_fault(:stalled("cues.csv"))
+    pause(4s)
+    press(app, "m", 1s)
+    expect Speaker.runs() == [("k 100", 500), ("cof 100", 500)]
+  })
+}
+
+test "two sessions at once both add to one list" with scenarios {
+  with_tool(() => {
+    Exec.register("beep", exec.Script { steps: [:stdout("ab")] })
+    Exec.register("confirm", exec.Script { steps: [:read_to_end, :stdout("1\n")] })
+    codes =
+      tasks.map(["", "y"], keys => run_command(arguments("beep", "confirm"), input: keys).exit_code)
+    expect codes == [0, 0]
+    expect saved().sorted() == ["coffee,1,k,100,heard,1,1", "tea,1,t,100,heard,1,1"]
+  })
+}
+
+test "a signal stops the cue, and what was played of it is saved" with scenarios {
+  with_tool(() => {
+    app = start_command(arguments(), has_terminal: each(false, true))
+    pause(2.2s)
+    signal: unix.SignalKind = each(:int, :term, :hup)
+    app.signal(signal)
+    expect app.wait_for_exit(1s) == 128 + signal.number
+    expect Speaker.played() < 300 and Speaker.unplayed() == 0
+    expect saved() == ["coffee,1,k,100,cut short,{Speaker.played()},500"]
+  })
+}
+
+test "on a terminal, keys work without Enter, and a hush stops the sound" with scenarios {
+  with_tool(() => {
+    app = start_command(arguments(), has_terminal: true)
+    pause(2.2s)
+    press(app, "h", 1m)
+    hushed_at = Speaker.played()
+    press(app, "r", 1s)
+    app.type_text("\u{3}")
+    expect app.wait_for_exit(1s) == 0 and app.stdout().contains("Cue 1 of 3\r\n")
+    expect saved() == ["coffee,1,k,100,cut short,{hushed_at},500", "coffee,1,k,100,heard,500,500"]
+  })
+}
+
+test "whatever fails, the list never says more than was played" with scenarios {
+  set_time_limit(120s)
+  with_tool(() => {
+    result = simulate(() => run_command("{arguments()} --guesses 1"))
+    expect Speaker.most_unplayed() <= 50
+    if result.exit_code == 0 and Speaker.played() > 0 {
+      expect saved() == ["coffee,1,k,100,heard,500,500"]
+    }
+
+    if Speaker.played() < 500 { expect not (read_file("cues.csv") else "").contains("heard") }
   })
 }

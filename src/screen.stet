@@ -17,4 +17,7 @@ pub fn show_cue(session: Session) {
 
 pub fn show_failure(reason: LogLine) { print("The voice failed: {reason}. Press r to try again.") }
 
-fn print(line: Str) { Console.print(line) }
+// A terminal that's reading single keys needs CR LF.
+fn print(line: Str) {
+  Console.print(if Terminal.is_terminal(:output) { "{line}\r" } else { line })
+}

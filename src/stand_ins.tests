@@ -46,11 +46,14 @@ fn play(until: Int?) {
 
 pub shared port Speaker = Recording { receive, play, played, unplayed, most_unplayed, runs }
 
-pub data Recording { samples: List<u16> = [], count: Int = 0, peak: Int = 0 }
+pub data Recording { samples: List<u16> = [], low_byte: u8? = none, count: Int = 0, peak: Int = 0 }
 
 pub fn Recording.receive(edit self, bytes: [u8]) {
-  for pair in bytes.chunks(2) {
-    @samples.push(pair.le16(0) else panic("samples arrive whole"))
+  for byte in bytes {
+    match @low_byte.take() {
+      some(low) => @samples.push(u16(byte) * 256 + low)
+      none => @low_byte = byte
+    }
   }
 
   @peak = max(@peak, @unplayed())
