@@ -1,0 +1,197 @@
+#!/usr/bin/env python3
+"""Runs the built program, $PROGRAM, with real pipes, signals and a terminal."""
+import csv
+import fcntl
+import os
+import pty
+import signal
+import subprocess
+import tempfile
+import termios
+import time
+import unittest
+from pathlib import Path
+
+EXERCISE = "step one\ncue a\ncue b\nno three\nstep two\ncue c\nstep three\ncue d\n"
+
+# Writes its one-letter text 20,000 times, unless the test has made a file to say otherwise.
+VOICE = """#!/bin/sh
+read -r text
+if [ -e "$text.sh" ]; then . "./$text.sh"; fi
+head -c "${bytes:-20000}" /dev/zero | tr '\\0' "$text"
+"""
+
+# Keeps what it's sent, and confirms only what the test tells it to. So no test depends on timing.
+PLAYER = """#!/bin/sh
+echo $$ > player.pid
+cat confirmations &
+cat > received
+wait
+"""
+
+FAST_PLAYER = """#!/usr/bin/env python3
+import os
+count = 0
+while piece := os.read(0, 65536):
+    count += len(piece)
+    print(count // 2, flush=True)
+"""
+
+
+def wait_until(condition):
+    deadline = time.monotonic() + 30
+    while not condition():
+        assert time.monotonic() < deadline, "it didn't happen in time"
+        time.sleep(0.005)
+
+
+def read(name):
+    return Path(name).read_text() if Path(name).exists() else ""
+
+
+def is_running(pid_file):
+    return Path("/proc", str(int(read(pid_file)))).exists()
+
+
+def saved():
+    rows = csv.DictReader(read("cues.csv").splitlines())
+    return [(row["text"], row["result"], int(row["samples_played"])) for row in rows]
+
+
+def hang_voice(text):
+    Path(f"{text}.sh").write_text(f"trap '' TERM; sleep 60 & echo $! > {text}.pid; wait")
+
+
+class RealChildren(unittest.TestCase):
+    def setUp(self):
+        self.addCleanup(os.chdir, os.getcwd())
+        os.chdir(tempfile.mkdtemp(dir="."))
+        Path("exercise").write_text(EXERCISE)
+        for name, script in [("voice", VOICE), ("player", PLAYER), ("fast", FAST_PLAYER)]:
+            Path(name).write_text(script)
+            Path(name).chmod(0o755)
+        os.mkfifo("confirmations")
+        self.confirmations = open("confirmations", "r+b", buffering=0)
+        self.addCleanup(self.confirmations.close)
+
+    def start(self, options="--rate 8000", voice="./voice", player="./player", terminal=None):
+        arguments = f"exercise --voice {voice} --player {player} --log cues.csv {options}"
+        with open("screen", "w") as screen, open("errors", "w") as errors:
+            self.app = subprocess.Popen(
+                [os.environ["PROGRAM"], *arguments.split()],
+                stdin=terminal or subprocess.PIPE,
+                stdout=terminal or screen,
+                stderr=errors,
+                bufsize=0,
+            )
+        self.addCleanup(self.app.__exit__, None, None, None)
+        self.addCleanup(self.app.kill)
+
+    def choose(self, key):
+        before = read("screen").count("Cue")
+        self.app.stdin.write(key)
+        wait_until(lambda: read("screen").count("Cue") > before)
+
+    def confirm(self, count):
+        self.confirmations.write(b"%d\n" % count)
+
+    def expect_received(self, expected):
+        wait_until(lambda: len(read("received")) >= len(expected))
+        time.sleep(0.1)  # Give any excess time to arrive.
+        self.assertTrue(read("received") == expected)
+
+    def test_skip_allowance_and_last_sample(self):
+        self.start()
+        self.expect_received("aa" * 1600)
+        self.confirm(100)
+        self.expect_received("aa" * 1700)
+        self.choose(b"k")
+        for count in [*range(700, 11700, 1000), 11699]:
+            self.confirm(count)
+            self.expect_received("aa" * 1700 + "cc" * min(count - 100, 10000))
+        wait_until(lambda: saved() == [("a", "cut short", 1700)])
+        self.confirm(11700)
+        wait_until(lambda: saved() == [("a", "cut short", 1700), ("c", "heard", 10000)])
+
+    def test_nothing_is_left_to_write_after_a_skip_at_a_full_pipe(self):
+        Path("a.sh").write_text("bytes=4000000")
+        Path("player").write_text("#!/bin/sh\nhead -c 2 > received\nread go < confirmations\n"
+                                  "cat >> received\nexit\n")
+        self.start("--rate 200000 --allowance 10s")
+        self.expect_received("aa")
+        self.choose(b"k")
+        self.confirm(0)
+        wait_until(lambda: read("received").endswith("cc" * 10000))
+        pipe_capacity = 16 * os.sysconf("SC_PAGE_SIZE")
+        self.assertLessEqual(read("received").count("a"), pipe_capacity + 2)
+
+    def test_a_request_kills_a_guess_and_all_that_it_started(self):
+        hang_voice("b")
+        hang_voice("d")
+        self.start("--jobs 1")
+        wait_until(lambda: read("b.pid"))
+        self.choose(b"n")
+        wait_until(lambda: read("d.pid") and not is_running("b.pid"))
+        self.assertTrue(is_running("d.pid"))
+
+    def test_sigterm_waits_for_the_last_confirmation(self):
+        self.start()
+        self.expect_received("aa" * 1600)
+        self.app.terminate()
+        time.sleep(0.5)
+        self.confirm(1600)
+        self.assertEqual(self.app.wait(30), -signal.SIGTERM)
+        self.assertEqual(saved(), [("a", "cut short", 1600)])
+
+    def test_no_child_outlives_a_kill(self):
+        hang_voice("a")
+        self.start()
+        wait_until(lambda: read("a.pid") and read("player.pid"))
+        self.app.kill()
+        wait_until(lambda: not is_running("a.pid") and not is_running("player.pid"))
+
+    def test_a_locked_list_does_not_hold_up_the_sound(self):
+        self.start("--rate 8000 --allowance 2s")
+        self.expect_received("aa" * 10000)
+        with open("cues.csv") as log:
+            fcntl.flock(log, fcntl.LOCK_EX)
+            self.confirm(10000)
+            time.sleep(0.1)
+            self.choose(b"m")
+            self.expect_received("aa" * 10000 + "bb" * 10000)
+            self.assertEqual(saved(), [])
+        wait_until(lambda: saved() == [("a", "heard", 10000)])
+
+    def test_a_terminal_needs_no_enter_and_is_restored(self):
+        keyboard, terminal = pty.openpty()
+        modes = termios.tcgetattr(terminal)
+        self.start(player="./fast", terminal=terminal)
+        wait_until(saved)
+        os.write(keyboard, b"m")
+        wait_until(lambda: len(saved()) == 2)
+        os.write(keyboard, b"\x03")
+        self.assertEqual(self.app.wait(30), 0)
+        self.assertEqual(termios.tcgetattr(terminal), modes)
+
+    def test_missing_programs(self):
+        for role in ["voice", "player"]:
+            self.start(**{role: "./missing"})
+            self.assertEqual(self.app.wait(30), 1)
+            self.assertIn(f"prompts: can't run the {role}: ", read("errors"))
+
+    def test_a_voice_that_never_stops_writing(self):
+        Path("a.sh").write_text("yes")
+        self.start()
+        wait_until(lambda: "it wrote over 300s of sound" in read("screen"))
+        self.expect_received("")
+
+    def test_the_longest_cue_with_the_largest_allowance(self):
+        samples = 300 * 48000
+        Path("a.sh").write_text(f"bytes={2 * samples}")
+        self.start("--rate 48000 --allowance 10s", player="./fast")
+        self.app.stdin.close()
+        self.assertEqual(self.app.wait(60), 0)
+        self.assertEqual(saved(), [("a", "heard", samples)])
+
+
+unittest.main()
