@@ -39,7 +39,7 @@ Options is cli.Cli {
 
 type Allowance = Duration where 1ms <= it <= 10s
 type Rate = Int where 1000 <= it <= 768_000
-type Jobs = Size where it >= 1
+type Jobs = Int where 1 <= it <= 256
 type Timeout = Duration where it > 0s
 
 fn practice(options: Options) {
