@@ -35,6 +35,8 @@ pub fn Library.assign(
   running: [Prompt],
   jobs: Size,
 ) -> List<Prompt> {
+  claim if awaited is some(prompt) { result == [prompt] } else { result.size <= jobs }
+
   // Even with a job to spare, a guess would compete for the processor, or for the voice's own
   // server. Pausing it wouldn't do either, since it may hold a lock that the awaited one needs.
   if awaited is some(prompt) { return [prompt] }

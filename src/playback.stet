@@ -37,6 +37,16 @@ pub type Playback {
   sending: Sending? = none,
   unconfirmed: List<Span> = [],
 }
+  // Unplayed sound never exceeds the allowance.
+  claim 0 <= @sent - @confirmed <= @allowance
+  claim if @sending is some(sending) { 0 <= @sent - sending.start <= sending.clip.size }
+  claim every span in @unconfirmed { span.start < span.end <= span.start + span.length }
+
+// All that will be sent, unless another cue is started.
+pub spec fn Playback.unsent(self) -> [Sample] {
+  sending = @sending else return []
+  sending.clip[@sent - sending.start..]
+}
 
 pub fn Playback.new(allowance: Size) -> Playback { Playback { allowance } }
 
@@ -47,12 +57,25 @@ pub fn Playback.is_sending(self) -> Bool { @sending is not none }
 
 // Replaces the cue that's being sent, if there is one.
 pub fn Playback.start(edit self, cue: Position, take clip: Clip) {
+  claim @unsent() == old clip
+
   @stop()
   @sending = Sending { cue, clip, start: @sent }
 }
 
 // Drops the rest of the cue. What the player already has will still be played.
 pub fn Playback.stop(edit self) {
+  claim @unsent().is_empty()
+
+  // The cue can only be credited with its own samples, and not with those of a later one.
+  claim if old @sending is some(sending) and sending.start < @sent {
+    @unconfirmed
+      == old @unconfirmed
+        + [Span { cue: sending.cue, start: sending.start, end: @sent, length: sending.clip.size }]
+  } else {
+    @unconfirmed == old @unconfirmed
+  }
+
   Sending { cue, clip, start } = @sending.take() else return
   if start < @sent {
     @unconfirmed.push(Span { cue, start, end: @sent, length: clip.size })
@@ -61,18 +84,28 @@ pub fn Playback.stop(edit self) {
 
 // Returns the samples that may be sent now, if any.
 pub fn Playback.next_piece(self) -> [Sample] {
+  claim result.size == min(@unsent().size, min(piece_size, @allowance - (@sent - @confirmed)))
+  claim result == @unsent()[..result.size]
+
   sending = @sending else return []
   sending.clip[@sent - sending.start..].first_items(min(piece_size, @allowance - @unplayed()))
 }
 
 // Records that the player has been given `next_piece`.
 pub fn Playback.advance(edit self) {
+  claim @sent == old @sent + (old self).next_piece().size
+  claim @unsent() == (old self).unsent()[@sent - old @sent..]
+  claim @is_sending() == not @unsent().is_empty()
+
   @sent += @next_piece().size
   if @sending is some(sending) and @sent == sending.start + sending.clip.size { @stop() }
 }
 
 // `count` is the number of samples that the player says it has played since it started.
 pub fn Playback.confirm(edit self, count: Int) {
+  claim succeeds == (old @confirmed <= count <= @sent)
+  claim @confirmed == if succeeds { count } else { old @confirmed }
+
   if count < @confirmed or count > @sent {
     fail ImpossibleCount { count, confirmed: @confirmed, sent: @sent }
   }
@@ -82,6 +115,11 @@ pub fn Playback.confirm(edit self, count: Int) {
 
 // Removes and returns the cues that the player has finished with, oldest first.
 pub fn Playback.take_played(edit self) -> List<Played> {
+  // A cue is only heard once its last sample is confirmed.
+  claim every played in result {
+    if played.is_heard() { played.start + played.length <= @confirmed }
+  }
+
   confirmed = @confirmed
   finished = @unconfirmed.filter(span => span.end <= confirmed)
   @unconfirmed.retain(span => span.end > confirmed)
@@ -90,6 +128,10 @@ pub fn Playback.take_played(edit self) -> List<Played> {
 
 // Like `take_played`, for when the player will confirm nothing more.
 pub fn Playback.take_remaining(edit self) -> List<Played> {
+  claim every played in result {
+    if played.is_heard() { played.start + played.length <= @confirmed }
+  }
+
   @stop()
   confirmed = @confirmed
   begun = @unconfirmed.filter(span => span.start < confirmed)
@@ -98,5 +140,8 @@ pub fn Playback.take_remaining(edit self) -> List<Played> {
 }
 
 fn Span.played(self, confirmed: Size) -> Played {
+  // A cue that was stopped early is never heard, however much the player confirms.
+  claim if @end - @start < @length { not result.is_heard() }
+
   Played { cue: @cue, start: @start, confirmed: min(confirmed, @end) - @start, length: @length }
 }

@@ -19,6 +19,15 @@ pub type Session {
   max_guesses: Size,
 }
 
+// Whether all that's left to send is the whole of this prompt's clip, or else nothing is being sent
+// and the prompt is awaited.
+spec fn Session.has_switched_to(self, prompt: Prompt) -> Bool {
+  match @library.clips.get(prompt) {
+    some(clip) => @playback.unsent() == clip and @awaited is none
+    none => @playback.unsent().is_empty() and @awaited == prompt
+  }
+}
+
 // Begins by asking for the first cue. `allowance` is in samples.
 pub fn Session.new(take exercise: Exercise, allowance: Size, max_guesses: Size) -> Session {
   var session = Session { exercise, playback: Playback.new(allowance), max_guesses }
@@ -27,6 +36,12 @@ pub fn Session.new(take exercise: Exercise, allowance: Size, max_guesses: Size) 
 }
 
 pub fn Session.choose(edit self, choice: Choice) {
+  // Nothing of the old cue is left to send.
+  claim match (old @position).after(choice, @exercise) {
+    some(next) => @position == next and @has_switched_to(next.prompt(@exercise))
+    none => @is_over and @playback.unsent().is_empty() and @awaited is none
+  }
+
   @hush()
   @habits.add(choice)
   match @position.after(choice, @exercise) {
@@ -37,6 +52,8 @@ pub fn Session.choose(edit self, choice: Choice) {
 
 // Stops the cue, whether it's playing or still being made.
 pub fn Session.hush(edit self) {
+  claim @playback.unsent().is_empty() and @awaited is none
+
   @playback.stop()
   @awaited = none
 }
@@ -63,10 +80,20 @@ pub fn Session.is_busy(self) -> Bool { @awaited is not none or @playback.is_send
 
 // Returns all that the voice should be working on, given what it's working on now.
 pub fn Session.voice_work(self, running: [Prompt], jobs: Size) -> List<Prompt> {
+  // No guess is worked on while the learner waits.
+  claim if @awaited is some(prompt) { result == [prompt] }
+
   @library.assign(@awaited, @guesses, running, jobs)
 }
 
 pub fn Session.add_clip(edit self, prompt: Prompt, take clip: Clip) {
+  // A clip is played if it's awaited. A guess, or a cue that was skipped meanwhile, makes no sound.
+  claim if old @awaited == prompt {
+    @playback.unsent() == old clip
+  } else {
+    identical(@playback, old @playback)
+  }
+
   if @awaited == prompt {
     @awaited = none
     @playback.start(@position, clip)
