@@ -16,3 +16,22 @@
 5. What I hear is the cue that I asked for, at the speed that I asked for. It's never a guess, or
    the output of a voice that failed.
 6. Every cue that the player confirmed any of is listed once, in order, even if I stop the session.
+
+## Other rules
+- A slower speed lasts until the step is left. At the slowest speed, or the last cue, the key repeats.
+- Every key press counts, including those of a key that's held down. For a learner who holds keys,
+  turn the system's key repeat off.
+- A cue's text and a step's name are never shown, since they'd give the word away.
+- Guesses come from this session's choices alone, and no sound is kept between sessions.
+- Asking for a cue that isn't ready kills every other run of the voice. Guessing resumes afterward.
+- A cue starts only once the voice has made all of it, so that a word has no gaps.
+- A voice fails if it exits with an error, runs past `--timeout`, leaves a process running, or writes
+  nothing, half a sample or over five minutes of sound. If the learner was waiting, they're told and
+  may carry on. A failed guess is silent, and is tried again only when it's asked for.
+- The session ends with exit code 1 if the voice can't be run, if the list can't be saved or stays
+  locked for 10 s, or if the player ends, prints a bad count, or confirms nothing of its unplayed
+  sound for the allowance plus 5 s. A bad exercise also gives 1, and a bad command line 2.
+- Quitting, SIGINT, SIGTERM, SIGHUP and SIGQUIT stop the cue, and wait for the player to confirm what
+  it has. At the end of piped input, the last cue that was asked for is played in full first.
+- A cue's row is saved when the player finishes with it, and has that time, in UTC. So SIGKILL or a
+  power cut loses the cue that was playing, and any row that was still on its way to the disk.
