@@ -120,6 +120,10 @@ pub fn Playback.take_played(edit self) -> List<Played> {
     if played.is_heard() { played.start + played.length <= @confirmed }
   }
 
+  claim every played in result {
+    any span in old @unconfirmed { span.is_reported_as(played, @confirmed) }
+  }
+
   confirmed = @confirmed
   finished = @unconfirmed.filter(span => span.end <= confirmed)
   @unconfirmed.retain(span => span.end > confirmed)
@@ -130,6 +134,13 @@ pub fn Playback.take_played(edit self) -> List<Played> {
 pub fn Playback.take_remaining(edit self) -> List<Played> {
   claim every played in result {
     if played.is_heard() { played.start + played.length <= @confirmed }
+  }
+
+  claim every played in result {
+    (any span in old @unconfirmed { span.is_reported_as(played, @confirmed) })
+      or (old @sending is some(sending)
+        and played.cue == sending.cue
+        and played.is_heard() == (@confirmed == sending.start + sending.clip.size))
   }
 
   @stop()
@@ -144,4 +155,8 @@ fn Span.played(self, confirmed: Size) -> Played {
   claim if @end - @start < @length { not result.is_heard() }
 
   Played { cue: @cue, start: @start, confirmed: min(confirmed, @end) - @start, length: @length }
+}
+
+spec fn Span.is_reported_as(self, played: Played, confirmed: Int) -> Bool {
+  played.cue == @cue and played.is_heard() == (@end - @start == @length and @end <= confirmed)
 }
