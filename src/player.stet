@@ -126,7 +126,11 @@ pub fn Player.listen(edit self, take bytes: List<u8>, edit playback: Playback) {
 pub fn Player.finish(edit self, edit playback: Playback) {
   @is_finishing = true
   Net.close(@input)
-  while playback.unplayed() > 0 { @listen(@wait(), edit playback) }
+
+  // After a signal, a plain wait would return at once. `listen` gives up on a player that stalls.
+  while playback.unplayed() > 0 {
+    @listen(tasks.uncanceled(forever, () => @wait()), edit playback)
+  }
 
   // Everything is confirmed, so how it exits no longer matters.
   _ = tasks.limit_waits(1s, () => exec.wait_for_end(@child))

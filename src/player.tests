@@ -80,3 +80,11 @@ test "a player can't confirm what it wasn't sent" {
   var playback = playing()
   expect play([:stdout("3\n"), :read_to_end], edit playback) fails ImpossibleCount { .. }
 }
+
+// The simulator stops a canceled task that keeps trying to wait.
+test "after a cancel, the last confirmation is waited for, and not polled for" {
+  var player = start([:read_to_end, :sleep(3s), :stdout("2\n")]), playback = playing()
+  player.feed(edit playback)
+  tasks.limit_waits(0s, () => player.finish(edit playback))
+  expect playback.confirmed == 2
+}

@@ -142,6 +142,7 @@ class RealChildren(unittest.TestCase):
         self.confirm(1600)
         self.assertEqual(self.app.wait(30), -signal.SIGTERM)
         self.assertEqual(saved(), [("a", "cut short", 1600)])
+        self.assertEqual(read("errors"), "")
 
     def test_no_child_outlives_a_kill(self):
         hang_voice("a")
