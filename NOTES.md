@@ -32,6 +32,7 @@
   locked for 10 s, or if the player ends, prints a bad count, or confirms nothing of its unplayed
   sound for the allowance plus 5 s. A bad exercise also gives 1, and a bad command line 2.
 - Quitting, SIGINT, SIGTERM, SIGHUP and SIGQUIT stop the cue, and wait for the player to confirm what
-  it has. At the end of piped input, the last cue that was asked for is played in full first.
+  it has. So does any failure that ends the session, unless it's the player's own. At the end of
+  piped input, the last cue that was asked for is played in full first.
 - A cue's row is saved when the player finishes with it, and has that time, in UTC. So SIGKILL or a
   power cut loses the cue that was playing, and any row that was still on its way to the disk.

@@ -142,6 +142,17 @@ test "when the player dies, only what it confirmed is listed" with scenarios {
   })
 }
 
+test "when the voice can no longer be run, all that the player was sent is listed" with scenarios {
+  with_tool(() => {
+    app = start_command(arguments())
+    pause(1s)
+    Exec.register("say", exec.Script { runnable: false })
+    expect app.wait_for_exit(5s) == 1
+    expect app.stderr() == "prompts: can't run the voice: it isn't a program\n"
+    expect Speaker.runs() == [("k 100", 50)] and saved() == ["coffee,1,k,100,cut short,50,500"]
+  })
+}
+
 test "a cue that has been played outlasts a power cut" with scenarios {
   with_tool(() => {
     _ = start_command(arguments())

@@ -3,7 +3,7 @@ import error
 import tasks
 import ./cue_log
 import ./keyboard { Action, Keyboard }
-import ./playback { Played }
+import ./playback { ImpossibleCount, Played }
 import ./player { Player }
 import ./screen
 import ./session { Session }
@@ -30,12 +30,26 @@ pub fn Runner.new(
 // Runs the session until it's over, or the task is canceled. However it ends, `save` has by then
 // been given a row for each cue that was played.
 pub fn Runner.run(edit self, save: fn(Text)) {
-  @follow_learner(save) catch e {
+  @play_session(save) catch e {
     @save_remaining(save)
     fail e
   }
 
   @save_remaining(save)
+}
+
+fn Runner.play_session(edit self, save: fn(Text)) {
+  @follow_learner(save) catch e {
+    // A player that isn't at fault goes on playing what it has, which belongs in the list too. If
+    // it then fails as well, the first failure is the one to report.
+    if e is not player.Fault(_) | ImpossibleCount(_) {
+      @finish() catch _ {}
+    }
+
+    fail e
+  }
+
+  @finish()
 }
 
 fn Runner.follow_learner(edit self, save: fn(Text)) {
@@ -48,7 +62,9 @@ fn Runner.follow_learner(edit self, save: fn(Text)) {
     played = @session.playback.take_played()
     @save_rows(played, save)
   }
+}
 
+fn Runner.finish(edit self) {
   @session.end()
   @voice.work_on([])
   @player.finish(edit @session.playback)

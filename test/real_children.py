@@ -74,12 +74,13 @@ class RealChildren(unittest.TestCase):
         self.confirmations = open("confirmations", "r+b", buffering=0)
         self.addCleanup(self.confirmations.close)
 
-    def start(self, options="--rate 8000", voice="./voice", player="./player", terminal=None):
+    def start(self, options="--rate 8000", voice="./voice", player="./player", terminal=None,
+              keys=subprocess.PIPE):
         arguments = f"exercise --voice {voice} --player {player} --log cues.csv {options}"
         with open("screen", "w") as screen, open("errors", "w") as errors:
             self.app = subprocess.Popen(
                 [os.environ["PROGRAM"], *arguments.split()],
-                stdin=terminal or subprocess.PIPE,
+                stdin=terminal or keys,
                 stdout=terminal or screen,
                 stderr=errors,
                 bufsize=0,
@@ -173,6 +174,18 @@ class RealChildren(unittest.TestCase):
         os.write(keyboard, b"\x03")
         self.assertEqual(self.app.wait(30), 0)
         self.assertEqual(termios.tcgetattr(terminal), modes)
+
+    def test_a_keyboard_that_fails_loses_no_cue(self):
+        # Reading this end of a terminal fails once the other end is closed.
+        keys, other_end = pty.openpty()
+        self.start("--rate 8000 --allowance 2s", keys=keys)
+        self.expect_received("aa" * 10000)
+        os.close(other_end)
+        time.sleep(0.5)
+        self.confirm(10000)
+        self.assertEqual(self.app.wait(30), 1)
+        self.assertEqual(read("errors"), "prompts: can't read the keyboard\n")
+        self.assertEqual(saved(), [("a", "heard", 10000)])
 
     def test_missing_programs(self):
         for role in ["voice", "player"]:
