@@ -43,13 +43,21 @@ type Jobs = Int where 1 <= it <= 256
 type Timeout = Duration where it > 0s
 
 fn practice(options: Options) {
+  // The session's allowance is the most samples that play in no longer than was asked for, at the
+  // rate that the player and the voice are given.
+  claim before Session.new(allowance: samples) {
+    samples * 1_000_000 <= options.allowance.micros() * options.rate < (samples + 1) * 1_000_000
+  }
+
+  claim before Player.start(given) { given.rate == options.rate }
+  claim before Voice.new(given) { given.rate == options.rate }
+
   Options { allowance, rate, .. } = options
   steps = exercise.parse(io.read_text(options.exercise.path()))
   if io.is_same_file(options.exercise.path(), options.log.path()) {
     fail error.other("--log names the exercise")
   }
 
-  // This rounds down, so that it's never more than was asked for.
   allowance_samples = allowance.micros() * rate / 1_000_000
   var runner = Runner.new(
     Session.new(steps, allowance_samples, options.guesses),

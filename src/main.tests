@@ -47,6 +47,16 @@ test "piped keys are followed, and the last cue is played to its end" with scena
   })
 }
 
+test "an allowance that isn't a whole number of samples is rounded down" with scenarios {
+  (allowance, most) = each(("50ms", 1102), ("19ms", 418), ("1500us", 33))
+  with_tool(() => {
+    options = "--rate 22050 --allowance {allowance}"
+    expect run_command("drinks --voice say-long --player play --log cues.csv {options}").exit_code
+      == 0
+    expect Speaker.most_unplayed() == most
+  })
+}
+
 test "a cue that was guessed starts at once" with scenarios {
   with_tool(() => {
     app = start_command(arguments())

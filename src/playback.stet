@@ -39,6 +39,7 @@ pub type Playback {
 }
   // Unplayed sound never exceeds the allowance.
   claim 0 <= @sent - @confirmed <= @allowance
+  claim every method { @allowance == old @allowance }
   claim if @sending is some(sending) { 0 <= @sent - sending.start <= sending.clip.size }
   claim every span in @unconfirmed { span.start < span.end <= span.start + span.length }
 

@@ -30,6 +30,8 @@ spec fn Session.has_switched_to(self, prompt: Prompt) -> Bool {
 
 // Begins by asking for the first cue. `allowance` is in samples.
 pub fn Session.new(take exercise: Exercise, allowance: Size, max_guesses: Size) -> Session {
+  claim result.playback.allowance == allowance
+
   var session = Session { exercise, playback: Playback.new(allowance), max_guesses }
   session.request(Position {})
   session

@@ -7,7 +7,8 @@ const texts: List<Text> = ["k", "cof", "coffee", "a cup of", "t", "tea", "m", "m
 pub fn run(program: Str) -> u8 {
   {
     match program {
-      "say" => say()
+      "say" => say(500)
+      "say-long" => say(1500)
       "play" => play(until: none)
       "play-briefly" => play(until: 700)
       else => return 1
@@ -19,14 +20,14 @@ pub fn run(program: Str) -> u8 {
   0
 }
 
-// Takes 2 s, and writes 500 samples at normal speed. Each says which prompt it's part of.
-fn say() {
+// Takes 2 s, and writes `length` samples at normal speed. Each says which prompt it's part of.
+fn say(length: Int) {
   speed = Env.args()[1].to_int() else panic("the speed is a number")
   text = io.read_stdin().trim().utf8_lossy()
   index = texts.find(text) else panic("the text is one of the exercise's")
   _ = tasks.sleep(2s)
   var bytes = List<u8>()
-  for _ in 0..500 * 100 / speed { bytes.put_le16(u16(index * 1000 + speed)) }
+  for _ in 0..length * 100 / speed { bytes.put_le16(u16(index * 1000 + speed)) }
   io.write_stdout(bytes)
 }
 
