@@ -81,6 +81,24 @@ test "after a skip, no more of the old cue is sent" with scenarios {
   })
 }
 
+test "a key that arrives with a confirmation stops the cue before the room is filled"
+    with scenarios {
+  key = each("k", "m", "h", "q")
+  with_tool(() => {
+    app = start_command(arguments())
+    pause(2.2s)
+    app.signal(:stop)
+    pause(1s)
+    sent = Speaker.runs()[0]
+    expect sent.1 < 300 and Speaker.unplayed() == 0
+
+    app.type_text(key)
+    app.signal(:cont)
+    pause(1s)
+    expect Speaker.runs()[0] == sent
+  })
+}
+
 test "a cue that wasn't guessed doesn't wait for the guess that's running" with scenarios {
   with_tool(() => {
     app = start_command("{arguments()} --jobs 1")

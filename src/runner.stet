@@ -84,15 +84,20 @@ fn Runner.is_done(self) -> Bool {
   @session.is_over or tasks.is_canceled() or not (@has_input or @session.is_busy())
 }
 
-// Nothing is sent in here, so every key that has been read takes effect before the next piece.
 fn Runner.handle_next_events(edit self) {
+  // Nothing is sent in here, so every key that has been read takes effect before the next piece.
+  claim Player.feed never called
+  claim if succeeds {
+    after Stdin.read(_) returned :ok(bytes) { Runner.follow_keys(_, bytes) called }
+  }
+
   (_, printed, typed) =
     tasks.race(() => @voice.wait(), () => @player.wait(), () => wait_for_keys(@has_input))
 
   @player.listen(printed, edit @session.playback)
   @collect_clips()
   match typed {
-    :ok(bytes) => for action in @keyboard.read(bytes) { @act(action) }
+    :ok(bytes) => @follow_keys(bytes)
     :closed => @has_input = false
     :timed_out | :canceled => {}
     :failed(_) | :malformed => fail error.other("can't read the keyboard")
@@ -111,6 +116,20 @@ fn Runner.collect_clips(edit self) {
       :made(prompt, clip) => @session.add_clip(prompt, clip)
       :failed(prompt, reason) => if @session.add_failure(prompt) { screen.show_failure(reason) }
     }
+  }
+}
+
+fn Runner.follow_keys(edit self, typed: [u8]) {
+  // Each key is acted on once, and in order.
+  claim last Keyboard.read(_, typed) returned actions and Runner.act.calls.size == actions.size
+  claim before Runner.act(_, action) {
+    last Keyboard.read returned actions and actions.get(Runner.act.calls.size) == action
+  }
+
+  for at, action in @keyboard.read(typed) {
+    invariant Runner.act.calls.size == at
+
+    @act(action)
   }
 }
 

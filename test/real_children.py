@@ -114,6 +114,17 @@ class RealChildren(unittest.TestCase):
         self.confirm(11700)
         wait_until(lambda: saved() == [("a", "cut short", 1700), ("c", "heard", 10000)])
 
+    def test_a_skip_that_arrives_with_a_confirmation(self):
+        self.start()
+        self.expect_received("aa" * 1600)
+        self.app.send_signal(signal.SIGSTOP)
+        os.waitpid(self.app.pid, os.WUNTRACED)
+        self.confirm(1000)
+        self.app.stdin.write(b"k")
+        time.sleep(0.1)  # Give the player time to pass the confirmation on.
+        self.app.send_signal(signal.SIGCONT)
+        self.expect_received("aa" * 1600 + "cc" * 1000)
+
     def test_nothing_is_left_to_write_after_a_skip_at_a_full_pipe(self):
         Path("a.sh").write_text("bytes=4000000")
         Path("player").write_text("#!/bin/sh\nhead -c 2 > received\nread go < confirmations\n"
