@@ -134,6 +134,17 @@ fn Runner.follow_keys(edit self, typed: [u8]) {
 }
 
 fn Runner.act(edit self, action: Action) {
+  // A key that comes after the end does nothing, even if it was read along with the last one.
+  claim if old @session.is_over {
+    identical(self, old self) and screen.show_cue never called
+  } else {
+    match action {
+      :choose(choice) => Session.choose(_, choice) called and Session.choose.calls.size == 1
+      :hush => not @session.is_busy() and not @session.is_over
+      :quit => not @session.is_busy() and @session.is_over
+    }
+  }
+
   if @session.is_over { return }
   match action {
     :choose(choice) => {

@@ -38,6 +38,8 @@ pub fn Session.new(take exercise: Exercise, allowance: Size, max_guesses: Size) 
 }
 
 pub fn Session.choose(edit self, choice: Choice) {
+  proved require not @is_over
+
   // Nothing of the old cue is left to send.
   claim match (old @position).after(choice, @exercise) {
     some(next) => @position == next and @has_switched_to(next.prompt(@exercise))

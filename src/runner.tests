@@ -1,0 +1,23 @@
+import exec { FakeExec, FakeStreams, Script, Scripts }
+import ./exercise { parse }
+import ./moves { Position }
+import ./samples
+
+with Exec, Scripts = FakeExec.new(), Net = FakeStreams.new()
+
+fn new_runner() -> Runner {
+  Exec.register("play", Script { steps: [:read_to_end] })
+  Runner.new(
+    Session.new(parse(samples.drinks), allowance: 2, max_guesses: 4),
+    Voice.new(voice.Options { program: "say", rate: 1000, time_limit: 30s }),
+    Player.start(player.Options { program: "play", rate: 1000, allowance: 2ms }),
+    jobs: 2,
+  )
+}
+
+test "a key that's read along with a quit asks for no cue" {
+  var runner = new_runner()
+  runner.follow_keys("q{each("r", "s", "m", "y", "n", "k")}")
+  expect runner.session.is_over and not runner.session.is_busy()
+  expect runner.session.position == Position {}
+}
