@@ -37,6 +37,16 @@ pub fn Library.assign(
 ) -> List<Prompt> {
   claim if awaited is some(prompt) { result == [prompt] } else { result.size <= jobs }
 
+  // Otherwise the jobs go to guesses that have yet to be made, and none is left idle if one
+  // remains.
+  claim if awaited is none {
+    every prompt in result { guesses.has(prompt) and @is_untried(prompt) }
+  }
+
+  claim if awaited is none and result.size < jobs {
+    every guess in guesses { result.has(guess) or not @is_untried(guess) }
+  }
+
   // Even with a job to spare, a guess would compete for the processor, or for the voice's own
   // server. Pausing it wouldn't do either, since it may hold a lock that the awaited one needs.
   if awaited is some(prompt) { return [prompt] }
@@ -47,4 +57,8 @@ pub fn Library.assign(
   assigned.append(needed.filter(guess => not running.has(guess)))
   assigned.truncate(jobs)
   assigned
+}
+
+spec fn Library.is_untried(self, prompt: Prompt) -> Bool {
+  not @clips.has(prompt) and not @failed.has(prompt)
 }

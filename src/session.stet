@@ -46,6 +46,12 @@ pub fn Session.choose(edit self, choice: Choice) {
     none => @is_over and @playback.unsent().is_empty() and @awaited is none
   }
 
+  // Every choice counts toward the habits, and does so before the next guesses are made.
+  claim Habits.add(_, choice) called and Habits.add.calls.size == 1
+  claim if not @is_over {
+    @guesses == @habits.likely_prompts(@position, @exercise).first_items(@max_guesses)
+  }
+
   @hush()
   @habits.add(choice)
   match @position.after(choice, @exercise) {

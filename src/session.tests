@@ -63,3 +63,45 @@ test "skipping the last step stops its cue and ends the session" {
   session.choose(:skip)
   expect session.is_over and session.play_piece() == []
 }
+
+// Each choice at the hub leads to a different prompt, and every other step leads back to it.
+const hub = """
+  step hub
+    cue first
+    cue more
+    yes a
+    no b
+    skip c
+  step a
+    cue yes
+    yes hub
+    no hub
+  step b
+    cue no
+    yes hub
+    no hub
+  step c
+    cue skip
+    yes hub
+    no hub
+  """
+
+fn first_guess_at_hub(choices: [Choice]) -> List<Prompt> {
+  var session = Session.new(parse(hub), allowance: 2, max_guesses: 4)
+  session.add_clip(prompt("first"), [1])
+  for choice in choices { session.choose(choice) }
+  expect session.position == Position {}
+  session.voice_work([], 1)
+}
+
+test "whichever choice the learner has been making is prepared for first" {
+  expect first_guess_at_hub([:yes, :yes]) == [prompt("yes")]
+  expect first_guess_at_hub([:no, :no]) == [prompt("no")]
+  expect first_guess_at_hub([:skip, :skip]) == [prompt("skip")]
+
+  // Two different answers bring them back, so that neither becomes the habit.
+  back = [Choice.no, :skip]
+  expect first_guess_at_hub(List.filled(9, Choice.more) + back) == [prompt("more")]
+  expect first_guess_at_hub(List.filled(9, Choice.slower) + back)
+    == [Prompt { text: "first", speed: :slow }]
+}
