@@ -19,6 +19,16 @@ pub data Step {
 
 // It begins at the first step.
 pub type Exercise { pub readonly steps: List<Step> } where steps.size > 0
+  // No branch leads to a step that isn't there.
+  claim every step in @steps { step.branches_within(@steps.size) }
+
+spec fn Step.branches_within(self, count: Int) -> Bool {
+  @after_yes.is_within(count) and @after_no.is_within(count) and @after_skip.is_within(count)
+}
+
+spec fn Target.is_within(self, count: Int) -> Bool {
+  if self is :step(index) { index < count } else { true }
+}
 
 pub table Problem | message: LogLine {
   no_steps        | "the exercise has no steps"
@@ -56,6 +66,8 @@ pub fn parse(text: Str) -> Exercise {
   targets = targets_by_name(drafts)
   var steps = List<Step>()
   for index, draft in drafts {
+    invariant steps.size == index and every step in steps { step.branches_within(drafts.size) }
+
     following: Target = if index + 1 < drafts.size { :step(index + 1) } else { :end }
 
     // A skip goes where a success would, so that it passes over any steps of extra help.
@@ -109,6 +121,10 @@ fn add_line(edit drafts: List<Draft>, line: Int, content: Str) {
 }
 
 fn targets_by_name(drafts: [Draft]) -> Map<Text, Target> {
+  claim if succeeds {
+    every _, target in result { target.is_within(drafts.size) }
+  }
+
   var targets = Map<Text, Target>()
   for index, draft in drafts {
     if draft.name == "end" { fail Mistake { line: draft.line, problem: :reserved_name } }

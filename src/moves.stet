@@ -20,12 +20,30 @@ pub data Position { step: Size = 0, cue: Size = 0, speed: Speed = :normal }
 // What the voice is asked to say. Positions that have the same prompt share its sound.
 pub data Prompt { text: Text, speed: Speed }
 
+pub spec fn Position.is_in(self, exercise: Exercise) -> Bool {
+  @step < exercise.steps.size and @cue < exercise.steps[@step].cues.size
+}
+
 pub fn Position.prompt(self, exercise: Exercise) -> Prompt {
+  // The session's claims use this function to say which sound is the right one.
+  claim result.text == exercise.steps[@step].cues[@cue] and result.speed == @speed
+
   Prompt { text: exercise.steps[@step].cues[@cue], speed: @speed }
 }
 
 // Returns none if the choice ends the exercise.
 pub fn Position.after(self, choice: Choice, exercise: Exercise) -> Position? {
+  claim if @is_in(exercise) and result is some(next) { next.is_in(exercise) }
+
+  // A learner who asks for help stays on the word, and gets neither a smaller hint nor a faster
+  // one.
+  claim if @is_in(exercise) and choice is :repeat | :slower | :more {
+    result is some(next)
+      and next.step == @step
+      and next.cue >= @cue
+      and next.speed.percent <= @speed.percent
+  }
+
   step = exercise.steps[@step]
   match choice {
     :repeat => self

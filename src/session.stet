@@ -18,6 +18,9 @@ pub type Session {
   guesses: List<Prompt> = [],
   max_guesses: Size,
 }
+  claim @position.is_in(@exercise)
+  // The only prompt that's ever awaited is the one that the learner asked for last.
+  claim if @awaited is some(prompt) { not @is_over and prompt == @position.prompt(@exercise) }
 
 // Whether all that's left to send is the whole of this prompt's clip, or else nothing is being sent
 // and the prompt is awaited.
@@ -74,6 +77,8 @@ pub fn Session.end(edit self) {
 }
 
 fn Session.request(edit self, position: Position) {
+  proved require position.is_in(@exercise) and @awaited is none and not @is_over
+
   @position = position
   @guesses = @habits.likely_prompts(position, @exercise)
   @guesses.truncate(@max_guesses)
