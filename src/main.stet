@@ -11,8 +11,9 @@ import ./runner { Runner }
 import ./session { Session }
 import ./voice { Voice }
 
-// There's no way around the functions whose claims say how keys are read and sound is sent.
+// There's no way around the functions whose claims say how keys, clips and sound are handled.
 claim never uses Stdin except [Runner.handle_next_events]
+claim never uses Session.add_clip except [Runner.collect_clips]
 claim never uses player.try_write except [Player.feed]
 
 // After a signal, this is long enough for the player to finish the largest allowance, and for the

@@ -111,6 +111,13 @@ fn wait_for_keys(has_input: Bool) -> Stdin.read {
 }
 
 fn Runner.collect_clips(edit self) {
+  // The session is only given what the voice has just made, with the prompt that it was made for.
+  claim before Session.add_clip(_, prompt, clip) {
+    last Voice.next_outcome returned some(:made(made_for, made))
+      and made_for == prompt
+      and made == clip
+  }
+
   while @voice.next_outcome() is some(outcome) {
     match take outcome {
       :made(prompt, clip) => @session.add_clip(prompt, clip)

@@ -17,3 +17,6 @@ pub const drinks = """
     cue m
     cue milk
   """
+
+// The texts of its cues.
+pub const texts: List<Text> = ["k", "cof", "coffee", "a cup of", "t", "tea", "m", "milk"]

@@ -21,6 +21,7 @@ pub type Session {
   claim @position.is_in(@exercise)
   // The only prompt that's ever awaited is the one that the learner asked for last.
   claim if @awaited is some(prompt) { not @is_over and prompt == @position.prompt(@exercise) }
+  claim every method except [add_clip] { identical(@library.clips, old @library.clips) }
 
 // Whether all that's left to send is the whole of this prompt's clip, or else nothing is being sent
 // and the prompt is awaited.
@@ -34,6 +35,8 @@ spec fn Session.has_switched_to(self, prompt: Prompt) -> Bool {
 // Begins by asking for the first cue. `allowance` is in samples.
 pub fn Session.new(take exercise: Exercise, allowance: Size, max_guesses: Size) -> Session {
   claim result.playback.allowance == allowance
+  claim result.position == Position {} and result.library.clips.is_empty()
+  claim result.has_switched_to(result.position.prompt(result.exercise))
 
   var session = Session { exercise, playback: Playback.new(allowance), max_guesses }
   session.request(Position {})
@@ -102,6 +105,9 @@ pub fn Session.voice_work(self, running: [Prompt], jobs: Size) -> List<Prompt> {
 }
 
 pub fn Session.add_clip(edit self, prompt: Prompt, take clip: Clip) {
+  // A clip is kept under the prompt that it was made for, and under no other.
+  claim @library.has_only_added(old @library, prompt, old clip)
+
   // A clip is played if it's awaited. A guess, or a cue that was skipped meanwhile, makes no sound.
   claim if old @awaited == prompt {
     @playback.unsent() == old clip

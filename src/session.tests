@@ -105,3 +105,40 @@ test "whichever choice the learner has been making is prepared for first" {
   expect first_guess_at_hub(List.filled(9, Choice.slower) + back)
     == [Prompt { text: "first", speed: :slow }]
 }
+
+// A place in the list of the voice's work.
+type Job = Int where 0 <= it < 3
+type Event = choose(Choice) | hush | make(Job) | fail_job(Job) | play
+
+// No two prompts have a sample in common.
+fn sound_of(prompt: Prompt) -> Clip {
+  index = samples.texts.find(prompt.text) else panic("the text is one of the exercise's")
+  List.filled_by(5, at => u16(index * 100 + Int(prompt.speed) * 10 + at))
+}
+
+test "all that's played is the cue that was asked for last, from its start" (events: List<Event>) {
+  var session = drinks(), due: List<u16> = sound_of(prompt("k"))
+  for event in events {
+    work = session.voice_work([], 3)
+    match event {
+      :choose(choice) => {
+        session.choose(choice)
+        if session.is_over { break }
+        due = sound_of(session.position.prompt(session.exercise))
+      }
+      :hush => {
+        session.hush()
+        due.clear()
+      }
+      :make(job) => if work.get(job) is some(made) { session.add_clip(made, sound_of(made)) }
+      :fail_job(job) => if work.get(job) is some(failed) and session.add_failure(failed) {
+        due.clear()
+      }
+      :play => {
+        expected = copy due.first_items(if session.awaited is none { 2 } else { 0 })
+        expect session.play_piece() == expected
+        due.remove_range(0, expected.size)
+      }
+    }
+  }
+}

@@ -1,8 +1,7 @@
 // A voice and a player for the simulated machine. Both work at 1,000 samples a second.
 import io
 import tasks
-
-const texts: List<Text> = ["k", "cof", "coffee", "a cup of", "t", "tea", "m", "milk"]
+import ./samples { texts }
 
 pub fn run(program: Str) -> u8 {
   {
