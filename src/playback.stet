@@ -8,6 +8,12 @@ pub type Sample = u16
 // The whole sound of one prompt.
 pub type Clip = List<Sample> where it.size > 0
 
+// Whether `bytes` are these samples, as the voice writes them and the player reads them.
+pub spec fn is_raw_sound(bytes: [u8], samples: [Sample]) -> Bool {
+  bytes.size == 2 * samples.size
+    and every at, sample in samples { sample == bytes[2 * at] + 256 * bytes[2 * at + 1] }
+}
+
 // This is well below PIPE_BUF, so a pipe takes a piece whole or not at all.
 const piece_size = 256
 

@@ -3,7 +3,7 @@ import children
 import exec
 import system
 import ./moves { Prompt }
-import ./playback { Clip }
+import ./playback { Clip, is_raw_sound }
 
 // A voice that writes without end is stopped here, before it can fill the memory.
 const max_clip_seconds = 300
@@ -29,6 +29,13 @@ pub type Voice {
   jobs: Map<Int, Job> = Map(),
   next_number: Int = 0,
 }
+  claim every number, _ in @jobs { number < @next_number }
+  // A number never passes to another prompt, even once its child has gone.
+  claim every method {
+    @next_number >= old @next_number and every number, job in @jobs {
+      number >= old @next_number or (old @jobs).get(number)?.prompt == job.prompt
+    }
+  }
 
 pub fn Voice.new(options: Options) -> Voice {
   // A child is sent its text in one go, which needs no room in the queue.
@@ -37,8 +44,20 @@ pub fn Voice.new(options: Options) -> Voice {
 
 pub fn Voice.running(self) -> List<Prompt> { @jobs.map((_, job) => job.prompt) }
 
+spec fn Voice.is_working_on(self, prompt: Prompt) -> Bool {
+  any _, job in @jobs { job.prompt == prompt }
+}
+
 // Makes `prompts` all that's being worked on. The other children are killed before any is started.
 pub fn Voice.work_on(edit self, prompts: [Prompt]) {
+  claim every _, job in @jobs { prompts.has(job.prompt) }
+  claim every prompt in prompts { @is_working_on(prompt) }
+  claim every number, job in old @jobs {
+    prompts.has(job.prompt) or children.Children<Int>.stop(_, number) called
+  }
+
+  claim before children.Children.stop(_, _) { Voice.start never called }
+
   for number, job in @jobs {
     if not prompts.has(job.prompt) { @children.stop(number) }
   }
@@ -46,12 +65,27 @@ pub fn Voice.work_on(edit self, prompts: [Prompt]) {
   @jobs.retain((_, job) => prompts.has(job.prompt))
 
   running = @running()
-  for prompt in prompts {
+  for at, prompt in prompts {
+    invariant every kept in running { @is_working_on(kept) }
+    invariant every earlier in prompts[..at] { @is_working_on(earlier) }
+
     if not running.has(prompt) { @start(prompt) }
   }
 }
 
 fn Voice.start(edit self, prompt: Prompt) {
+  // The new job has the number of the child that's sent its text.
+  claim @next_number == old @next_number + 1
+  claim every number: Int {
+    @jobs.get(number)
+      == if number == old @next_number { Job { prompt } } else { (old @jobs).get(number) }
+  }
+
+  claim before children.Children<Int>.add(_, number) { number == old @next_number }
+  claim before children.Children<Int>.send(_, number, text) {
+    number == old @next_number and text == "{prompt.text}\n"
+  }
+
   options = exec.Start {
     input: :pipe,
     output: :pipe,
@@ -78,33 +112,71 @@ fn Voice.start(edit self, prompt: Prompt) {
 pub fn Voice.wait(edit self) { @children.wait() }
 
 pub fn Voice.next_outcome(edit self) -> Outcome? {
+  claim if succeeds and result is some(outcome) {
+    last Voice.handle returned some(found) and identical(found, outcome)
+  }
+
   while @children.next() is some(event) {
-    match event {
-      :output(number, bytes) => {
-        edit job = @jobs.get(number) else continue
-        job.output.extend(bytes)
-        if job.is_too_long(@options.rate) { @children.stop(number) }
-      }
-      :exited(number, result) => {
-        job = @jobs.swap_remove(number) else continue
-        return job.outcome(result, @options.rate)
-      }
-      :error(_, _) | :writable(_) => {}
-    }
+    if take @handle(event) is some(outcome) { return outcome }
   }
 
   none
 }
 
+fn Voice.handle(edit self, event: children.Event<Int>) -> Outcome? {
+  // A job collects all that its own child writes, and nothing from any other.
+  claim every number, job in @jobs {
+    (old @jobs).get(number) is some(earlier)
+      and job.output
+        == if event is :output(writer, bytes) and writer == number {
+          earlier.output + bytes
+        } else {
+          earlier.output
+        }
+  }
+
+  // A clip is all that one child wrote before it exited with 0, and has that child's prompt.
+  claim if succeeds and result is some(:made(prompt, clip)) {
+    event is :exited(number, ending)
+      and ending.status is :exited(0)
+      and ending.complete
+      and (old @jobs).get(number) is some(job)
+      and prompt == job.prompt
+      and is_raw_sound(job.output, clip)
+  }
+
+  match event {
+    :output(number, bytes) => {
+      edit job = try @jobs.get(number)
+      job.output.extend(bytes)
+      if job.is_too_long(@options.rate) { @children.stop(number) }
+      none
+    }
+    :exited(number, ending) => {
+      job = try @jobs.swap_remove(number)
+      job.outcome(ending, @options.rate)
+    }
+    :error(_, _) | :writable(_) => none
+  }
+}
+
 fn Job.is_too_long(self, rate: Int) -> Bool { @output.size / 2 > max_clip_seconds * rate }
 
-fn Job.outcome(self, result: exec.RunResult, rate: Int) -> Outcome {
+fn Job.outcome(self, ending: exec.RunResult, rate: Int) -> Outcome {
+  // A voice that did nothing wrong isn't refused.
+  claim if ending.status is :exited(0)
+      and ending.complete
+      and @output.size % 2 == 0
+      and 0 < @output.size <= 2 * 300 * rate {
+    succeeds and result is :made(_, _)
+  }
+
   if @is_too_long(rate) {
     return :failed(@prompt, "it wrote over {max_clip_seconds}s of sound")
   }
 
-  reason: LogLine = match result.status {
-    :exited(0) if not result.complete => "it left a process running"
+  reason: LogLine = match ending.status {
+    :exited(0) if not ending.complete => "it left a process running"
     :exited(0) if @output.is_empty() => "it wrote no sound"
     :exited(0) if @output.size % 2 != 0 => "it stopped halfway through a sample"
     :exited(0) => return :made(@prompt, decode(@output))

@@ -62,3 +62,15 @@ test "a killed child isn't mistaken for a later one with the same prompt" {
   voice.work_on([prompt("a")])
   expect voice.describe_next() == "a: [513]"
 }
+
+test "children that write in turn each make their own prompt's clip" {
+  Exec.register_once("say", Script { steps: [:stdout("\u{1}"), :sleep(3s), :stdout("\u{0}")] })
+  Exec.register_once("say", Script { steps: [:sleep(1s), :stdout("\u{2}\u{0}")] })
+  Exec.register_once("say", Script { steps: [:stdout("\u{3}\u{0}"), :sleep(2s)], code: 1 })
+  var voice = new_voice()
+  voice.work_on([prompt("a"), prompt("b"), prompt("c")])
+  expect voice.describe_next() == "b: [2]"
+  expect voice.describe_next() == "c: it exited with 1"
+  expect voice.describe_next() == "a: [1]"
+  expect [0, 1, 2].map(child => Exec.stdin_of(child)) == ["a\n", "b\n", "c\n"]
+}

@@ -210,6 +210,12 @@ class RealChildren(unittest.TestCase):
         wait_until(lambda: "it wrote over 300s of sound" in read("screen"))
         self.expect_received("")
 
+    def test_a_voice_that_leaves_a_process_running(self):
+        Path("a.sh").write_text("sleep 60 &")
+        self.start()
+        wait_until(lambda: "it left a process running" in read("screen"))
+        self.expect_received("")
+
     def test_the_longest_cue_with_the_largest_allowance(self):
         samples = 300 * 48000
         Path("a.sh").write_text(f"bytes={2 * samples}")
