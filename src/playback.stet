@@ -46,8 +46,43 @@ pub type Playback {
   // Unplayed sound never exceeds the allowance.
   claim 0 <= @sent - @confirmed <= @allowance
   claim every method { @allowance == old @allowance }
+  claim every method except [advance] { @sent == old @sent }
+  claim every method except [confirm] { @confirmed == old @confirmed }
   claim if @sending is some(sending) { 0 <= @sent - sending.start <= sending.clip.size }
   claim every span in @unconfirmed { span.start < span.end <= span.start + span.length }
+  // The cues that have yet to be reported lie end to end, up to the last sample that was sent.
+  claim every at, span in @unconfirmed { span.end == @start_of(at + 1) }
+  claim every at, span in @unconfirmed {
+    every earlier in 0..at { @unconfirmed[earlier].end <= span.start }
+  }
+  // A cue joins them once, when it stops being sent, and only leaves by being reported.
+  claim every method except [take_played, take_remaining] {
+    @reported() == (old self).reported()
+      and if old @sending is some(sending) and @sending != sending and sending.start < @sent {
+        @unconfirmed == old @unconfirmed + [sending.span_until(@sent)]
+      } else {
+        @unconfirmed == old @unconfirmed
+      }
+  }
+
+// Where the unconfirmed cue at this index starts, or else whatever comes after the last of them.
+spec fn Playback.start_of(self, index: Int) -> Int {
+  @unconfirmed.get(index)?.start else @sending?.start else @sent
+}
+
+// The place in the stream that the reports have reached.
+pub spec fn Playback.reported(self) -> Int { @start_of(0) }
+
+spec fn Sending.span_until(self, end: Size) -> Span {
+  Span { cue: @cue, start: @start, end, length: @clip.size }
+}
+
+// Whether these reports have each sample in `from..to` once, and in order, and no others.
+spec fn account_for(reports: [Played], from: Int, to: Int) -> Bool {
+  (reports.first()?.start else to) == from and every at, played in reports {
+    played.confirmed > 0 and played.start + played.confirmed == (reports.get(at + 1)?.start else to)
+  }
+}
 
 // All that will be sent, unless another cue is started.
 pub spec fn Playback.unsent(self) -> [Sample] {
@@ -76,9 +111,7 @@ pub fn Playback.stop(edit self) {
 
   // The cue can only be credited with its own samples, and not with those of a later one.
   claim if old @sending is some(sending) and sending.start < @sent {
-    @unconfirmed
-      == old @unconfirmed
-        + [Span { cue: sending.cue, start: sending.start, end: @sent, length: sending.clip.size }]
+    @unconfirmed == old @unconfirmed + [sending.span_until(@sent)]
   } else {
     @unconfirmed == old @unconfirmed
   }
@@ -127,14 +160,18 @@ pub fn Playback.take_played(edit self) -> List<Played> {
     if played.is_heard() { played.start + played.length <= @confirmed }
   }
 
-  claim every played in result {
-    any span in old @unconfirmed { span.is_reported_as(played, @confirmed) }
-  }
+  // The oldest cues are reported, each as itself, and none that has finished is held back.
+  claim result.size <= old @unconfirmed.size and @unconfirmed == (old @unconfirmed)[result.size..]
+  claim every at, played in result { (old @unconfirmed)[at].is_reported_as(played, @confirmed) }
+  claim every span in @unconfirmed { span.end > @confirmed }
+  claim account_for(result, (old self).reported(), @reported())
+  claim identical(self, Playback { ..old self, unconfirmed: @unconfirmed })
 
   confirmed = @confirmed
-  finished = @unconfirmed.filter(span => span.end <= confirmed)
-  @unconfirmed.retain(span => span.end > confirmed)
-  finished.map(span => span.played(confirmed))
+  count = @unconfirmed.find_where(span => span.end > confirmed) else @unconfirmed.size
+  finished = @unconfirmed[..count].map(span => span.played(confirmed))
+  @unconfirmed.remove_range(0, count)
+  finished
 }
 
 // Like `take_played`, for when the player will confirm nothing more.
@@ -143,18 +180,24 @@ pub fn Playback.take_remaining(edit self) -> List<Played> {
     if played.is_heard() { played.start + played.length <= @confirmed }
   }
 
-  claim every played in result {
-    (any span in old @unconfirmed { span.is_reported_as(played, @confirmed) })
-      or (old @sending is some(sending)
-        and played.cue == sending.cue
-        and played.is_heard() == (@confirmed == sending.start + sending.clip.size))
+  // No confirmed sample is left out of the list.
+  claim account_for(result, (old self).reported(), max((old self).reported(), @confirmed))
+  claim @reported() == @sent
+  claim every at, played in result {
+    match (old @unconfirmed).get(at) {
+      some(span) => span.is_reported_as(played, @confirmed)
+      none => at == old @unconfirmed.size
+        and old @sending is some(sending)
+        and sending.span_until(@sent).is_reported_as(played, @confirmed)
+    }
   }
 
   @stop()
   confirmed = @confirmed
-  begun = @unconfirmed.filter(span => span.start < confirmed)
+  count = @unconfirmed.find_where(span => span.start >= confirmed) else @unconfirmed.size
+  begun = @unconfirmed[..count].map(span => span.played(confirmed))
   @unconfirmed.clear()
-  begun.map(span => span.played(confirmed))
+  begun
 }
 
 fn Span.played(self, confirmed: Size) -> Played {
@@ -165,5 +208,8 @@ fn Span.played(self, confirmed: Size) -> Played {
 }
 
 spec fn Span.is_reported_as(self, played: Played, confirmed: Int) -> Bool {
-  played.cue == @cue and played.is_heard() == (@end - @start == @length and @end <= confirmed)
+  played.cue == @cue
+    and played.length == @length
+    and played.confirmed == min(confirmed, @end) - @start
+    and played.is_heard() == (@end - @start == @length and @end <= confirmed)
 }
