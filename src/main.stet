@@ -6,15 +6,18 @@ import sockets
 import terminal
 import ./cue_log
 import ./exercise
+import ./playback { Playback }
 import ./player { Player }
 import ./runner { Runner }
 import ./session { Session }
 import ./voice { Voice }
 
-// There's no way around the functions whose claims say how keys, clips and sound are handled.
+// There's no way around the functions whose claims cover the keys, clips, sound and list.
 claim never uses Stdin except [Runner.handle_next_events]
 claim never uses Session.add_clip except [Runner.collect_clips]
 claim never uses player.try_write except [Player.feed]
+claim never uses Playback.take_played except [Runner.save_played]
+claim never uses Playback.take_remaining except [Runner.save_remaining]
 
 // After a signal, this is long enough for the player to finish the largest allowance, and for the
 // list to be saved.

@@ -250,6 +250,84 @@ test "on a terminal, keys work without Enter, and a hush stops the sound" with s
   })
 }
 
+type Key = r | s | m | y | n | k | h
+
+// These fall within the allowance, within a cue, while the voice works, and after all of those.
+table Gap | time: Duration {
+  brief   | 25ms
+  short   | 205ms
+  long    | 2105ms
+  longest | 3005ms
+}
+
+type Presses = List<(Gap, Key)> where it.size <= 5
+
+test "whatever is pressed, the list has just what was played, in order" (
+  presses: Presses,
+  last_gap: Gap,
+  is_signaled: Bool,
+) with scenarios {
+  set_time_limit(120s)
+  with_tool(() => {
+    app = start_command("{arguments()} --guesses 2")
+    pause(2s)
+    for (gap, key) in presses {
+      pause(gap.time)
+      if app.exit_code() is none { app.type_text(key.name) }
+    }
+
+    pause(last_gap.time)
+    if app.exit_code() is none {
+      if is_signaled { app.signal(:term) } else { app.type_text("q") }
+    }
+
+    expect app.wait_for_exit(1s) is not none and app.stderr() == ""
+    expect listed_runs() == Speaker.runs() and Speaker.unplayed() == 0
+    expect Speaker.most_unplayed() <= 50
+  })
+}
+
+// The list in the form of `Speaker.runs`, which can't tell a cue from its repeat.
+fn listed_runs() -> List<(Text, Int)> {
+  var runs = List<(Text, Int)>()
+  for row in saved() {
+    [_, _, text, speed, result, played, length] =
+      row.split(',').list() else panic("a row has 7 cells")
+    expect (result == "heard") == (played == length)
+
+    prompt = "{text} {speed}"
+    count = played.to_int() else panic("it's a number")
+    if edit runs.last() is some(run) and run.0 == prompt {
+      run.1 += count
+    } else {
+      runs.push((prompt, count))
+    }
+  }
+
+  runs
+}
+
+test "rows that pile up behind a disk that hangs are saved in order, even after a signal"
+    with scenarios {
+  with_tool(() => {
+    app = start_command(arguments())
+    pause(1s)
+    scenarios.main_host().set_disk_fault(:stalled("cues.csv"))
+    pause(4s)
+    press(app, "m", 5s)
+    press(app, "y", 5s)
+    app.signal(:term)
+    pause(10s)
+    scenarios.main_host().set_disk_fault(:ok)
+    expect app.wait_for_exit(1s) == 128 + 15
+    expect saved() == [
+      "coffee,1,k,100,heard,500,500",
+      "coffee,2,cof,100,heard,500,500",
+      "tea,1,t,100,heard,500,500",
+    ]
+  })
+}
+
 test "whatever fails, the list never says more than was played" with scenarios {
   set_time_limit(120s)
   with_tool(() => {

@@ -3,7 +3,7 @@ import error
 import tasks
 import ./cue_log
 import ./keyboard { Action, Keyboard }
-import ./playback { ImpossibleCount, Played }
+import ./playback { ImpossibleCount, Playback, Played }
 import ./player { Player }
 import ./screen
 import ./session { Session }
@@ -30,6 +30,9 @@ pub fn Runner.new(
 // Runs the session until it's over, or the task is canceled. However it ends, `save` has by then
 // been given a row for each cue that was played.
 pub fn Runner.run(edit self, save: fn(Text)) {
+  claim Runner.save_remaining called
+  claim before Playback.confirm(_, _) { Runner.save_remaining never called }
+
   @play_session(save) catch e {
     @save_remaining(save)
     fail e
@@ -59,8 +62,7 @@ fn Runner.follow_learner(edit self, save: fn(Text)) {
     @player.feed(edit @session.playback)
     @voice.work_on(@session.voice_work(@voice.running(), @jobs))
     @handle_next_events()
-    played = @session.playback.take_played()
-    @save_rows(played, save)
+    @save_played(save)
   }
 }
 
@@ -70,13 +72,32 @@ fn Runner.finish(edit self) {
   @player.finish(edit @session.playback)
 }
 
+fn Runner.save_played(edit self, save: fn(Text)) {
+  claim after Playback.take_played(_) returned cues { Runner.save_rows(_, cues) called }
+  claim Runner.save_rows.calls.size == 1
+
+  played = @session.playback.take_played()
+  @save_rows(played, save)
+}
+
 fn Runner.save_remaining(edit self, save: fn(Text)) {
+  claim after Playback.take_remaining(_) returned cues { Runner.save_rows(_, cues) called }
+  claim Runner.save_rows.calls.size == 1
+
   remaining = @session.playback.take_remaining()
   @save_rows(remaining, save)
 }
 
 fn Runner.save_rows(self, cues: [Played], save: fn(Text)) {
-  for played in cues { save(cue_log.row(played, @session.exercise, Clock.now())) }
+  // Each cue gets one row, in order.
+  claim cue_log.row.calls.size == cues.size
+  claim before cue_log.row(played, _, _) { cues.get(cue_log.row.calls.size) == played }
+
+  for at, played in cues {
+    invariant cue_log.row.calls.size == at
+
+    save(cue_log.row(played, @session.exercise, Clock.now()))
+  }
 }
 
 // When the input ends, the last cue that it asked for is still played.
