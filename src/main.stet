@@ -15,7 +15,12 @@ import ./voice { Voice }
 // There's no way around the functions whose claims cover the keys, clips, sound and list.
 claim never uses Stdin except [Runner.handle_next_events]
 claim never uses Session.add_clip except [Runner.collect_clips]
-claim never uses player.try_write except [Player.feed]
+claim never uses Playback.new except [Session.new]
+claim never uses Playback.start except [Session.new, Session.choose, Session.add_clip]
+claim never uses player.try_send_piece except [Player.feed]
+claim never uses Net.write except [player.try_send_piece, Voice.wait]
+claim never uses Playback.advance except [player.try_send_piece]
+claim never uses Playback.confirm except [player.confirm_line]
 claim never uses Playback.take_played except [Runner.save_played]
 claim never uses Playback.take_remaining except [Runner.save_remaining]
 

@@ -5,7 +5,7 @@ import net
 import streams
 import system
 import tasks
-import ./playback { Playback, Sample }
+import ./playback { Playback, Sample, is_raw_sound }
 
 // How long the player may owe a confirmation, beyond the time that its sound takes to play.
 const patience = 5s
@@ -69,23 +69,38 @@ pub fn Player.start(options: Options) -> Player {
 pub fn Player.feed(edit self, edit playback: Playback) {
   @is_blocked = false
   while not playback.next_piece().is_empty() {
-    @is_blocked = not try_write(@input, playback.next_piece())
+    @is_blocked = not try_send_piece(@input, edit playback)
     if @is_blocked { return }
-    playback.advance()
     if @deadline is none { @deadline = Clock.monotonic() + @time_limit }
   }
 }
 
 // This never waits or queues, since bytes that were left to write would go out after a skip.
-fn try_write(pipe: net.ConnId, piece: [Sample]) -> Bool {
-  var bytes = List<u8>()
-  for sample in piece { bytes.put_le16(sample) }
+fn try_send_piece(pipe: net.ConnId, edit playback: Playback) -> Bool {
+  // The pipe is offered just the next piece, and what it takes is what's counted as sent.
+  claim Net.write_some.calls.size == 1
+  claim before Net.write_some(_, bytes) { is_raw_sound(bytes, (old playback).next_piece()) }
+  claim every Net.write_some(_, _) returned answer {
+    2 * (playback.sent - old playback.sent) == if answer is :sent(count) { count } else { 0 }
+  }
+
+  bytes = encode(playback.next_piece())
   match Net.write_some(pipe, bytes) {
-    :sent(count) if count == bytes.size => true
+    :sent(count) if count == bytes.size => playback.advance()
     // `listen` reports a player that has gone, once it has read the last confirmations.
-    :sent(0) | :closed => false
+    :sent(0) | :closed => return false
     :sent(_) | :secured => panic("a pipe takes a piece whole or not at all")
   }
+
+  true
+}
+
+fn encode(samples: [Sample]) -> List<u8> {
+  claim is_raw_sound(result, samples)
+
+  var bytes = List<u8>()
+  for sample in samples { bytes.put_le16(sample) }
+  bytes
 }
 
 // Waits until the player needs attention, and returns any bytes that it printed, for `listen`.
@@ -108,7 +123,7 @@ pub fn Player.listen(edit self, take bytes: List<u8>, edit playback: Playback) {
 
   before = playback.confirmed
   while @lines.next_from_buffer(edit bytes, false) catch _ { fail Fault.not_a_count } {
-    playback.confirm(@lines.line().trim().to_int() else fail Fault.not_a_count)
+    confirm_line(@lines.line(), edit playback)
   }
 
   if playback.unplayed() == 0 {
@@ -120,6 +135,17 @@ pub fn Player.listen(edit self, take bytes: List<u8>, edit playback: Playback) {
 
   if has_ended { fail Fault.ended }
   if @deadline is some(deadline) and now >= deadline { fail Fault.stalled }
+}
+
+fn confirm_line(line: [u8], edit playback: Playback) {
+  // Nothing is confirmed but the number that the player printed.
+  claim if succeeds {
+    line.trim().to_int() == playback.confirmed
+  } else {
+    playback.confirmed == old playback.confirmed
+  }
+
+  playback.confirm(line.trim().to_int() else fail Fault.not_a_count)
 }
 
 // Ends the player's input, and waits for it to confirm what it already has.
