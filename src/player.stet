@@ -87,7 +87,8 @@ fn try_send_piece(pipe: net.ConnId, edit playback: Playback) -> Bool {
   bytes = encode(playback.next_piece())
   match Net.write_some(pipe, bytes) {
     :sent(count) if count == bytes.size => playback.advance()
-    // `listen` reports a player that has gone, once it has read the last confirmations.
+    // A player that has stopped reading is reported once its last confirmations have been read.
+    :closed if playback.unplayed() == 0 => fail Fault.ended
     :sent(0) | :closed => return false
     :sent(_) | :secured => panic("a pipe takes a piece whole or not at all")
   }

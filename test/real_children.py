@@ -198,6 +198,14 @@ class RealChildren(unittest.TestCase):
         self.assertEqual(read("errors"), "prompts: can't read the keyboard\n")
         self.assertEqual(saved(), [("a", "heard", 10000)])
 
+    def test_a_player_that_closes_its_input_and_lives_on(self):
+        Path("player").write_text("#!/bin/sh\nhead -c 3200 > /dev/null\nexec <&-\n"
+                                  "echo 1600\nsleep 60\n")
+        self.start()
+        self.assertEqual(self.app.wait(30), 1)
+        self.assertEqual(read("errors"), "prompts: the player ended early\n")
+        self.assertEqual(saved(), [("a", "cut short", 1600)])
+
     def test_missing_programs(self):
         for role in ["voice", "player"]:
             self.start(**{role: "./missing"})
