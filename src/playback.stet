@@ -90,6 +90,9 @@ pub spec fn Playback.unsent(self) -> [Sample] {
   sending.clip[@sent - sending.start..]
 }
 
+// The cue that those samples will be listed as.
+pub spec fn Playback.current_cue(self) -> Position? { @sending?.cue }
+
 pub fn Playback.new(allowance: Size) -> Playback { Playback { allowance } }
 
 // This counts all that's in the pipe, the player and the sound card.

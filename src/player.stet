@@ -67,6 +67,9 @@ pub fn Player.start(options: Options) -> Player {
 
 // Sends as many pieces as the allowance has room for.
 pub fn Player.feed(edit self, edit playback: Playback) {
+  claim if succeeds { @is_blocked or playback.next_piece().is_empty() }
+  claim if playback.is_sending() { playback.current_cue() == (old playback).current_cue() }
+
   @is_blocked = false
   while not playback.next_piece().is_empty() {
     @is_blocked = not try_send_piece(@input, edit playback)
@@ -118,6 +121,8 @@ pub fn Player.wait(self) -> List<u8> {
 
 // Passes the player's confirmations on, and fails if it has ended or stalled.
 pub fn Player.listen(edit self, take bytes: List<u8>, edit playback: Playback) {
+  claim playback.current_cue() == (old playback).current_cue()
+
   // Look once more before blaming the player, since this program may have been suspended.
   now = Clock.monotonic()
   has_ended = Net.read_some(@output, edit bytes, 4096) is not :ok(_)

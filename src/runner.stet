@@ -17,6 +17,8 @@ pub type Runner {
   keyboard: Keyboard = Keyboard.new(),
   has_input: Bool = true,
 }
+  // This is here and not on Session, whose playback the runner lends to the player.
+  claim @session.sends_only_latest()
 
 pub fn Runner.new(
   take session: Session,
@@ -24,6 +26,8 @@ pub fn Runner.new(
   take player: Player,
   jobs: Size,
 ) -> Runner {
+  proved require session.sends_only_latest()
+
   Runner { session, voice, player, jobs }
 }
 
@@ -56,6 +60,16 @@ fn Runner.play_session(edit self, save: fn(Text)) {
 }
 
 fn Runner.follow_learner(edit self, save: fn(Text)) {
+  // Before each wait, the player has been fed, and the voice has been given the session's work.
+  claim before Runner.handle_next_events(_) {
+    Player.feed.calls.size > Runner.handle_next_events.calls.size
+      and Voice.work_on.calls.size > Runner.handle_next_events.calls.size
+  }
+
+  claim before Voice.work_on(_, prompts) {
+    last Session.voice_work returned work and prompts == work
+  }
+
   screen.show_help()
   screen.show_cue(@session)
   while not @is_done() {

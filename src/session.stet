@@ -32,6 +32,12 @@ spec fn Session.has_switched_to(self, prompt: Prompt) -> Bool {
   }
 }
 
+// Whether the cue that's being sent, if any, is the one that the learner asked for last.
+pub spec fn Session.sends_only_latest(self) -> Bool {
+  cue = @playback.current_cue() else return true
+  cue == @position and @awaited is none and not @is_over
+}
+
 // Begins by asking for the first cue. `allowance` is in samples.
 pub fn Session.new(take exercise: Exercise, allowance: Size, max_guesses: Size) -> Session {
   claim result.playback.allowance == allowance
