@@ -69,6 +69,6 @@ pub fn Library.assign(
   assigned
 }
 
-spec fn Library.is_untried(self, prompt: Prompt) -> Bool {
+pub spec fn Library.is_untried(self, prompt: Prompt) -> Bool {
   not @clips.has(prompt) and not @failed.has(prompt)
 }

@@ -106,6 +106,9 @@ pub fn Session.is_busy(self) -> Bool { @awaited is not none or @playback.is_send
 pub fn Session.voice_work(self, running: [Prompt], jobs: Size) -> List<Prompt> {
   // No guess is worked on while the learner waits.
   claim if @awaited is some(prompt) { result == [prompt] }
+  claim if @awaited is none and result.size < jobs {
+    every guess in @guesses { result.has(guess) or not @library.is_untried(guess) }
+  }
 
   @library.assign(@awaited, @guesses, running, jobs)
 }
@@ -116,9 +119,14 @@ pub fn Session.add_clip(edit self, prompt: Prompt, take clip: Clip) {
 
   // A clip is played if it's awaited. A guess, or a cue that was skipped meanwhile, makes no sound.
   claim if old @awaited == prompt {
-    @playback.unsent() == old clip
+    @playback.unsent() == old clip and @awaited is none
   } else {
-    identical(@playback, old @playback)
+    identical(@playback, old @playback) and @awaited == old @awaited
+  }
+
+  // Making room never costs a guess its clip, or the voice could be run in a loop.
+  claim every guess in @guesses {
+    @library.clips.has(guess) or not (old @library).clips.has(guess)
   }
 
   if @awaited == prompt {
@@ -131,6 +139,11 @@ pub fn Session.add_clip(edit self, prompt: Prompt, take clip: Clip) {
 
 // Returns true if the learner was waiting for this prompt.
 pub fn Session.add_failure(edit self, prompt: Prompt) -> Bool {
+  // A guess that fails doesn't cancel the learner's request, and no failure makes a sound.
+  claim result == (old @awaited == prompt)
+  claim if result { @awaited is none } else { @awaited == old @awaited }
+  claim identical(@playback, old @playback)
+
   @library.add_failure(prompt)
   if @awaited != prompt { return false }
   @awaited = none
