@@ -131,6 +131,42 @@ test "a voice that always fails is reported for each request, and isn't run in a
   })
 }
 
+test "the screen never gives away a cue's text or a step's name" with scenarios {
+  with_tool(() => {
+    expect run_command("{arguments()} --timeout 1s", input: "msy").stdout.lines() == [
+      "r repeat, s slower, m more help, y said it, n not yet, k skip, h hush, q quit",
+      "",
+      "What do you drink?",
+      "Cue 1 of 3 (one moment)",
+      "",
+      "What do you drink?",
+      "Cue 2 of 3 (one moment)",
+      "",
+      "What do you drink?",
+      "Cue 2 of 3, slow (one moment)",
+      "",
+      "Cue 1 of 2 (one moment)",
+      "The voice failed: it took too long. Press r to try again.",
+    ]
+  })
+}
+
+test "a voice that runs past --timeout isn't played" with scenarios {
+  with_tool(() => {
+    expect run_command("{arguments()} --timeout 1900ms").stdout.contains("it took too long")
+    expect Speaker.runs() == [] and saved() == []
+  })
+}
+
+test "as many guesses run at once as --jobs says" with scenarios {
+  jobs = each(1, 3)
+  with_tool(() => {
+    _ = start_command("{arguments()} --jobs {jobs}")
+    pause(3s)
+    expect Exec.calls.count(words => words[0] == "say") == 1 + jobs
+  })
+}
+
 test "a mistake in the exercise or the command line is reported" with scenarios {
   with_tool(() => {
     expect run_command(arguments(file: "broken")) == CommandResult {
@@ -190,6 +226,25 @@ test "a cue that has been played outlasts a power cut" with scenarios {
   })
 }
 
+test "a cue is saved without waiting for the next one to be made" with scenarios {
+  with_tool(() => {
+    app = start_command(arguments())
+    pause(2.2s)
+    press(app, "k", 500ms)
+    expect saved() == ["coffee,1,k,100,cut short,{Speaker.played()},500"]
+  })
+}
+
+test "a list that stays locked for 10 s ends the session" with scenarios {
+  with_tool(() => {
+    app = start_command(arguments(player: "lock-and-play"))
+
+    // The first cue ends after 2.5 s.
+    expect app.wait_for_exit(12s) is none
+    expect app.wait_for_exit(1s) == 1 and app.stderr().contains("cues.csv")
+  })
+}
+
 test "a session doesn't begin or go on if its list can't be saved" with scenarios {
   with_tool(() => {
     app = start_command(arguments())
@@ -229,7 +284,7 @@ test "a signal stops the cue, and what was played of it is saved" with scenarios
   with_tool(() => {
     app = start_command(arguments(), has_terminal: each(false, true))
     pause(2.2s)
-    signal: unix.SignalKind = each(:int, :term, :hup)
+    signal: unix.SignalKind = each(:int, :term, :hup, :quit)
     app.signal(signal)
     expect app.wait_for_exit(1s) == 128 + signal.number
     expect Speaker.played() < 300 and Speaker.unplayed() == 0

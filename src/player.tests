@@ -43,6 +43,15 @@ test "a player that makes no progress gets only the allowance, and is given up o
   expect Exec.stdin_of(0) == "abcd" and Clock.monotonic() - began == 6s
 }
 
+test "each sample that's confirmed gives the player more time" {
+  var playback = playing()
+  play(
+    [:sleep(5s), :stdout("1\n"), :sleep(5s), :stdout("2\n"), :sleep(5s), :stdout("3\n")],
+    edit playback,
+  )
+  expect playback.confirmed == 3
+}
+
 test "a player with nothing to play may stay quiet" {
   var player = start([:read_until("d"), :stdout("2\n"), :read_to_end]), playback = playing()
   player.feed(edit playback)

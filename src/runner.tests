@@ -21,3 +21,11 @@ test "a key that's read along with a quit asks for no cue" {
   expect runner.session.is_over and not runner.session.is_busy()
   expect runner.session.position == Position {}
 }
+
+test "the voice is stopped when the session ends" {
+  Exec.register("say", Script { steps: [:sleep(1h)] })
+  var runner = new_runner()
+  runner.voice.work_on(runner.session.voice_work([], 2))
+  runner.finish()
+  expect runner.voice.running() == [] and Exec.signals.has(:kill)
+}

@@ -10,6 +10,11 @@ pub fn run(program: Str) -> u8 {
       "say-long" => say(1500)
       "play" => play(until: none)
       "play-briefly" => play(until: 700)
+      "lock-and-play" => {
+        _ = tasks.sleep(1s)
+        _lock = io.lock("cues.csv")
+        play(until: none)
+      }
       else => return 1
     }
   } catch _ {
