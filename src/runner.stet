@@ -107,11 +107,7 @@ fn Runner.save_rows(self, cues: [Played], save: fn(Text)) {
   claim cue_log.row.calls.size == cues.size
   claim before cue_log.row(played, _, _) { cues.get(cue_log.row.calls.size) == played }
 
-  for at, played in cues {
-    invariant cue_log.row.calls.size == at
-
-    save(cue_log.row(played, @session.exercise, Clock.now()))
-  }
+  for played in cues { save(cue_log.row(played, @session.exercise, Clock.now())) }
 }
 
 // When the input ends, the last cue that it asked for is still played.
@@ -168,11 +164,7 @@ fn Runner.follow_keys(edit self, typed: [u8]) {
     last Keyboard.read returned actions and actions.get(Runner.act.calls.size) == action
   }
 
-  for at, action in @keyboard.read(typed) {
-    invariant Runner.act.calls.size == at
-
-    @act(action)
-  }
+  for action in @keyboard.read(typed) { @act(action) }
 }
 
 fn Runner.act(edit self, action: Action) {
