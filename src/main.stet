@@ -14,6 +14,7 @@ import ./voice { Voice }
 
 // There's no way around the functions whose claims cover the keys, clips, sound and list.
 claim never uses Stdin except [Runner.handle_next_events]
+claim never uses Session.choose except [Runner.act]
 claim never uses Session.add_clip except [Runner.collect_clips]
 claim never uses Playback.new except [Session.new]
 claim never uses Playback.start except [Session.new, Session.choose, Session.add_clip]
