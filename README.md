@@ -56,17 +56,35 @@ confirmed its last sample, and `cut short` if it confirmed only some.
     2027-01-07T20:46:35.674321Z,coffee,1,kuh,100,heard,9921,9921
 
 ## What's proved, and what's tested
-These are proved of the code that decides, in src/playback.stet, src/library.stet and
-src/session.stet:
-- After a skip, any other choice or a hush, none of the old cue is left to send.
-- The samples counted as sent are never more than the allowance ahead of those confirmed, and a piece
-  is offered whenever there's room for some of the cue.
-- While the learner waits for a cue, it's the only work that the voice is assigned. A guess that
-  finishes makes no sound.
-- A cue is only called heard if all of it was sent and the player's count has reached its last sample.
+The numbers are those of the rules in NOTES.md.
 
-The rest is only tested: that the real pipes and children follow those decisions, turning the
-allowance into samples, that each prompt gets the right sound, that the list is complete and saved,
-reading the exercise and the keys, the guesses, and signals. The tests run the whole program on a
-simulated machine with faults, and test/real_children.py runs it on a real one. Nothing can check
-that a player's count is truthful, beyond refusing one that goes backward or past what was sent.
+1. **Skipping.** *Proved:* each key that has been read is acted on, in order, before any more sound
+   is sent. After a choice, a hush or a quit, none of the old cue is left to send. A key that comes
+   after the end does nothing. *Only tested:* which key means what, that a waiting key is read along
+   with a confirmation, and that a signal stops the cue.
+2. **The allowance.** *Proved:* it's rounded down to whole samples, and what has gone into the
+   player's pipe is never further than that ahead of what it has confirmed. On each turn, the player
+   is fed until the allowance or its pipe is full or the cue ends. *Checked at run time:* that
+   the pipe takes each piece whole or not at all. The program panics if it doesn't.
+3. **Priority.** *Proved:* while the learner waits for a cue, it's the voice's only job, and each
+   other child is told to stop before one is started. A guess that finishes or fails doesn't cancel
+   the request. *Only tested:* that those children really die, and how soon the cue starts.
+4. **Heard.** *Proved:* a cue is only called heard if all of it was sent and the player's count has
+   reached its last sample. A count that goes backward or past what was sent is refused. *Only
+   tested:* splitting the player's output into lines. Nothing can check that its count is truthful.
+5. **The right sound.** *Proved:* a clip is all that one child wrote before it exited with 0, and is
+   kept under the prompt that the child was started for, and no other. A request plays the clip of
+   its own text and speed, from the start, and only the latest request is ever sent. *Only tested:*
+   that the speed and the text reach the child, and that each clip it finishes is collected.
+6. **The list.** *Proved:* each cue that has a confirmed sample is reported once, in order, with its
+   own count, and one row is made for it, whether the session ends or fails. *Only tested:* waiting
+   for the player's last confirmations, what a row says, and that the rows reach the file in order.
+
+It's also proved that no branch or choice leads outside the exercise, that each choice is added to
+the habits before the guesses are made again, and that no job is left idle while a guess is untried,
+unless the learner is waiting. How the habits rank the guesses, which branch an answer takes, the
+rest of reading an exercise, the screen, the time limits and the exit codes are only tested.
+
+The proofs don't rule out a panic or a hang, and they trust the system and Stet's library to say
+truly what a pipe took and which child wrote what. The tests run the whole program on a simulated
+machine, with faults and with generated key presses, and test/real_children.py runs it on a real one.
