@@ -232,5 +232,14 @@ class RealChildren(unittest.TestCase):
         self.assertEqual(self.app.wait(60), 0)
         self.assertEqual(saved(), [("a", "heard", samples)])
 
+    def test_a_skip_needs_no_enter_when_the_screen_is_a_file(self):
+        keyboard, terminal = pty.openpty()
+        self.start(keys=terminal)
+        self.expect_received("aa" * 1600)
+        os.write(keyboard, b"k")
+        time.sleep(0.5)
+        self.confirm(1000)
+        self.expect_received("aa" * 1600 + "cc" * 1000)
+
 
 unittest.main()
