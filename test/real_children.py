@@ -2,6 +2,7 @@
 """Runs the built program, $PROGRAM, with real pipes, signals and a terminal."""
 import csv
 import fcntl
+import itertools
 import os
 import pty
 import signal
@@ -74,15 +75,15 @@ class RealChildren(unittest.TestCase):
         self.confirmations = open("confirmations", "r+b", buffering=0)
         self.addCleanup(self.confirmations.close)
 
-    def start(self, options="--rate 8000", voice="./voice", player="./player", terminal=None,
-              keys=subprocess.PIPE):
+    def start(self, options="--rate 8000", voice="./voice", player="./player",
+              keys=subprocess.PIPE, screen=None, errors=None):
         arguments = f"exercise --voice {voice} --player {player} --log cues.csv {options}"
-        with open("screen", "w") as screen, open("errors", "w") as errors:
+        with open("screen", "w") as screen_file, open("errors", "w") as errors_file:
             self.app = subprocess.Popen(
                 [os.environ["PROGRAM"], *arguments.split()],
-                stdin=terminal or keys,
-                stdout=terminal or screen,
-                stderr=errors,
+                stdin=keys,
+                stdout=screen or screen_file,
+                stderr=errors or errors_file,
                 bufsize=0,
             )
         self.addCleanup(self.app.__exit__, None, None, None)
@@ -175,16 +176,18 @@ class RealChildren(unittest.TestCase):
             self.assertEqual(saved(), [])
         wait_until(lambda: saved() == [("a", "heard", 10000)])
 
-    def test_a_terminal_needs_no_enter_and_is_restored(self):
+    def test_a_terminal_needs_no_enter_and_is_restored_wherever_the_output_goes(self):
         keyboard, terminal = pty.openpty()
         modes = termios.tcgetattr(terminal)
-        self.start(player="./fast", terminal=terminal)
-        wait_until(saved)
-        os.write(keyboard, b"m")
-        wait_until(lambda: len(saved()) == 2)
-        os.write(keyboard, b"\x03")
-        self.assertEqual(self.app.wait(30), 0)
-        self.assertEqual(termios.tcgetattr(terminal), modes)
+        for screen, errors in itertools.product([terminal, subprocess.PIPE, None], repeat=2):
+            Path("cues.csv").unlink(missing_ok=True)
+            self.start(player="./fast", keys=terminal, screen=screen, errors=errors)
+            wait_until(saved)
+            os.write(keyboard, b"m")
+            wait_until(lambda: len(saved()) == 2)
+            os.write(keyboard, b"\x03")
+            self.assertEqual(self.app.wait(30), 0)
+            self.assertEqual(termios.tcgetattr(terminal), modes)
 
     def test_a_keyboard_that_fails_loses_no_cue(self):
         # Reading this end of a terminal fails once the other end is closed.
