@@ -4,6 +4,7 @@ import error
 import io
 import sockets
 import terminal
+import unix
 import ./cue_log
 import ./exercise
 import ./playback { Playback }
@@ -56,6 +57,16 @@ type Rate = Int where 1000 <= it <= 768_000
 type Jobs = Int where 1 <= it <= 256
 type Timeout = Duration where it > 0s
 
+unique type SingleKeys { earlier: unix.InputMode } cleanup Terminal.set_input_mode(earlier)
+
+// Stops a terminal from holding keys back for Enter, until the result is dropped.
+// `terminal.in_place` does that, but only if the output goes to the terminal too.
+fn read_single_keys() -> SingleKeys? {
+  if Terminal.is_terminal(:output) or not Terminal.is_terminal(:input) { return none }
+  :done(earlier) = Terminal.set_input_mode(:raw) else fail error.other("can't read the keyboard")
+  SingleKeys { earlier }
+}
+
 fn practice(options: Options) {
   // The session's allowance is the most samples that play in no longer than was asked for, at the
   // rate that the player and the voice are given.
@@ -72,6 +83,7 @@ fn practice(options: Options) {
     fail error.other("--log names the exercise")
   }
 
+  _single_keys = read_single_keys()
   allowance_samples = allowance.micros() * rate / 1_000_000
   var runner = Runner.new(
     Session.new(steps, allowance_samples, options.guesses),

@@ -17,7 +17,8 @@ pub fn show_cue(session: Session) {
 
 pub fn show_failure(reason: LogLine) { print("The voice failed: {reason}. Press r to try again.") }
 
-// A terminal that's reading single keys needs CR LF.
+// A terminal that's reading single keys needs CR LF, even if the lines reach it by way of tee.
 fn print(line: Str) {
-  Console.print(if Terminal.is_terminal(:output) { "{line}\r" } else { line })
+  has_terminal = Terminal.is_terminal(:input) or Terminal.is_terminal(:output)
+  Console.print(if has_terminal { "{line}\r" } else { line })
 }

@@ -6,6 +6,7 @@ import itertools
 import os
 import pty
 import signal
+import socket
 import subprocess
 import tempfile
 import termios
@@ -189,12 +190,24 @@ class RealChildren(unittest.TestCase):
             self.assertEqual(self.app.wait(30), 0)
             self.assertEqual(termios.tcgetattr(terminal), modes)
 
-    def test_a_keyboard_that_fails_loses_no_cue(self):
-        # Reading this end of a terminal fails once the other end is closed.
+    def test_a_terminal_that_is_closed_loses_no_cue(self):
         keys, other_end = pty.openpty()
         self.start("--rate 8000 --allowance 2s", keys=keys)
         self.expect_received("aa" * 10000)
         os.close(other_end)
+        time.sleep(0.5)
+        self.confirm(10000)
+        self.assertEqual(self.app.wait(30), -signal.SIGHUP)
+        self.assertEqual(saved(), [("a", "heard", 10000)])
+
+    def test_a_keyboard_that_fails_loses_no_cue(self):
+        # Reading a socket fails once the other end is closed with something unread.
+        keys, other_end = socket.socketpair()
+        self.addCleanup(keys.close)
+        keys.send(b"unread")
+        self.start("--rate 8000 --allowance 2s", keys=keys)
+        self.expect_received("aa" * 10000)
+        other_end.close()
         time.sleep(0.5)
         self.confirm(10000)
         self.assertEqual(self.app.wait(30), 1)
