@@ -257,5 +257,14 @@ class RealChildren(unittest.TestCase):
         self.confirm(1000)
         self.expect_received("aa" * 1600 + "cc" * 1000)
 
+    def test_a_failed_guess_does_not_show_the_answer(self):
+        Path("b.sh").write_text('echo "cannot say $text" >&2; echo $$ > b.pid; exit 1')
+        keyboard, terminal = pty.openpty()
+        self.start(player="./fast", keys=terminal, screen=terminal, errors=terminal)
+        wait_until(lambda: read("b.pid"))
+        os.write(keyboard, b"q")
+        self.assertEqual(self.app.wait(30), 0)
+        self.assertNotIn(b"cannot say", os.read(keyboard, 4096))
+
 
 unittest.main()
