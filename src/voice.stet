@@ -86,6 +86,12 @@ fn Voice.start(edit self, prompt: Prompt) {
     number == old @next_number and text == "{prompt.text}\n"
   }
 
+  // Nothing that the child writes goes to the terminal, where it could give the word away.
+  claim before exec.start(_, given) {
+    given.output is :pipe
+      and (given.error is :discard or last Terminal.is_terminal(:error) returned false)
+  }
+
   options = exec.Start {
     input: :pipe,
     output: :pipe,
