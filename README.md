@@ -43,7 +43,8 @@ does. A line that begins with `#` is a comment.
 Sound is raw, with no header: mono, signed 16-bit and little-endian, at `--rate` samples a second.
 
 - **The voice** is run as `VOICE RATE SPEED` for each cue, where SPEED is a percentage. It reads a
-  line of text, writes samples and exits with 0.
+  line of text, writes samples and exits with 0. Its own messages could give the word away, so they
+  aren't shown on a terminal. To read them, add `2> errors.txt`.
 - **The player** is run once, as `PLAYER RATE`. It plays the samples that it reads without waiting
   for more. Every 10 ms or so of sound, and when it runs out, it prints a line with the number of
   samples that it has played since it started. It exits when it has played all of its input.

@@ -95,7 +95,7 @@ fn Voice.start(edit self, prompt: Prompt) {
   options = exec.Start {
     input: :pipe,
     output: :pipe,
-    error: :inherit,
+    error: if Terminal.is_terminal(:error) { :discard } else { :inherit },
     group: :tree(0s),  // It's usually a script, and stopping it has to stop the synthesizer too.
     input_permit: exec.any_input(),
   }

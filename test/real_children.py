@@ -266,5 +266,10 @@ class RealChildren(unittest.TestCase):
         self.assertEqual(self.app.wait(30), 0)
         self.assertNotIn(b"cannot say", os.read(keyboard, 4096))
 
+    def test_the_messages_of_a_voice_can_go_to_a_file(self):
+        Path("a.sh").write_text('echo "cannot say $text" >&2; exit 1')
+        self.start("--guesses 0")
+        wait_until(lambda: read("errors") == "cannot say a\n")
+
 
 unittest.main()
