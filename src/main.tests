@@ -395,3 +395,14 @@ test "whatever fails, the list never says more than was played" with scenarios {
     if Speaker.played() < 500 { expect not (read_file("cues.csv") else "").contains("heard") }
   })
 }
+
+test "a cue that was hushed before it was ready repeats at once" with scenarios {
+  with_tool(() => {
+    app = start_command(arguments())
+    pause(1s)
+    press(app, "h", 1m)
+    expect Speaker.runs() == []
+    press(app, "r", 30ms)
+    expect Speaker.runs().map(run => run.0) == ["k 100"]
+  })
+}
