@@ -142,3 +142,27 @@ test "all that's played is the cue that was asked for last, from its start" (eve
     }
   }
 }
+
+test "once the voice has nothing left to do, no choice has to wait" (
+  events: List<Event>,
+  last_choice: Choice,
+) {
+  var session = Session.new(parse(hub), allowance: 2, max_guesses: 99)
+  for event in events {
+    match event {
+      :choose(choice) => session.choose(choice)
+      :hush => session.hush()
+      :make(job) => if session.voice_work([], 3).get(job) is some(made) {
+        session.add_clip(made, [1])
+      }
+      :play => _ = session.play_piece()
+      :fail_job(_) => {}  // A prompt that failed is only tried again when it's asked for.
+    }
+
+    if session.is_over { return }
+  }
+
+  while session.voice_work([], 1) is [next] { session.add_clip(next, [1]) }
+  session.choose(last_choice)
+  expect session.awaited is none
+}
