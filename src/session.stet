@@ -110,8 +110,11 @@ pub fn Session.voice_work(self, running: [Prompt], jobs: Size) -> List<Prompt> {
     every guess in @guesses { result.has(guess) or not @library.is_untried(guess) }
   }
 
-  @library.assign(@awaited, @guesses, running, jobs)
+  @library.assign(@awaited, @wanted(), running, jobs)
 }
+
+// The prompts to have ready. The current one is needed for a repeat, even if it was hushed.
+fn Session.wanted(self) -> List<Prompt> { [@position.prompt(@exercise)] + @guesses }
 
 pub fn Session.add_clip(edit self, prompt: Prompt, take clip: Clip) {
   // A clip is kept under the prompt that it was made for, and under no other.
@@ -134,7 +137,7 @@ pub fn Session.add_clip(edit self, prompt: Prompt, take clip: Clip) {
     @playback.start(@position, clip)
   }
 
-  @library.add(prompt, clip, @guesses + [@position.prompt(@exercise)])
+  @library.add(prompt, clip, @wanted())
 }
 
 // Returns true if the learner was waiting for this prompt.
