@@ -406,3 +406,14 @@ test "a cue that was hushed before it was ready repeats at once" with scenarios 
     expect Speaker.runs().map(run => run.0) == ["k 100"]
   })
 }
+
+test "a guess that can't be run doesn't cut off the cue that was asked for" with scenarios {
+  with_tool(() => {
+    app = start_command(arguments())
+    pause(1s)
+    Exec.register("say", exec.Script { runnable: false })
+    pause(5s)
+    expect saved() == ["coffee,1,k,100,heard,500,500"]
+    quit(app)
+  })
+}
