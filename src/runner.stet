@@ -149,6 +149,12 @@ fn Runner.collect_clips(edit self) {
       and made == clip
   }
 
+  // Unless the learner is waiting for it, nothing that the voice does touches their cue, or ends
+  // their session.
+  claim if old @session.awaited is none {
+    succeeds and identical(@session.playback, old @session.playback)
+  }
+
   while @voice.next_outcome() is some(outcome) {
     match take outcome {
       :made(prompt, clip) => @session.add_clip(prompt, clip)
