@@ -28,10 +28,10 @@
 - A voice fails if it exits with an error, runs past `--timeout`, leaves a process running, or writes
   nothing, half a sample or over five minutes of sound. If the learner was waiting, they're told and
   may carry on. A failed guess is silent, and is tried again only when it's asked for.
-- The session ends with exit code 1 if the voice can't be run, if the list can't be saved or stays
-  locked for 10 s, or if the player ends, closes its input, prints a bad count, or confirms nothing
-  of its unplayed sound for the allowance plus 5 s. A bad exercise also gives 1, and a bad command
-  line 2.
+- The session ends with exit code 1 if the voice can't be run for a cue that was asked for, if the
+  list can't be saved or stays locked for 10 s, or if the player ends, closes its input, prints a
+  bad count, or confirms nothing of its unplayed sound for the allowance plus 5 s. A bad exercise
+  also gives 1, and a bad command line 2.
 - Quitting, SIGINT, SIGTERM, SIGHUP and SIGQUIT stop the cue, and wait for the player to confirm what
   it has. So does any failure that ends the session, unless it's the player's own. At the end of
   piped input, the last cue that was asked for is played in full first.

@@ -211,9 +211,13 @@ test "when the voice can no longer be run, all that the player was sent is liste
     app = start_command(arguments())
     pause(1s)
     Exec.register("say", exec.Script { runnable: false })
+    pause(1.2s)
+    app.type_text("m")
     expect app.wait_for_exit(5s) == 1
     expect app.stderr() == "prompts: can't run the voice: it isn't a program\n"
-    expect Speaker.runs() == [("k 100", 50)] and saved() == ["coffee,1,k,100,cut short,50,500"]
+    sent = Speaker.runs()[0].1
+    expect Speaker.runs() == [("k 100", sent)]
+    expect saved() == ["coffee,1,k,100,cut short,{sent},500"]
   })
 }
 

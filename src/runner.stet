@@ -159,6 +159,7 @@ fn Runner.collect_clips(edit self) {
     match take outcome {
       :made(prompt, clip) => @session.add_clip(prompt, clip)
       :failed(prompt, reason) => if @session.add_failure(prompt) { screen.show_failure(reason) }
+      :cannot_run(prompt, cause) => if @session.add_failure(prompt) { fail cause }
     }
   }
 }

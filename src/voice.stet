@@ -10,9 +10,12 @@ const max_clip_seconds = 300
 
 pub data Options { program: Setting, rate: Int, time_limit: Duration }
 
-pub type Outcome = made(Prompt, Clip) | failed(Prompt, reason: LogLine)
+pub type Outcome =
+  | made(Prompt, Clip)
+  | failed(Prompt, reason: LogLine)
+  | cannot_run(Prompt, CannotRun)
 
-// No prompt can be made, so the session can't go on.
+// The program itself is at fault, so no prompt can be made.
 pub data CannotRun { reason: LogLine }
 
 pub CannotRun is Shown {
@@ -118,7 +121,7 @@ fn Voice.start(edit self, prompt: Prompt) {
 pub fn Voice.wait(edit self) { @children.wait() }
 
 pub fn Voice.next_outcome(edit self) -> Outcome? {
-  claim if succeeds and result is some(outcome) {
+  claim if result is some(outcome) {
     last Voice.handle returned some(found) and identical(found, outcome)
   }
 
@@ -142,7 +145,7 @@ fn Voice.handle(edit self, event: children.Event<Int>) -> Outcome? {
   }
 
   // A clip is all that one child wrote before it exited with 0, and has that child's prompt.
-  claim if succeeds and result is some(:made(prompt, clip)) {
+  claim if result is some(:made(prompt, clip)) {
     event is :exited(number, ending)
       and ending.status is :exited(0)
       and ending.complete
@@ -174,7 +177,7 @@ fn Job.outcome(self, ending: exec.RunResult, rate: Int) -> Outcome {
       and ending.complete
       and @output.size % 2 == 0
       and 0 < @output.size <= 2 * 300 * rate {
-    succeeds and result is :made(_, _)
+    result is :made(_, _)
   }
 
   if @is_too_long(rate) {
@@ -191,8 +194,9 @@ fn Job.outcome(self, ending: exec.RunResult, rate: Int) -> Outcome {
     :timed_out => "it took too long"
     :needs_terminal => "it needed the terminal"
     :too_large | :canceled => "it was stopped"
-    :not_runnable => fail CannotRun { reason: "it isn't a program" }
-    :failed(e) if e is :missing | :denied => fail CannotRun { reason: "{e}" }
+    :not_runnable => return :cannot_run(@prompt, CannotRun { reason: "it isn't a program" })
+    :failed(e) if e is :missing | :denied =>
+      return :cannot_run(@prompt, CannotRun { reason: "{e}" })
     :failed(e) => "it didn't start: {e}"
   }
 

@@ -13,6 +13,7 @@ fn Voice.describe_next(edit self) -> Text {
     match @next_outcome() {
       some(:made(made, clip)) => return "{made.text}: {clip}"
       some(:failed(failed, reason)) => return "{failed.text}: {reason}"
+      some(:cannot_run(_, cause)) => fail cause
       none => @wait()
     }
   }
