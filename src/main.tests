@@ -421,3 +421,13 @@ test "a guess that can't be run doesn't cut off the cue that was asked for" with
     quit(app)
   })
 }
+
+test "a cue that was asked for doesn't fail for the time that it spent behind a guess"
+    with scenarios {
+  with_tool(() => {
+    app = start_command("{arguments(voice: "say-in-turn")} --timeout 3s")
+    pause(3.8s)
+    press(app, "y", 10s)
+    expect Speaker.runs() == [("k 100", 500), ("t 100", 500)]
+  })
+}

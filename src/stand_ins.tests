@@ -8,6 +8,11 @@ pub fn run(program: Str) -> u8 {
     match program {
       "say" => say(500)
       "say-long" => say(1500)
+      // This can only make one cue at a time, as if that took all of a GPU.
+      "say-in-turn" => {
+        _lock = io.lock("voice.lock")
+        say(500)
+      }
       "play" => play(until: none)
       "play-briefly" => play(until: 700)
       "lock-and-play" => {

@@ -271,5 +271,19 @@ class RealChildren(unittest.TestCase):
         self.start("--guesses 0")
         wait_until(lambda: read("errors") == "cannot say a\n")
 
+    def test_a_guess_that_is_slow_to_die_does_not_fail_a_request(self):
+        # A process that's killed keeps its lock until its memory has been freed.
+        lock = "exec 9> lock; flock -n 9 || exit 1"
+        hog = "import time; model = b'x' * 300_000_000; print(1, flush=True); time.sleep(60)"
+        Path("b.sh").write_text(f'{lock}; python3 -c "{hog}" > loaded')
+        Path("d.sh").write_text(f"echo $2 >> speeds; {lock}")
+        self.start("--jobs 1", player="./fast")
+        wait_until(lambda: saved() and read("loaded"))
+        self.choose(b"n")
+        self.app.stdin.close()
+        self.assertEqual(self.app.wait(30), 0)
+        self.assertEqual(saved(), [("a", "heard", 10000), ("d", "heard", 10000)])
+        self.assertLessEqual(read("speeds").count("100"), 2)
+
 
 unittest.main()
