@@ -431,3 +431,19 @@ test "a cue that was asked for doesn't fail for the time that it spent behind a 
     expect Speaker.runs() == [("k 100", 500), ("t 100", 500)]
   })
 }
+
+test "a voice that works by itself never fails the learner, whatever is being guessed"
+    with scenarios {
+  set_time_limit(120s)
+  voice = each("say-in-turn", "say-or-give-up")
+  key = each("s", "m", "y", "n", "k")
+  time = each(2.2s, 3.8s, 4.5s, 5.8s)
+  with_tool(() => {
+    app = start_command("{arguments(voice)} --timeout 3s --jobs 3")
+    pause(time)
+    app.type_text(key)
+    app.close_input()
+    expect app.wait_for_exit(10s) == 0 and not app.stdout().contains("failed")
+    expect saved() is [_, requested] and requested.contains("heard")
+  })
+}

@@ -13,6 +13,14 @@ pub fn run(program: Str) -> u8 {
         _lock = io.lock("voice.lock")
         say(500)
       }
+      "say-or-give-up" => {
+        _lock = io.lock("voice.lock", 0s) catch e {
+          _ = tasks.sleep(2s)
+          fail e
+        }
+
+        say(500)
+      }
       "play" => play(until: none)
       "play-briefly" => play(until: 700)
       "lock-and-play" => {
