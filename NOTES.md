@@ -28,6 +28,8 @@
 - A voice fails if it exits with an error, runs past `--timeout`, leaves a process running, or writes
   nothing, half a sample or over five minutes of sound. If the learner was waiting, they're told and
   may carry on. A failed guess is silent, and is tried again only when it's asked for.
+- If the cue that the learner is waiting for fails after sharing the voice with another run, even a
+  killed one, it's made once more, alone and with a new `--timeout`, before they're told.
 - The session ends with exit code 1 if the voice can't be run for a cue that was asked for, if the
   list can't be saved or stays locked for 10 s, or if the player ends, closes its input, prints a
   bad count, or confirms nothing of its unplayed sound for the allowance plus 5 s. A bad exercise

@@ -159,6 +159,8 @@ fn Runner.collect_clips(edit self) {
     match take outcome {
       :made(prompt, clip) => @session.add_clip(prompt, clip)
       :failed(prompt, reason) => if @session.add_failure(prompt) { screen.show_failure(reason) }
+      // A prompt that stays awaited is made again.
+      :crowded_out(prompt) => if @session.awaited != prompt { _ = @session.add_failure(prompt) }
       :cannot_run(prompt, cause) => if @session.add_failure(prompt) { fail cause }
     }
   }

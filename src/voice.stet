@@ -13,6 +13,7 @@ pub data Options { program: Setting, rate: Int, time_limit: Duration }
 pub type Outcome =
   | made(Prompt, Clip)
   | failed(Prompt, reason: LogLine)
+  | crowded_out(Prompt)  // It failed, but another child may have been in its way.
   | cannot_run(Prompt, CannotRun)
 
 // The program itself is at fault, so no prompt can be made.
@@ -31,6 +32,10 @@ pub type Voice {
   children: children.Children<Int>,
   jobs: Map<Int, Job> = Map(),
   next_number: Int = 0,
+  // The newest child, if all the others had gone when it was started.
+  lone_child: Int? = none,
+  // The prompt that has just been crowded out. If it's wanted again, it's run with no other child.
+  retry: Prompt? = none,
 }
   claim every number, _ in @jobs { number < @next_number }
   // A number never passes to another prompt, even once its child has gone.
@@ -54,7 +59,8 @@ spec fn Voice.is_working_on(self, prompt: Prompt) -> Bool {
 // Makes `prompts` all that's being worked on. The other children are killed before any is started.
 pub fn Voice.work_on(edit self, prompts: [Prompt]) {
   claim every _, job in @jobs { prompts.has(job.prompt) }
-  claim every prompt in prompts { @is_working_on(prompt) }
+  claim every prompt in prompts { @is_working_on(prompt) or @retry == prompt }
+  claim if @retry is some(prompt) { old @retry == prompt and prompts == [prompt] }
   claim every number, job in old @jobs {
     prompts.has(job.prompt) or children.Children<Int>.stop(_, number) called
   }
@@ -66,6 +72,9 @@ pub fn Voice.work_on(edit self, prompts: [Prompt]) {
   }
 
   @jobs.retain((_, job) => prompts.has(job.prompt))
+
+  if @retry is some(prompt) and prompts == [prompt] and not @children.is_empty() { return }
+  @retry = none
 
   running = @running()
   for at, prompt in prompts {
@@ -105,6 +114,7 @@ fn Voice.start(edit self, prompt: Prompt) {
 
   number = @next_number
   @next_number += 1
+  @lone_child = if @children.is_empty() { number } else { none }
   command: Command = "{@options.program} {@options.rate} {prompt.speed.percent}"
   if not @children.add(number, exec.start(command, options), @options.time_limit) {
     panic("a child's number is only used once")
@@ -163,7 +173,10 @@ fn Voice.handle(edit self, event: children.Event<Int>) -> Outcome? {
     }
     :exited(number, ending) => {
       job = try @jobs.swap_remove(number)
-      job.outcome(ending, @options.rate)
+      outcome = job.outcome(ending, @options.rate)
+      if outcome is not :failed(_, _) or @lone_child == number { return outcome }
+      @retry = job.prompt
+      :crowded_out(job.prompt)
     }
     :error(_, _) | :writable(_) => none
   }

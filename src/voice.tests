@@ -13,6 +13,7 @@ fn Voice.describe_next(edit self) -> Text {
     match @next_outcome() {
       some(:made(made, clip)) => return "{made.text}: {clip}"
       some(:failed(failed, reason)) => return "{failed.text}: {reason}"
+      some(:crowded_out(failed)) => return "{failed.text}: crowded out"
       some(:cannot_run(_, cause)) => fail cause
       none => @wait()
     }
@@ -71,7 +72,17 @@ test "children that write in turn each make their own prompt's clip" {
   var voice = new_voice()
   voice.work_on([prompt("a"), prompt("b"), prompt("c")])
   expect voice.describe_next() == "b: [2]"
-  expect voice.describe_next() == "c: it exited with 1"
+  expect voice.describe_next() == "c: crowded out"
   expect voice.describe_next() == "a: [1]"
   expect [0, 1, 2].map(child => Exec.stdin_of(child)) == ["a\n", "b\n", "c\n"]
+}
+
+test "a prompt that failed beside another child is only blamed once it has failed alone" {
+  Exec.register("say", Script { steps: [:sleep(1s)], code: 1 })
+  var voice = new_voice()
+  voice.work_on([prompt("a")])
+  voice.work_on([prompt("b")])
+  expect voice.describe_next() == "b: crowded out"
+  voice.work_on([prompt("b")])
+  expect voice.describe_next() == "b: it exited with 1"
 }
