@@ -1,17 +1,18 @@
 import exec { FakeExec, FakeStreams, Script, Scripts }
+import system { FakeStdin }
 import ./exercise { parse }
-import ./moves { Position }
+import ./moves { Position, Prompt }
 import ./samples
 
 with Exec, Scripts = FakeExec.new(), Net = FakeStreams.new()
 
-fn new_runner() -> Runner {
+fn new_runner(jobs: Size = 2) -> Runner {
   Exec.register("play", Script { steps: [:read_to_end] })
   Runner.new(
     Session.new(parse(samples.drinks), allowance: 2, max_guesses: 4),
     Voice.new(voice.Options { program: "say", rate: 1000, time_limit: 30s }),
     Player.start(player.Options { program: "play", rate: 1000, allowance: 2ms }),
-    jobs: 2,
+    jobs,
   )
 }
 
@@ -28,4 +29,12 @@ test "the voice is stopped when the session ends" {
   runner.voice.work_on(runner.session.voice_work([], 2))
   runner.finish()
   expect runner.voice.running() == [] and Exec.signals.has(:kill)
+}
+
+test "a key doesn't wait for all the guesses to be started" with Stdin = FakeStdin.new("q") {
+  Exec.register("say", Script { steps: [:sleep(1h)] })
+  var runner = new_runner(jobs: 4)
+  runner.session.add_clip(Prompt { text: "k", speed: :normal }, [1])
+  runner.follow_learner(_ => {})
+  expect Exec.calls.count(words => words[0] == "say") == 1
 }
