@@ -17,6 +17,8 @@ import ./voice { Voice }
 claim never uses Stdin except [Runner.handle_next_events]
 claim never uses Session.choose except [Runner.act]
 claim never uses Session.add_clip except [Runner.collect_clips]
+claim never uses Voice.start except [Voice.work_on]
+claim never uses Voice.work_on except [Runner.follow_learner, Runner.finish]
 claim never uses Playback.new except [Session.new]
 claim never uses Playback.start except [Session.new, Session.choose, Session.add_clip]
 claim never uses player.try_send_piece except [Player.feed]

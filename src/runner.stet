@@ -66,6 +66,11 @@ fn Runner.follow_learner(edit self, save: fn(Text)) {
       and Voice.work_on.calls.size > Runner.handle_next_events.calls.size
   }
 
+  // The keys get a turn between one start and the next.
+  claim before Voice.work_on(_, _) {
+    Voice.work_on.calls.size == Runner.handle_next_events.calls.size
+  }
+
   claim before Voice.work_on(_, prompts) {
     last Session.voice_work returned work and prompts == work
   }
@@ -117,7 +122,7 @@ fn Runner.is_done(self) -> Bool {
 
 fn Runner.handle_next_events(edit self) {
   // Nothing is sent in here, so every key that has been read takes effect before the next piece.
-  claim Player.feed never called
+  claim Player.feed never called and Voice.work_on never called
   claim if succeeds {
     after Stdin.read(_) returned :ok(bytes) { Runner.follow_keys(_, bytes) called }
   }

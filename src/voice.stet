@@ -67,6 +67,9 @@ pub fn Voice.work_on(edit self, prompts: [Prompt]) {
 
   claim before children.Children.stop(_, _) { Voice.start never called }
 
+  // Nothing else is attended to during a start, which takes a millisecond or so.
+  claim Voice.start.calls.size <= 1
+
   for number, job in @jobs {
     if not prompts.has(job.prompt) { @children.stop(number) }
   }
