@@ -2,11 +2,15 @@
 import children
 import exec
 import system
+import tasks
 import ./moves { Prompt }
 import ./playback { Clip, is_raw_sound }
 
 // A voice that writes without end is stopped here, before it can fill the memory.
 const max_clip_seconds = 300
+
+// The time between the starts of two guesses, which is left for the keys and the player.
+const start_gap = 5ms
 
 pub data Options { program: Setting, rate: Int, time_limit: Duration }
 
@@ -36,6 +40,7 @@ pub type Voice {
   lone_child: Int? = none,
   // The prompt that has just been crowded out. If it's wanted again, it's run with no other child.
   retry: Prompt? = none,
+  has_more_to_start: Bool = false,
 }
   claim every number, _ in @jobs { number < @next_number }
   // A number never passes to another prompt, even once its child has gone.
@@ -57,9 +62,15 @@ spec fn Voice.is_working_on(self, prompt: Prompt) -> Bool {
 }
 
 // Makes `prompts` all that's being worked on. The other children are killed before any is started.
+// If several are missing, this starts only the first, so call it again after each `wait`.
 pub fn Voice.work_on(edit self, prompts: [Prompt]) {
   claim every _, job in @jobs { prompts.has(job.prompt) }
-  claim every prompt in prompts { @is_working_on(prompt) or @retry == prompt }
+  claim if @has_more_to_start {
+    prompts.size > 1 and Voice.start called
+  } else {
+    every prompt in prompts { @is_working_on(prompt) or @retry == prompt }
+  }
+
   claim if @retry is some(prompt) { old @retry == prompt and prompts == [prompt] }
   claim every number, job in old @jobs {
     prompts.has(job.prompt) or children.Children<Int>.stop(_, number) called
@@ -76,16 +87,14 @@ pub fn Voice.work_on(edit self, prompts: [Prompt]) {
 
   @jobs.retain((_, job) => prompts.has(job.prompt))
 
+  @has_more_to_start = false
   if @retry is some(prompt) and prompts == [prompt] and not @children.is_empty() { return }
   @retry = none
 
   running = @running()
-  for at, prompt in prompts {
-    invariant every kept in running { @is_working_on(kept) }
-    invariant every earlier in prompts[..at] { @is_working_on(earlier) }
-
-    if not running.has(prompt) { @start(prompt) }
-  }
+  missing = prompts.filter(prompt => not running.has(prompt))
+  if missing.first() is some(prompt) { @start(prompt) }
+  @has_more_to_start = missing.size > 1
 }
 
 fn Voice.start(edit self, prompt: Prompt) {
@@ -130,8 +139,10 @@ fn Voice.start(edit self, prompt: Prompt) {
   @children.close(number)
 }
 
-// Waits until a child has news. A cancel loses nothing.
-pub fn Voice.wait(edit self) { @children.wait() }
+// Waits until a child has news, or `work_on` has more to do. A cancel loses nothing.
+pub fn Voice.wait(edit self) {
+  tasks.limit_waits(if @has_more_to_start { start_gap } else { forever }, () => @children.wait())
+}
 
 pub fn Voice.next_outcome(edit self) -> Outcome? {
   claim if result is some(outcome) {

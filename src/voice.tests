@@ -49,7 +49,7 @@ test "a voice that goes wrong makes no clip" {
 test "work that's still wanted carries on, and the rest is killed" {
   Exec.register("say", Script { steps: [:sleep(1s), :stdout("\u{1}\u{2}")], ignores_signals: true })
   var voice = new_voice()
-  voice.work_on([prompt("a"), prompt("b")])
+  for _ in 0..2 { voice.work_on([prompt("a"), prompt("b")]) }
   voice.work_on([prompt("b")])
   expect Exec.calls.size == 2 and Exec.signals.has(:kill)
   expect voice.describe_next() == "b: [513]" and voice.running() == []
@@ -70,7 +70,7 @@ test "children that write in turn each make their own prompt's clip" {
   Exec.register_once("say", Script { steps: [:sleep(1s), :stdout("\u{2}\u{0}")] })
   Exec.register_once("say", Script { steps: [:stdout("\u{3}\u{0}"), :sleep(2s)], code: 1 })
   var voice = new_voice()
-  voice.work_on([prompt("a"), prompt("b"), prompt("c")])
+  for _ in 0..3 { voice.work_on([prompt("a"), prompt("b"), prompt("c")]) }
   expect voice.describe_next() == "b: [2]"
   expect voice.describe_next() == "c: crowded out"
   expect voice.describe_next() == "a: [1]"
