@@ -285,5 +285,16 @@ class RealChildren(unittest.TestCase):
         self.assertEqual(saved(), [("a", "heard", 10000), ("d", "heard", 10000)])
         self.assertLessEqual(read("speeds").count("100"), 2)
 
+    def test_a_skip_that_waits_behind_other_keys(self):
+        self.start()
+        self.expect_received("aa" * 1600)
+        self.app.send_signal(signal.SIGSTOP)
+        os.waitpid(self.app.pid, os.WUNTRACED)
+        self.confirm(1000)
+        self.app.stdin.write(b"x" * 300 + b"k")
+        time.sleep(0.1)
+        self.app.send_signal(signal.SIGCONT)
+        self.expect_received("aa" * 1600 + "cc" * 1000)
+
 
 unittest.main()
