@@ -117,15 +117,21 @@ class RealChildren(unittest.TestCase):
         wait_until(lambda: saved() == [("a", "cut short", 1700), ("c", "heard", 10000)])
 
     def test_a_skip_that_arrives_with_a_confirmation(self):
-        self.start()
-        self.expect_received("aa" * 1600)
-        self.app.send_signal(signal.SIGSTOP)
-        os.waitpid(self.app.pid, os.WUNTRACED)
-        self.confirm(1000)
-        self.app.stdin.write(b"k")
-        time.sleep(0.1)  # Give the player time to pass the confirmation on.
-        self.app.send_signal(signal.SIGCONT)
-        self.expect_received("aa" * 1600 + "cc" * 1000)
+        # It comes alone, and then after as many other keys as a terminal or a pipe can hold.
+        for is_terminal, others in [(False, 0), (True, 0), (False, 300), (True, 4094),
+                                    (False, 65535)]:
+            keys, keyboard = reversed(pty.openpty()) if is_terminal else os.pipe()
+            self.start(keys=keys)
+            self.expect_received("aa" * 1600)
+            self.app.send_signal(signal.SIGSTOP)
+            os.waitpid(self.app.pid, os.WUNTRACED)
+            self.confirm(1000)
+            os.write(keyboard, b"x" * others + b"k")
+            time.sleep(0.1)  # Give the player time to pass the confirmation on.
+            self.app.send_signal(signal.SIGCONT)
+            self.expect_received("aa" * 1600 + "cc" * 1000)
+            self.doCleanups()
+            self.setUp()
 
     def test_nothing_is_left_to_write_after_a_skip_at_a_full_pipe(self):
         Path("a.sh").write_text("bytes=4000000")
@@ -284,17 +290,6 @@ class RealChildren(unittest.TestCase):
         self.assertEqual(self.app.wait(30), 0)
         self.assertEqual(saved(), [("a", "heard", 10000), ("d", "heard", 10000)])
         self.assertLessEqual(read("speeds").count("100"), 2)
-
-    def test_a_skip_that_waits_behind_other_keys(self):
-        self.start()
-        self.expect_received("aa" * 1600)
-        self.app.send_signal(signal.SIGSTOP)
-        os.waitpid(self.app.pid, os.WUNTRACED)
-        self.confirm(1000)
-        self.app.stdin.write(b"x" * 300 + b"k")
-        time.sleep(0.1)
-        self.app.send_signal(signal.SIGCONT)
-        self.expect_received("aa" * 1600 + "cc" * 1000)
 
 
 unittest.main()
