@@ -9,6 +9,9 @@ import ./screen
 import ./session { Session }
 import ./voice { Voice }
 
+// This many bytes fill a pipe. Reading fewer could leave a skip waiting while more sound is sent.
+const max_waiting_keys = 65536
+
 pub type Runner {
   session: Session,
   voice: Voice,
@@ -141,7 +144,7 @@ fn Runner.handle_next_events(edit self) {
 }
 
 fn wait_for_keys(has_input: Bool) -> Stdin.read {
-  if has_input { return Stdin.read(256) }
+  if has_input { return Stdin.read(max_waiting_keys) }
   _ = tasks.sleep(forever)
   :canceled
 }
