@@ -447,3 +447,13 @@ test "a voice that works by itself never fails the learner, whatever is being gu
     expect saved() is [_, requested] and requested.contains("heard")
   })
 }
+
+test "F2 doesn't quit when its bytes arrive apart" with scenarios {
+  with_tool(() => {
+    app = start_command(arguments(), has_terminal: true)
+    pause(1s)
+    press(app, "\u{1b}", 20ms)
+    press(app, "OQ", 1s)
+    expect app.exit_code() is none
+  })
+}
