@@ -448,12 +448,18 @@ test "a voice that works by itself never fails the learner, whatever is being gu
   })
 }
 
-test "F2 doesn't quit when its bytes arrive apart" with scenarios {
+test "a key that has no use does nothing, wherever its bytes are split, and the next key works"
+    with scenarios {
+  // These are Esc, Alt-[, F2, F4, Home and Shift-F2.
+  key = "\u{1b}{each("", "[", "OQ", "OS", "[H", "[1;2Q")}"
+  at = each(1..=key.size)
   with_tool(() => {
-    app = start_command(arguments(), has_terminal: true)
-    pause(1s)
-    press(app, "\u{1b}", 20ms)
-    press(app, "OQ", 1s)
-    expect app.exit_code() is none
+    app = start_command("{arguments()} --guesses 0", has_terminal: true)
+    pause(each(1s, 2.2s))  // Nothing else is going on, or else the player is confirming.
+    shown = app.stdout()
+    press(app, key[..at], 30ms)
+    press(app, key[at..], 2s)
+    expect app.stdout() == shown and Speaker.runs() == [("k 100", 500)]
+    quit(app)
   })
 }
