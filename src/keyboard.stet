@@ -19,15 +19,24 @@ table action_for(letter: Char) -> Action? {
 }
 
 // Keys such as F2 send sequences that end in a letter, so the input has to be parsed.
-pub type Keyboard { parser: tui.InputParser }
+pub type Keyboard {
+  parser: tui.InputParser,
+  // When to stop expecting the rest of a sequence, so that a stray Esc can't swallow later keys.
+  pub readonly deadline: MonotonicTime? = none,
+}
 
 pub fn Keyboard.new() -> Keyboard { Keyboard { parser: tui.InputParser.new(256) } }
 
+// `bytes` is empty if nothing has been typed since the last call.
 pub fn Keyboard.read(edit self, bytes: [u8]) -> List<Action> {
-  // A terminal sends a key's bytes together. Waiting for the rest of a sequence would let a stray
-  // Esc swallow the keys after it.
-  @parser.push(bytes)
-  @parser.flush()
+  now = Clock.monotonic()
+  if not bytes.is_empty() {
+    @parser.push(bytes)
+  } else if @deadline is some(deadline) and now >= deadline {
+    @parser.flush()
+  } else {
+    return []
+  }
 
   var actions = List<Action>()
   while @parser.next_without_alt() is some(event) {
@@ -38,5 +47,6 @@ pub fn Keyboard.read(edit self, bytes: [u8]) -> List<Action> {
     }
   }
 
+  @deadline = @parser.next_timeout().map(timeout => now + timeout)
   actions
 }

@@ -1,3 +1,5 @@
+import tasks
+
 fn actions(typed: Str) -> List<Action> {
   var keyboard = Keyboard.new()
   keyboard.read(typed)
@@ -14,6 +16,8 @@ test "other keys do nothing, even if their sequences have letters" {
 
 test "a stray Esc doesn't swallow the next key" {
   var keyboard = Keyboard.new()
-  expect keyboard.read("\u{1b}") == [] and keyboard.read("[") == []
+  expect keyboard.read("\u{1b}") == []
+  _ = tasks.sleep(50ms)
+  expect keyboard.read("") == [] and keyboard.read("[") == []
   expect keyboard.read("k") == [:choose(:skip)]
 }

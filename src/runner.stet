@@ -130,21 +130,28 @@ fn Runner.handle_next_events(edit self) {
     after Stdin.read(_) returned :ok(bytes) { Runner.follow_keys(_, bytes) called }
   }
 
-  (_, printed, typed) =
-    tasks.race(() => @voice.wait(), () => @player.wait(), () => wait_for_keys(@has_input))
+  (_, printed, typed) = tasks.race(
+    () => @voice.wait(),
+    () => @player.wait(),
+    () => wait_for_keys(@has_input, @keyboard),
+  )
 
   @player.listen(printed, edit @session.playback)
   @collect_clips()
   match typed {
     :ok(bytes) => @follow_keys(bytes)
     :closed => @has_input = false
-    :timed_out | :canceled => {}
+    :timed_out | :canceled => @follow_keys([])
     :failed(_) | :malformed => fail error.other("can't read the keyboard")
   }
 }
 
-fn wait_for_keys(has_input: Bool) -> Stdin.read {
-  if has_input { return Stdin.read(max_waiting_keys) }
+fn wait_for_keys(has_input: Bool, keyboard: Keyboard) -> Stdin.read {
+  until_due = keyboard.deadline.map(deadline => deadline - Clock.monotonic()) else forever
+  if has_input {
+    return tasks.limit_waits(until_due, () => Stdin.read(max_waiting_keys))
+  }
+
   _ = tasks.sleep(forever)
   :canceled
 }
