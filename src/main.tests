@@ -463,3 +463,16 @@ test "a key that has no use does nothing, wherever its bytes are split, and the 
     quit(app)
   })
 }
+
+test "after a quit, a cue is saved without waiting for the player to finish the next"
+    with scenarios {
+  with_tool(() => {
+    app = start_command(arguments().replace("50ms", "5s"))
+    pause(2.1s)
+    for key in ["r", "r", "r", "q"] { press(app, key, 50ms) }
+    pause(600ms)
+    app.signal(:kill)
+    expect 500 < Speaker.played() < 1000
+    expect saved() == ["coffee,1,k,100,heard,500,500"]
+  })
+}

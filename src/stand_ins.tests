@@ -52,10 +52,12 @@ fn say(length: Int) {
 fn play(until: Int?) {
   while until != Speaker.played() {
     wait = if Speaker.unplayed() == 0 { forever } else { 10ms }
-    match tasks.limit_waits(wait, () => Stdin.read(65536)) {
+    input = tasks.limit_waits(wait, () => Stdin.read(65536))
+    match input {
       :ok(bytes) => Speaker.receive(bytes)
       else => {
         if Speaker.unplayed() == 0 { return }
+        if input is :closed { _ = tasks.sleep(10ms) }
         io.write_stdout("{Speaker.play(10)}\n")
       }
     }
