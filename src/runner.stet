@@ -49,6 +49,9 @@ pub fn Runner.run(edit self, save: fn(Text)) {
 }
 
 fn Runner.play_session(edit self, save: fn(Text)) {
+  // The cues that the player has finished with are saved before it's waited for again.
+  claim before Player.wait(_) { after Player.listen returned _ { Runner.save_played called } }
+
   @follow_learner(save) catch e {
     // A player that isn't at fault goes on playing what it has, which belongs in the list too. If
     // it then fails as well, the first failure is the one to report.
