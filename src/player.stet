@@ -154,16 +154,11 @@ fn confirm_line(line: [u8], edit playback: Playback) {
   playback.confirm(line.trim().to_int() else fail Fault.not_a_count)
 }
 
-// Ends the player's input, and waits for it to confirm what it already has.
-pub fn Player.finish(edit self, edit playback: Playback) {
+// Tells the player that no more sound will come.
+pub fn Player.end_input(edit self) {
   @is_finishing = true
   Net.close(@input)
-
-  // After a signal, a plain wait would return at once. `listen` gives up on a player that stalls.
-  while playback.unplayed() > 0 {
-    @listen(tasks.uncanceled(forever, () => @wait()), edit playback)
-  }
-
-  // Everything is confirmed, so how it exits no longer matters.
-  _ = tasks.limit_waits(1s, () => exec.wait_for_end(@child))
 }
+
+// Call this once everything is confirmed, when how it exits no longer matters.
+pub fn Player.wait_for_exit(self) { _ = tasks.limit_waits(1s, () => exec.wait_for_end(@child)) }

@@ -25,7 +25,8 @@ fn play(take steps: List<ScriptStep>, edit playback: Playback) {
     player.feed(edit playback)
   }
 
-  player.finish(edit playback)
+  player.end_input()
+  while playback.unplayed() > 0 { player.listen(player.wait(), edit playback) }
 }
 
 test "the player gets the rate and little-endian samples, and a count may come in parts" {
@@ -88,12 +89,4 @@ test "nonsense is refused, and the counts before it stand" {
 test "a player can't confirm what it wasn't sent" {
   var playback = playing()
   expect play([:stdout("3\n"), :read_to_end], edit playback) fails ImpossibleCount { .. }
-}
-
-// The simulator stops a canceled task that keeps trying to wait.
-test "after a cancel, the last confirmation is waited for, and not polled for" {
-  var player = start([:read_to_end, :sleep(3s), :stdout("2\n")]), playback = playing()
-  player.feed(edit playback)
-  tasks.limit_waits(0s, () => player.finish(edit playback))
-  expect playback.confirmed == 2
 }

@@ -50,19 +50,21 @@ pub fn Runner.run(edit self, save: fn(Text)) {
 
 fn Runner.play_session(edit self, save: fn(Text)) {
   // The cues that the player has finished with are saved before it's waited for again.
-  claim before Player.wait(_) { after Player.listen returned _ { Runner.save_played called } }
+  claim before Player.wait(_) {
+    after Player.listen returned _ { Runner.save_played called }
+  }
 
   @follow_learner(save) catch e {
     // A player that isn't at fault goes on playing what it has, which belongs in the list too. If
     // it then fails as well, the first failure is the one to report.
     if e is not player.Fault(_) | ImpossibleCount(_) {
-      @finish() catch _ {}
+      @finish(save) catch _ {}
     }
 
     fail e
   }
 
-  @finish()
+  @finish(save)
 }
 
 fn Runner.follow_learner(edit self, save: fn(Text)) {
@@ -91,10 +93,20 @@ fn Runner.follow_learner(edit self, save: fn(Text)) {
   }
 }
 
-fn Runner.finish(edit self) {
+// Stops the cue, and waits for the player to confirm what it already has.
+fn Runner.finish(edit self, save: fn(Text)) {
   @session.end()
   @voice.work_on([])
-  @player.finish(edit @session.playback)
+  @player.end_input()
+  @save_played(save)
+
+  // After a signal, a plain wait would return at once. `listen` gives up on a player that stalls.
+  while @session.playback.unplayed() > 0 {
+    @player.listen(tasks.uncanceled(forever, () => @player.wait()), edit @session.playback)
+    @save_played(save)
+  }
+
+  @player.wait_for_exit()
 }
 
 fn Runner.save_played(edit self, save: fn(Text)) {

@@ -1,5 +1,6 @@
 import exec { FakeExec, FakeStreams, Script, Scripts }
 import system { FakeStdin }
+import tasks
 import ./exercise { parse }
 import ./moves { Position, Prompt }
 import ./samples
@@ -7,7 +8,7 @@ import ./samples
 with Exec, Scripts = FakeExec.new(), Net = FakeStreams.new()
 
 fn new_runner(jobs: Size = 2) -> Runner {
-  Exec.register("play", Script { steps: [:read_to_end] })
+  Exec.register("play", Script { steps: [:read_to_end, :sleep(3s), :stdout("2\n")] })
   Runner.new(
     Session.new(parse(samples.drinks), allowance: 2, max_guesses: 4),
     Voice.new(voice.Options { program: "say", rate: 1000, time_limit: 30s }),
@@ -27,7 +28,7 @@ test "the voice is stopped when the session ends" {
   Exec.register("say", Script { steps: [:sleep(1h)] })
   var runner = new_runner()
   runner.voice.work_on(runner.session.voice_work([], 2))
-  runner.finish()
+  runner.finish(_ => {})
   expect runner.voice.running() == [] and Exec.signals.has(:kill)
 }
 
@@ -37,4 +38,13 @@ test "a key doesn't wait for all the guesses to be started" with Stdin = FakeStd
   runner.session.add_clip(Prompt { text: "k", speed: :normal }, [1])
   runner.follow_learner(_ => {})
   expect Exec.calls.count(words => words[0] == "say") == 1
+}
+
+// The simulator stops a canceled task that keeps trying to wait.
+test "after a cancel, the last confirmation is waited for, and not polled for" {
+  var runner = new_runner()
+  runner.session.add_clip(Prompt { text: "k", speed: :normal }, [1, 2, 3])
+  runner.player.feed(edit runner.session.playback)
+  tasks.limit_waits(0s, () => runner.finish(_ => {}))
+  expect runner.session.playback.confirmed == 2
 }
