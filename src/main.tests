@@ -476,3 +476,12 @@ test "after a quit, a cue is saved without waiting for the player to finish the 
     expect saved() == ["coffee,1,k,100,heard,500,500"]
   })
 }
+
+test "a row that can't be saved is reported, even if the player has died too" with scenarios {
+  with_tool(() => {
+    app = start_command(arguments(voice: "say-long", player: "play-briefly"))
+    pause(1s)
+    scenarios.main_host().set_disk_fault(:full)
+    expect app.wait_for_exit(5s) == 1 and app.stderr().contains("cues.csv")
+  })
+}
