@@ -477,11 +477,27 @@ test "after a quit, a cue is saved without waiting for the player to finish the 
   })
 }
 
-test "a row that can't be saved is reported, even if the player has died too" with scenarios {
+type Ending = quit | end_of_input | signal | no_player | no_voice
+
+test "a row that can't be saved is reported, however the session ends" with scenarios {
+  ending = each(Ending.all)
   with_tool(() => {
-    app = start_command(arguments(voice: "say-long", player: "play-briefly"))
+    app = start_command(
+      arguments("say-long", if ending is :no_player { "play-briefly" } else { "play" })
+    )
     pause(1s)
     scenarios.main_host().set_disk_fault(:full)
-    expect app.wait_for_exit(5s) == 1 and app.stderr().contains("cues.csv")
+    Exec.register("say-long", exec.Script { runnable: false })
+    pause(1.2s)
+    match ending {
+      :quit => app.type_text("q")
+      :end_of_input => app.close_input()
+      :signal => app.signal(:term)
+      :no_player => {}
+      :no_voice => app.type_text("m")
+    }
+
+    expect app.wait_for_exit(5s) == if ending is :signal { 128 + 15 } else { 1 }
+    expect app.stderr().contains("cues.csv")
   })
 }
