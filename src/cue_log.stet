@@ -30,21 +30,23 @@ pub fn row(played: Played, exercise: Exercise, now: Moment) -> Text {
 
 // Runs `work`, and saves each row that it passes to its argument. Another task does the saving, so
 // that a slow disk holds up neither the sound nor the keys. If a save fails, `work` is canceled.
+// If both fail, this fails as the save did, since nothing else would show that a row is missing.
 pub fn with_log<E>(path: Path, work: fn(fn(Text)) fails E) {
   // Find out now if the list can't be saved, and not after the learner has begun.
   io.append_lines(path, "", header, lock_wait)
 
-  _ = queue.Queue<Text>.new(Size.largest()).with_handle(
+  (failure, _) = queue.Queue<Text>.new(Size.largest()).with_handle(
     rows => tasks.all(
       () => {
         work(row => if not queue.try_put(rows, row) {
           panic("the queue is open, and has no limit")
         }) catch e {
           queue.close(rows)
-          fail e
+          return some(e)
         }
 
         queue.close(rows)
+        none
       },
       // The last rows come after a signal or a failure, so only the queue's closing ends this.
       () => tasks.uncanceled(forever, () => {
@@ -54,4 +56,5 @@ pub fn with_log<E>(path: Path, work: fn(fn(Text)) fails E) {
       }),
     )
   )
+  if take failure is some(e) { fail e }
 }
