@@ -291,5 +291,18 @@ class RealChildren(unittest.TestCase):
         self.assertEqual(saved(), [("a", "heard", 10000), ("d", "heard", 10000)])
         self.assertLessEqual(read("speeds").count("100"), 2)
 
+    def test_a_frozen_screen_holds_up_neither_the_sound_nor_the_list(self):
+        keyboard, terminal = pty.openpty()
+        self.start(player="./fast", keys=terminal, screen=terminal)
+        wait_until(saved)
+        termios.tcflow(terminal, termios.TCOOFF)  # This is what Scroll Lock does on a console.
+        for rows, key in [(2, b"m"), (3, b"k")]:
+            os.write(keyboard, key)
+            wait_until(lambda: len(saved()) == rows)
+        os.write(keyboard, b"q")
+        termios.tcflow(terminal, termios.TCOON)
+        self.assertEqual(self.app.wait(30), 0)
+        self.assertRegex(os.read(keyboard, 4096), b"(?s)Cue 1 of 2.*Cue 2 of 2.*Cue 1 of 1")
+
 
 unittest.main()
