@@ -40,6 +40,10 @@ pub fn Runner.run(edit self, save: fn(Text)) {
   claim Runner.save_remaining called
   claim before Playback.confirm(_, _) { Runner.save_remaining never called }
 
+  // Nothing is printed from here, since a frozen screen would hold up the sound and the keys.
+  claim never uses Console
+  claim never uses Stdout
+
   @play_session(save) catch e {
     @save_remaining(save)
     fail e
