@@ -31,9 +31,10 @@
 - If the cue that the learner is waiting for fails after sharing the voice with another run, even a
   killed one, it's made once more, alone and with a new `--timeout`, before they're told.
 - The session ends with exit code 1 if the voice can't be run for a cue that was asked for, if the
-  list can't be saved or stays locked for 10 s, or if the player ends, closes its input, prints a
-  bad count, or confirms nothing of its unplayed sound for the allowance plus 5 s. A bad exercise
-  also gives 1, and a bad command line 2.
+  screen can't be written to, if the list can't be saved or stays locked for 10 s, or if the player
+  ends, closes its input, prints a bad count, or confirms nothing of its unplayed sound for the
+  allowance plus 5 s. A bad exercise also gives 1, and a bad command line 2.
+- A frozen screen holds up only the program's exit. It catches up with the newest 1,000 messages.
 - Quitting, SIGINT, SIGTERM, SIGHUP and SIGQUIT stop the cue, and wait for the player to confirm what
   it has. So does any failure that ends the session, unless it's the player's own. At the end of
   piped input, the last cue that was asked for is played in full first.

@@ -10,6 +10,7 @@ import ./exercise
 import ./playback { Playback }
 import ./player { Player }
 import ./runner { Runner }
+import ./screen
 import ./session { Session }
 import ./voice { Voice }
 
@@ -97,7 +98,9 @@ fn practice(options: Options) {
     Player.start(player.Options { program: options.player.setting(), rate, allowance }),
     options.jobs,
   )
-  cue_log.with_log(options.log.path(), save => runner.run(save))
+  with screen.Unshown = screen.new_queue() {
+    cue_log.with_log(options.log.path(), save => screen.with_screen(() => runner.run(save)))
+  }
 }
 
 fn run(options: Options) -> u8 {

@@ -477,7 +477,7 @@ test "after a quit, a cue is saved without waiting for the player to finish the 
   })
 }
 
-type Ending = quit | end_of_input | signal | no_player | no_voice
+type Ending = quit | end_of_input | signal | no_player | no_voice | no_screen
 
 test "a row that can't be saved is reported, however the session ends" with scenarios {
   ending = each(Ending.all)
@@ -495,9 +495,24 @@ test "a row that can't be saved is reported, however the session ends" with scen
       :signal => app.signal(:term)
       :no_player => {}
       :no_voice => app.type_text("m")
+      :no_screen => {
+        app.close_output()
+        app.type_text("r")
+      }
     }
 
     expect app.wait_for_exit(5s) == if ending is :signal { 128 + 15 } else { 1 }
     expect app.stderr().contains("cues.csv")
+  })
+}
+
+test "a screen that's closed ends the session, and loses no cue" with scenarios {
+  with_tool(() => {
+    app = start_command(arguments())
+    pause(2.2s)
+    app.close_output()
+    app.type_text("m")
+    expect app.wait_for_exit(1s) == 1
+    expect saved() == ["coffee,1,k,100,cut short,{Speaker.played()},500"]
   })
 }

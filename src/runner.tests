@@ -5,7 +5,7 @@ import ./exercise { parse }
 import ./moves { Position, Prompt }
 import ./samples
 
-with Exec, Scripts = FakeExec.new(), Net = FakeStreams.new()
+with Exec, Scripts = FakeExec.new(), Net = FakeStreams.new(), screen.Unshown = screen.new_queue()
 
 fn new_runner(jobs: Size = 2) -> Runner {
   Exec.register("play", Script { steps: [:read_to_end, :sleep(3s), :stdout("2\n")] })
