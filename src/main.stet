@@ -18,6 +18,8 @@ import ./voice { Voice }
 claim never uses Stdin except [Runner.handle_next_events]
 claim never uses Session.choose except [Runner.act]
 claim never uses Session.add_clip except [Runner.collect_clips]
+claim never uses Session.add_failure except [Runner.collect_clips]
+claim never uses Session.hush except [Runner.act, Runner.finish]
 claim never uses Voice.start except [Voice.work_on]
 claim never uses Voice.work_on except [Runner.follow_learner, Runner.finish]
 claim never uses Playback.new except [Session.new]
@@ -25,6 +27,7 @@ claim never uses Playback.start except [Session.new, Session.choose, Session.add
 claim never uses player.try_send_piece except [Player.feed]
 claim never uses Net.write except [player.try_send_piece, Voice.wait]
 claim never uses Playback.advance except [player.try_send_piece]
+claim never uses player.confirm_line except [Player.listen]
 claim never uses Playback.confirm except [player.confirm_line]
 claim never uses Playback.take_played except [Runner.save_played]
 claim never uses Playback.take_remaining except [Runner.save_remaining]

@@ -68,6 +68,7 @@ pub fn Player.start(options: Options) -> Player {
 // Sends as many pieces as the allowance has room for.
 pub fn Player.feed(edit self, edit playback: Playback) {
   claim if succeeds { @is_blocked or playback.next_piece().is_empty() }
+  claim if succeeds and @is_blocked { last try_send_piece returned false }
   claim if playback.is_sending() { playback.current_cue() == (old playback).current_cue() }
 
   @is_blocked = false
@@ -82,6 +83,7 @@ pub fn Player.feed(edit self, edit playback: Playback) {
 fn try_send_piece(pipe: net.ConnId, edit playback: Playback) -> Bool {
   // The pipe is offered just the next piece, and what it takes is what's counted as sent.
   claim Net.write_some.calls.size == 1
+  claim if succeeds and not result { playback.sent == old playback.sent }
   claim before Net.write_some(_, bytes) { is_raw_sound(bytes, (old playback).next_piece()) }
   claim every Net.write_some(_, _) returned answer {
     2 * (playback.sent - old playback.sent) == if answer is :sent(count) { count } else { 0 }

@@ -183,6 +183,13 @@ fn Runner.collect_clips(edit self) {
       and made == clip
   }
 
+  // A failure is only held against the prompt that failed.
+  claim before Session.add_failure(_, prompt) {
+    last Voice.next_outcome returned some(outcome)
+      and outcome is :failed(failed, _) | :crowded_out(failed) | :cannot_run(failed, _)
+      and failed == prompt
+  }
+
   // Unless the learner is waiting for it, nothing that the voice does touches their cue, or ends
   // their session.
   claim if old @session.awaited is none {
