@@ -62,3 +62,10 @@ test "every branch of an accepted exercise leads somewhere" (lines: List<(Keywor
     }
   }
 }
+
+const breakfast: [u8] = embed "../examples/breakfast.txt"
+
+test "the example is a valid exercise" {
+  steps = parse(breakfast.utf8_lossy()).steps
+  expect steps.map(step => step.name) == ["coffee", "coffee in a phrase", "toast"]
+}
