@@ -7,11 +7,17 @@
   a word is still a hint that the therapist should know about. A cue with no confirmed sample isn't.
 - **What does a skip skip?** Here it's the rest of the step. Asking for the next cue of the same
   step is a choice of its own, and every choice stops the old cue just as a skip does.
+- **Is it enough that a request never waits for a guess's work?** It can still wait for one guess to
+  be started, about 1 ms, and for the running ones to be sent their kill, about 20 ms for 80 of them.
+  Starting the request first would save the latter, but it would then meet them in the voice.
+- **Who may read the list?** It's a record of therapy, but a new one gets the system's usual
+  permissions, so that a therapist with another account can read it. It could be private instead.
 
 ## Rules that must always hold
 1. Once I skip, or make any other choice, no more of the old cue is sent to the player.
 2. The player never has more unplayed sound than the allowance.
-3. The cue that I asked for never waits for a guess about a later one.
+3. The cue that I asked for never waits for a guess about a later one to be made, and never fails or
+   stops because of one.
 4. A cue is listed as heard only when the player has confirmed its last sample.
 5. What I hear is the cue that I asked for, at the speed that I asked for. It's never a guess, or
    the output of a voice that failed.
@@ -22,6 +28,7 @@
 - Every key press counts, including those of a key that's held down. For a learner who holds keys,
   turn the system's key repeat off.
 - A cue's text and a step's name are never shown, since they'd give the word away.
+- A cue that's hushed before it's ready is still made, so that it can be repeated at once.
 - Guesses come from this session's choices alone, and no sound is kept between sessions.
 - Asking for a cue that isn't ready kills every other run of the voice. Guessing resumes afterward.
 - A cue starts only once the voice has made all of it, so that a word has no gaps.
@@ -38,5 +45,6 @@
 - Quitting, SIGINT, SIGTERM, SIGHUP and SIGQUIT stop the cue, and wait for the player to confirm what
   it has. So does any failure that ends the session, unless it's the player's own. At the end of
   piped input, the last cue that was asked for is played in full first.
+- In the list, a text that a spreadsheet would take for a formula, such as `-ing`, gets a `'` first.
 - A cue's row is saved when the player finishes with it, and has that time, in UTC. So SIGKILL or a
   power cut loses the cue that was playing, and any row that was still on its way to the disk.

@@ -25,7 +25,8 @@ use examples/espeak-voice.sh. That script is untried, and the player hasn't met 
 
 `--allowance` is the most unplayed sound that the player may hold, and so the most of an old cue that
 can follow a key. It's 200ms by default, and should be more than the player's own latency, or the
-sound stutters. `--help` has the other options.
+sound stutters. If the voice can only make one cue at a time, use `--jobs 1`. `--help` has the other
+options.
 
 ## An exercise
     step coffee
@@ -61,18 +62,21 @@ The numbers are those of the rules in NOTES.md.
 
 1. **Skipping.** *Proved:* each key that has been read is acted on, in order, before any more sound
    is sent. After a choice, a hush or a quit, none of the old cue is left to send. A key that comes
-   after the end does nothing. *Only tested:* which key means what, that a waiting key is read along
-   with a confirmation, and that a signal stops the cue.
+   after the end does nothing. *Only tested:* turning bytes into keys, that the waiting keys are
+   read along with a confirmation, and that a signal stops the cue.
 2. **The allowance.** *Proved:* it's rounded down to whole samples, and what has gone into the
    player's pipe is never further than that ahead of what it has confirmed. On each turn, the player
    is fed until the allowance or its pipe is full or the cue ends. *Checked at run time:* that
    the pipe takes each piece whole or not at all. The program panics if it doesn't.
 3. **Priority.** *Proved:* while the learner waits for a cue, it's the voice's only job, and each
    other child is told to stop before one is started. A guess that finishes or fails doesn't cancel
-   the request. *Only tested:* that those children really die, and how soon the cue starts.
+   the request, or stop a cue that's playing. At most one child is started between turns of the
+   keys. *Only tested:* that those children really die, how soon the cue starts, and that a request
+   which failed beside a guess is made again.
 4. **Heard.** *Proved:* a cue is only called heard if all of it was sent and the player's count has
    reached its last sample. A count that goes backward or past what was sent is refused. *Only
-   tested:* splitting the player's output into lines. Nothing can check that its count is truthful.
+   tested:* reading the player's output as lines, and writing `heard` in the row. Nothing can check
+   that its count is truthful.
 5. **The right sound.** *Proved:* a clip is all that one child wrote before it exited with 0, and is
    kept under the prompt that the child was started for, and no other. A request plays the clip of
    its own text and speed, from the start, and only the latest request is ever sent. *Only tested:*
@@ -82,9 +86,11 @@ The numbers are those of the rules in NOTES.md.
    for the player's last confirmations, what a row says, and that the rows reach the file in order.
 
 It's also proved that no branch or choice leads outside the exercise, that each choice is added to
-the habits before the guesses are made again, and that no job is left idle while a guess is untried,
-unless the learner is waiting. How the habits rank the guesses, which branch an answer takes, the
-rest of reading an exercise, the screen, the time limits and the exit codes are only tested.
+the habits before the guesses are made again, and that each free job is assigned an untried guess,
+unless the learner is waiting. So is that the event loop never prints, and that neither of the
+voice's outputs is a terminal. How the habits rank the guesses, that all the assigned ones are
+started, which cue or step a choice leads to, the rest of reading an exercise, what the screen
+says, the time limits and the exit codes are only tested.
 
 The proofs don't rule out a panic or a hang, and they trust the system and Stet's library to say
 truly what a pipe took and which child wrote what. The tests run the whole program on a simulated
