@@ -60,6 +60,15 @@ def saved():
     return [(row["text"], row["result"], int(row["samples_played"])) for row in rows]
 
 
+def all_shown(keyboard, terminal):
+    """Reads to a mark, since the end of a terminal's output may still be on its way."""
+    os.write(terminal, b"\0")
+    shown = b""
+    while not shown.endswith(b"\0"):
+        shown += os.read(keyboard, 4096)
+    return shown
+
+
 def hang_voice(text):
     Path(f"{text}.sh").write_text(f"trap '' TERM; sleep 60 & echo $! > {text}.pid; wait")
 
@@ -270,7 +279,7 @@ class RealChildren(unittest.TestCase):
         wait_until(lambda: read("b.pid"))
         os.write(keyboard, b"q")
         self.assertEqual(self.app.wait(30), 0)
-        self.assertNotIn(b"cannot say", os.read(keyboard, 4096))
+        self.assertNotIn(b"cannot say", all_shown(keyboard, terminal))
 
     def test_the_messages_of_a_voice_can_go_to_a_file(self):
         Path("a.sh").write_text('echo "cannot say $text" >&2; exit 1')
@@ -302,7 +311,7 @@ class RealChildren(unittest.TestCase):
         os.write(keyboard, b"q")
         termios.tcflow(terminal, termios.TCOON)
         self.assertEqual(self.app.wait(30), 0)
-        self.assertRegex(os.read(keyboard, 4096), b"(?s)Cue 1 of 2.*Cue 2 of 2.*Cue 1 of 1")
+        self.assertRegex(all_shown(keyboard, terminal), b"(?s)Cue 1 of 2.*Cue 2 of 2.*Cue 1 of 1")
 
 
 unittest.main()
