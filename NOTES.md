@@ -1,17 +1,9 @@
 # Notes
 
 ## Open questions
-- **How does a player confirm?** SPEC.md doesn't say, and aplay and its like confirm nothing. Here a
-  player prints the number of samples that it has played so far, a line at a time.
-- **Is a cue that was cut short "actually played"?** Here it's listed, marked `cut short`, since half
-  a word is still a hint that the therapist should know about. A cue with no confirmed sample isn't.
-- **What does a skip skip?** Here it's the rest of the step. Asking for the next cue of the same
-  step is a choice of its own, and every choice stops the old cue just as a skip does.
-- **Is it enough that a request never waits for a guess's work?** It can still wait for one guess to
-  be started, about 1 ms, and for the running ones to be sent their kill, about 20 ms for 80 of them.
-  Starting the request first would save the latter, but it would then meet them in the voice.
-- **Who may read the list?** It's a record of therapy, but a new one gets the system's usual
-  permissions, so that a therapist with another account can read it. It could be private instead.
+- **May guesses be made beside the coming hint?** Here the hint gets the first job and guesses get the
+  rest, so that no job is idle. A voice that makes one cue at a time needs `--jobs 1` for its hints
+  to be sure of playing on time.
 
 ## Rules that must always hold
 1. Once I skip, or make any other choice, no more of the old cue is sent to the player.
@@ -22,8 +14,18 @@
 5. What I hear is the cue that I asked for, at the speed that I asked for. It's never a guess, or
    the output of a voice that failed.
 6. Every cue that the player confirmed any of is listed once, in order, even if I stop the session.
+7. A hint never comes before I've had the whole wait in silence, nor for a visit that I've left, nor
+   between a hush and my next choice.
+8. Each visit gets exactly one result, in order, and its help is exactly the highest cue that the
+   list has for that visit.
 
 ## Other rules
+- A player confirms by printing the number of samples that it has played so far, a line at a time.
+- A cue that was stopped is listed as `cut short`. A cue with no confirmed sample isn't listed.
+- A skip skips the rest of the step. Every other choice stops the old cue just as a skip does.
+- A request never waits for a guess's work. It may wait for one guess to be started, about 1 ms, and
+  for the running ones to be sent their kill, about 20 ms for 80 of them.
+- A new list or results file gets the system's usual permissions.
 - A slower speed lasts until the step is left. At the slowest speed, or the last cue, the key repeats.
 - Every key press counts, including those of a key that's held down. For a learner who holds keys,
   turn the system's key repeat off.
@@ -38,13 +40,24 @@
 - If the cue that the learner is waiting for fails after sharing the voice with another run, even a
   killed one, it's made once more, alone and with a new `--timeout`, before they're told.
 - The session ends with exit code 1 if the voice can't be run for a cue that was asked for, if the
-  screen can't be written to, if the list can't be saved or stays locked for 10 s, or if the player
+  screen can't be written to, if either file can't be saved or stays locked for 10 s, or if the player
   ends, closes its input, prints a bad count, or confirms nothing of its unplayed sound for the
   allowance plus 5 s. A bad exercise also gives 1, and a bad command line 2.
 - A frozen screen holds up only the program's exit. It catches up with the newest 1,000 messages.
 - Quitting, SIGINT, SIGTERM, SIGHUP and SIGQUIT stop the cue, and wait for the player to confirm what
   it has. So does any failure that ends the session, unless it's the player's own. At the end of
   piped input, the last cue that was asked for is played in full first.
-- In the list, a text that a spreadsheet would take for a formula, such as `-ing`, gets a `'` first.
+- In both files, a text that a spreadsheet would take for a formula, such as `-ing`, gets a `'` first.
 - A cue's row is saved when the player finishes with it, and has that time, in UTC. So SIGKILL or a
   power cut loses the cue that was playing, and any row that was still on its way to the disk.
+- A hush during `Your turn` doesn't end the turn, so `r`, `s` and `m` still play cue 1.
+- The coming hint takes a guess's job if none is free, and is made even if it once failed as a guess.
+  If it fails beside another run, it's made again at once, alone. If it fails alone, it's tried again
+  when it falls due, and only then can the learner be told.
+- A key that's typed before a hint falls due is acted on first, even if the program was suspended.
+- A visit's help is settled once the visit is over and no sound that the player still has could raise
+  it. So a result can be saved just before the list's row for the cue that it counts.
+- The time spent waiting for the player's last confirmations isn't part of a stopped visit. At the end
+  of piped input, the visit stops once all of its last cue has been sent to the player.
+- SIGKILL or a power cut loses the result of the current visit, and any that wasn't yet saved.
+- If `--results` and `--log` name one file that doesn't exist, it's left there, empty.
