@@ -167,6 +167,20 @@ test "as many guesses run at once as --jobs says" with scenarios {
   })
 }
 
+test "all free jobs start promptly, whether or not a cue is playing" with scenarios {
+  is_playing = each(false, true)
+  with_tool(() => {
+    app = start_command("{arguments()} --jobs 8")
+    pause(1s)
+
+    // The first cue has the voice to itself until it's made or hushed.
+    if is_playing { pause(1.1s) } else { press(app, "h", 100ms) }
+    finished = if is_playing { 1 } else { 0 }
+    expect Exec.calls.count(words => words[0] == "say") == finished + 8
+    expect Speaker.runs().size == finished
+  })
+}
+
 test "a mistake in the exercise or the command line is reported" with scenarios {
   with_tool(() => {
     expect run_command(arguments(file: "broken")) == CommandResult {

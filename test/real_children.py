@@ -163,6 +163,15 @@ class RealChildren(unittest.TestCase):
         wait_until(lambda: read("d.pid") and not is_running("b.pid"))
         self.assertTrue(is_running("d.pid"))
 
+    def test_all_free_jobs_start_promptly_while_nothing_plays(self):
+        Path("voice").write_text("#!/bin/sh\necho $$ >> started\nexec sleep 60\n")
+        self.start("--jobs 8")
+        wait_until(lambda: read("started"))
+        hushed = time.monotonic()
+        self.app.stdin.write(b"h")
+        wait_until(lambda: len(read("started").split()) == 8)
+        self.assertLess(time.monotonic() - hushed, 3)
+
     def test_sigterm_waits_for_the_last_confirmation(self):
         self.start()
         self.expect_received("aa" * 1600)
