@@ -1,7 +1,9 @@
 // A therapist's branching exercise, and the file that it's read from.
+import time
 import unicode
 
 pub type Cues = List<Text> where it.size > 0
+pub type Wait = Duration where 100ms <= it <= 10m
 
 // Where a branch leads.
 pub type Target = step(Size) | end
@@ -12,6 +14,9 @@ pub data Step {
   shown: List<Text>,
   // In order from the smallest hint to the whole word.
   cues: Cues,
+  // The silence before each hint. Without one, the first cue plays at once, and the rest need a
+  // key.
+  wait: Wait? = none,
   after_yes: Target,
   after_no: Target,
   after_skip: Target,
@@ -32,7 +37,7 @@ spec fn Target.is_within(self, count: Int) -> Bool {
 
 pub table Problem | message: LogLine {
   no_steps        | "the exercise has no steps"
-  unknown_keyword | "expected step, show, cue, yes, no or skip"
+  unknown_keyword | "expected step, show, wait, cue, yes, no or skip"
   missing_value   | "expected something after the first word"
   unprintable     | "the line has a control character"
   outside_step    | "this comes before the first step"
@@ -41,6 +46,8 @@ pub table Problem | message: LogLine {
   repeated_branch | "the step already has this branch"
   unknown_step    | "no step has this name"
   no_cues         | "the step has no cues"
+  bad_wait        | "expected a length of time from 100ms to 10m, such as 5s"
+  repeated_wait   | "the step already has a wait"
 }
 
 pub data Mistake { line: Int, problem: Problem }
@@ -58,6 +65,7 @@ data Draft {
   name: Text,
   shown: List<Text> = [],
   cues: List<Text> = [],
+  wait: Wait? = none,
   branches: Map<Answer, Branch> = Map(),
 }
 
@@ -76,6 +84,7 @@ pub fn parse(text: Str) -> Exercise {
       name: draft.name,
       shown: draft.shown,
       cues: Cues.of(draft.cues) else fail Mistake { line: draft.line, problem: :no_cues },
+      wait: draft.wait,
       after_yes,
       after_no: draft.target(:no, targets) else following,
       after_skip: draft.target(:skip, targets) else after_yes,
@@ -112,6 +121,11 @@ fn add_line(edit drafts: List<Draft>, line: Int, content: Str) {
   match keyword {
     "show" => draft.shown.push(value)
     "cue" => draft.cues.push(value)
+    "wait" => {
+      if draft.wait is not none { fail Problem.repeated_wait }
+      length = time.parse_duration(value) else fail Problem.bad_wait
+      draft.wait = Wait.of(length) else fail Problem.bad_wait
+    }
     else => {
       answer = Answer.from_name(keyword) else fail Problem.unknown_keyword
       if draft.branches.has(answer) { fail Problem.repeated_branch }

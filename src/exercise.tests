@@ -50,6 +50,21 @@ test "a mistake is reported with its line" {
   expect parse("step a\ncue a\nstep b") fails Mistake { line: 3, problem: :no_cues }
 }
 
+test "a step may have a wait from 100ms to 10 minutes" {
+  (written, length) = each(("100ms", 100ms), ("2.5s", 2500ms), ("1m 30s", 90s), ("10m", 600s))
+  steps = parse("step a\ncue a\nwait {written}\nstep b\ncue b").steps
+  expect steps[0].wait == length and steps[1].wait is none
+}
+
+test "a bad length or a second wait is a mistake" {
+  length = each("0s", "2", "11m", "99999us", "10m1us", "-5s", "soon")
+  expect parse("step a\nshow a\nwait {length}\ncue a") fails Mistake { line: 3, problem: :bad_wait }
+  expect parse("step a\nshow a\nwait 2s\nwait 2s") fails Mistake {
+    line: 4,
+    problem: :repeated_wait,
+  }
+}
+
 type Keyword = step | cue | yes | no | skip
 type Name = a | b | end
 
