@@ -14,11 +14,21 @@ table slower_than(speed: Speed) -> Speed {
   :slow or :slowest => :slowest
 }
 
-// A place in an exercise. The default is its start.
-pub data Position { step: Size = 0, cue: Size = 0, speed: Speed = :normal }
+// A place in an exercise.
+pub data Position {
+  step: Size = 0,
+  cue: Size = 0,
+  speed: Speed = :normal,
+  // Whether the learner is trying by themselves, in which case the cue is still to come.
+  is_unaided: Bool = false,
+}
 
 // What the voice is asked to say. Positions that have the same prompt share its sound.
 pub data Prompt { text: Text, speed: Speed }
+
+pub fn Position.entering(step: Size, exercise: Exercise) -> Position {
+  Position { step, is_unaided: exercise.steps[step].wait is not none }
+}
 
 pub spec fn Position.is_in(self, exercise: Exercise) -> Bool {
   @step < exercise.steps.size and @cue < exercise.steps[@step].cues.size
@@ -39,25 +49,32 @@ pub fn Position.after(self, choice: Choice, exercise: Exercise) -> Position? {
   // one.
   claim if @is_in(exercise) and choice is :repeat | :slower | :more {
     result is some(next)
+      and not next.is_unaided
       and next.step == @step
       and next.cue >= @cue
       and next.speed.percent <= @speed.percent
   }
 
+  // Whatever leads to a timed step, the learner gets to try it first.
+  claim if choice is :yes | :no | :skip and result is some(next) {
+    next.is_unaided == (exercise.steps[next.step].wait is not none)
+  }
+
   step = exercise.steps[@step]
   match choice {
-    :repeat => self
-    :slower => Position { ..self, speed: slower_than(@speed) }
+    :repeat => Position { ..self, is_unaided: false }
+    :slower => Position { ..self, is_unaided: false, speed: slower_than(@speed) }
+    :more if @is_unaided => Position { ..self, is_unaided: false }
     :more => Position { ..self, cue: min(@cue + 1, step.cues.size - 1) }
-    :yes => start_of(step.after_yes)
-    :no => start_of(step.after_no)
-    :skip => start_of(step.after_skip)
+    :yes => start_of(step.after_yes, exercise)
+    :no => start_of(step.after_no, exercise)
+    :skip => start_of(step.after_skip, exercise)
   }
 }
 
-fn start_of(target: Target) -> Position? {
+fn start_of(target: Target, exercise: Exercise) -> Position? {
   match target {
-    :step(step) => Position { step }
+    :step(step) => Position.entering(step, exercise)
     :end => none
   }
 }

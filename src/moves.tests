@@ -28,3 +28,17 @@ test "each answer follows its branch" {
   expect prompt_after([:skip]) == "m 100"
   expect prompt_after([:skip, :skip]) is none
 }
+
+test "during the learner's turn, each request for help gives the first cue" {
+  timed = parse(samples.timed)
+  turn = Position.entering(0, timed)
+  expect turn.after(each(:repeat, :more), timed) == Position {}
+  expect turn.after(:slower, timed) == Position { speed: :slow }
+}
+
+test "only a timed step begins with the learner's turn, even when it's entered from itself" {
+  timed = parse(samples.timed)
+  helped = Position { cue: 2, speed: :slow }
+  expect helped.after(:no, timed) == Position { is_unaided: true }
+  expect helped.after(:yes, timed) == Position { step: 1 }
+}

@@ -1,4 +1,4 @@
-// An exercise that the tests share.
+// The exercises that the tests share.
 pub const drinks = """
   step coffee
     show What do you drink?
@@ -18,5 +18,20 @@ pub const drinks = """
     cue milk
   """
 
-// The texts of its cues.
-pub const texts: List<Text> = ["k", "cof", "coffee", "a cup of", "t", "tea", "m", "milk"]
+pub const timed = """
+  step coffee
+    show A hot, dark drink.
+    wait 2s
+    cue kuh
+    cue coff
+    cue coffee
+    no coffee
+  step toast
+    cue tuh
+    cue toast
+  """
+
+// The texts of their cues.
+pub const texts: List<Text> = [
+  "k", "cof", "coffee", "a cup of", "t", "tea", "m", "milk", "kuh", "coff", "tuh", "toast",
+]

@@ -33,6 +33,8 @@ pub fn show_help() { show([keyboard.help]) }
 pub fn show_cue(session: Session) {
   position = session.position
   step = session.exercise.steps[position.step]
+  if position.is_unaided { return show([""] + step.shown + ["Your turn"]) }
+
   speed = if position.speed is :normal { "" } else { ", {position.speed.name}" }
   wait = if session.awaited is none { "" } else { " (one moment)" }
   show([""] + step.shown + ["Cue {position.cue + 1} of {step.cues.size}{speed}{wait}"])

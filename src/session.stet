@@ -20,12 +20,15 @@ pub type Session {
 }
   claim @position.is_in(@exercise)
   // The only prompt that's ever awaited is the one that the learner asked for last.
-  claim if @awaited is some(prompt) { not @is_over and prompt == @position.prompt(@exercise) }
+  claim if @awaited is some(prompt) {
+    not @is_over and not @position.is_unaided and prompt == @position.prompt(@exercise)
+  }
   claim every method except [add_clip] { identical(@library.clips, old @library.clips) }
 
 // Whether all that's left to send is the whole of this prompt's clip, or else nothing is being sent
-// and the prompt is awaited.
+// and the prompt is awaited. During the learner's turn, it's neither sent nor awaited.
 spec fn Session.has_switched_to(self, prompt: Prompt) -> Bool {
+  if @position.is_unaided { return @playback.unsent().is_empty() and @awaited is none }
   match @library.clips.get(prompt) {
     some(clip) => @playback.unsent() == clip and @awaited is none
     none => @playback.unsent().is_empty() and @awaited == prompt
@@ -35,17 +38,17 @@ spec fn Session.has_switched_to(self, prompt: Prompt) -> Bool {
 // Whether the cue that's being sent, if any, is the one that the learner asked for last.
 pub spec fn Session.sends_only_latest(self) -> Bool {
   cue = @playback.current_cue() else return true
-  cue == @position and @awaited is none and not @is_over
+  cue == @position and not cue.is_unaided and @awaited is none and not @is_over
 }
 
-// Begins by asking for the first cue. `allowance` is in samples.
+// Begins by entering the first step. `allowance` is in samples.
 pub fn Session.new(take exercise: Exercise, allowance: Size, max_guesses: Size) -> Session {
   claim result.playback.allowance == allowance
-  claim result.position == Position {} and result.library.clips.is_empty()
+  claim result.position == Position.entering(0, result.exercise) and result.library.clips.is_empty()
   claim result.has_switched_to(result.position.prompt(result.exercise))
 
   var session = Session { exercise, playback: Playback.new(allowance), max_guesses }
-  session.request(Position {})
+  session.request(Position.entering(0, session.exercise))
   session
 }
 
@@ -91,6 +94,7 @@ fn Session.request(edit self, position: Position) {
   @position = position
   @guesses = @habits.likely_prompts(position, @exercise)
   @guesses.truncate(@max_guesses)
+  if position.is_unaided { return }
 
   prompt = position.prompt(@exercise)
   match @library.clips.get(prompt) {

@@ -64,6 +64,20 @@ test "skipping the last step stops its cue and ends the session" {
   expect session.is_over and session.play_piece() == []
 }
 
+fn timed(max_guesses: Size = 4) -> Session {
+  Session.new(parse(samples.timed), allowance: 2, max_guesses: max_guesses)
+}
+
+test "entering a timed step plays nothing, even if its cue is ready" {
+  var session = timed()
+  session.add_clip(prompt("kuh"), [1, 2, 3])
+  expect session.play_piece() == []
+  session.choose(:more)
+  expect session.play_piece() == [1, 2]
+  session.choose(:no)
+  expect session.play_piece() == [] and not session.is_busy()
+}
+
 // Each choice at the hub leads to a different prompt, and every other step leads back to it.
 const hub = """
   step hub
