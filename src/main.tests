@@ -1,6 +1,7 @@
 // These tests run the real main on a simulated machine.
 import csv
 import exec
+import sim
 import tasks
 import unix
 import server/scenarios {
@@ -16,7 +17,11 @@ fn arguments(voice: Str = "say", player: Str = "play", file: Str = "drinks") -> 
 }
 
 fn with_tool(scene: fn()) {
-  files: [(Str, [u8])] = [("drinks", samples.drinks), ("broken", "step a\ncue a\nyes b")]
+  files: [(Str, [u8])] = [
+    ("drinks", samples.drinks),
+    ("timed", samples.timed),
+    ("broken", "step a\ncue a\nyes b"),
+  ]
   scenarios.run(main, autostart: false, files: files, other_programs: stand_ins.run, scene)
 }
 
@@ -528,5 +533,94 @@ test "a screen that's closed ends the session, and loses no cue" with scenarios 
     app.type_text("m")
     expect app.wait_for_exit(1s) == 1
     expect saved() == ["coffee,1,k,100,cut short,{Speaker.played()},500"]
+  })
+}
+
+fn timed_arguments(voice: Str = "say-quickly", player: Str = "play") -> Text {
+  arguments(voice, player, "timed")
+}
+
+// The simulator's usual delays would make the player slower than real time.
+fn with_punctual_tool(scene: fn()) {
+  sim.set_max_delay(0ms)
+  with_tool(scene)
+}
+
+fn cues_sent() -> List<Text> { Speaker.runs().map(run => run.0) }
+
+// Checks that no cue starts until `time`, and that this one then starts within 20 ms.
+fn expect_start(cue: Str, time: MonotonicTime) {
+  earlier = cues_sent()
+  pause(time - 1ms - Clock.monotonic())
+  expect cues_sent() == earlier
+  pause(21ms)
+  expect cues_sent() == earlier + [cue]
+}
+
+test "each hint comes after its wait, and nothing follows the last" with scenarios {
+  with_punctual_tool(() => {
+    began = Clock.monotonic()
+    app = start_command(timed_arguments())
+    expect_start("kuh 100", began + 2s)
+    expect_start("coff 100", began + 4.5s)
+    expect_start("coffee 100", began + 7s)
+    pause(5s)
+    expect Speaker.runs() == [("kuh 100", 500), ("coff 100", 500), ("coffee 100", 500)]
+    expect app.stdout().lines()[1..]
+      == ["Your turn", "Cue 1 of 3", "Cue 2 of 3", "Cue 3 of 3"].flat_map(line => [
+        "",
+        "A hot, dark drink.",
+        line,
+      ])
+  })
+}
+
+test "a wait doesn't begin until the player has confirmed the last sample" with scenarios {
+  with_punctual_tool(() => {
+    began = Clock.monotonic()
+    _ = start_command(timed_arguments(player: "play-and-hold-back"))
+    expect_start("kuh 100", began + 2s)
+    expect_start("coff 100", began + 7.5s)
+  })
+}
+
+test "a new visit gets a whole wait, which a key with no use doesn't lengthen" with scenarios {
+  with_punctual_tool(() => {
+    began = Clock.monotonic()
+    app = start_command(timed_arguments())
+    pause(1.5s)
+    press(app, "n", 1s)
+    app.type_text("x")
+    expect_start("kuh 100", began + 3.5s)
+  })
+}
+
+test "a hint that fails is only reported once it's due, and no other follows it" with scenarios {
+  with_punctual_tool(() => {
+    app = start_command(timed_arguments("say-all-but-coff"))
+    pause(4.5s)
+    expect not app.stdout().contains("failed")
+
+    // Like any request that has met a guess in the voice, it's tried twice.
+    pause(2.1s)
+    expect app.stdout().contains("The voice failed")
+    pause(8.4s)
+    expect cues_sent() == ["kuh 100"]
+  })
+}
+
+test "a hush or the end of input stops a hint that fell due while the program was suspended"
+    with scenarios {
+  with_punctual_tool(() => {
+    app = start_command(timed_arguments())
+    pause(1.5s)
+    app.signal(:stop)
+    keys = each("h", "", "\n")
+    app.type_text(keys)
+    if keys != "h" { app.close_input() }
+    pause(1m)
+    app.signal(:cont)
+    pause(1m)
+    expect cues_sent() == [] and app.stdout().ends_with("Your turn\n")
   })
 }

@@ -64,12 +64,26 @@ pub fn Position.after(self, choice: Choice, exercise: Exercise) -> Position? {
   match choice {
     :repeat => Position { ..self, is_unaided: false }
     :slower => Position { ..self, is_unaided: false, speed: slower_than(@speed) }
-    :more if @is_unaided => Position { ..self, is_unaided: false }
-    :more => Position { ..self, cue: min(@cue + 1, step.cues.size - 1) }
+    :more => @next_cue(exercise) else self
     :yes => start_of(step.after_yes, exercise)
     :no => start_of(step.after_no, exercise)
     :skip => start_of(step.after_skip, exercise)
   }
+}
+
+// Returns none after the step's last cue.
+pub fn Position.next_cue(self, exercise: Exercise) -> Position? {
+  // It's the smallest hint that the learner hasn't had, on the same word and at the same speed.
+  claim if result is some(next) {
+    next.step == @step
+      and next.speed == @speed
+      and not next.is_unaided
+      and next.cue == if @is_unaided { @cue } else { @cue + 1 }
+  }
+
+  if @is_unaided { return Position { ..self, is_unaided: false } }
+  if @cue + 1 >= exercise.steps[@step].cues.size { return none }
+  Position { ..self, cue: @cue + 1 }
 }
 
 fn start_of(target: Target, exercise: Exercise) -> Position? {

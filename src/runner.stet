@@ -1,4 +1,4 @@
-// The event loop. It waits for the learner, the player and the voice at the same time.
+// The event loop. It waits for the learner, the player, the voice and the next hint at once.
 import error
 import tasks
 import ./cue_log
@@ -20,8 +20,9 @@ pub type Runner {
   keyboard: Keyboard = Keyboard.new(),
   has_input: Bool = true,
 }
-  // This is here and not on Session, whose playback the runner lends to the player.
+  // These are here and not on Session, whose playback the runner lends to the player.
   claim @session.sends_only_latest()
+  claim @session.waits_only_in_silence()
 
 pub fn Runner.new(
   take session: Session,
@@ -29,7 +30,7 @@ pub fn Runner.new(
   take player: Player,
   jobs: Size,
 ) -> Runner {
-  proved require session.sends_only_latest()
+  proved require session.sends_only_latest() and session.waits_only_in_silence()
 
   Runner { session, voice, player, jobs }
 }
@@ -92,9 +93,24 @@ fn Runner.follow_learner(edit self, save: fn(Text)) {
   while not @is_done() {
     @player.feed(edit @session.playback)
     @voice.work_on(@session.voice_work(@voice.running(), @jobs))
+    @begin_wait()
     @handle_next_events()
     @save_played(save)
   }
+}
+
+fn Runner.begin_wait(edit self) {
+  // A wait is never timed from before the silence was seen.
+  claim before Session.begin_wait(_, since) { last Clock.monotonic returned now and since == now }
+
+  @session.begin_wait(Clock.monotonic())
+}
+
+fn Runner.give_due_hint(edit self, now: MonotonicTime) {
+  claim if not old @has_input { Session.give_due_hint never called }
+
+  if not @has_input or tasks.is_canceled() { return }
+  if @session.give_due_hint(now) { screen.show_cue(@session) }
 }
 
 // Stops the cue, and waits for the player to confirm what it already has.
@@ -149,8 +165,10 @@ fn Runner.handle_next_events(edit self) {
     after Stdin.read(_) returned :ok(bytes) { Runner.follow_keys(_, bytes) called }
   }
 
+  began = Clock.monotonic()
+  until_hint = @session.time_until_hint(began) else forever
   (_, printed, typed) = tasks.race(
-    () => @voice.wait(),
+    () => tasks.limit_waits(until_hint, () => @voice.wait()),
     () => @player.wait(),
     () => wait_for_keys(@has_input, @keyboard),
   )
@@ -160,7 +178,13 @@ fn Runner.handle_next_events(edit self) {
   match typed {
     :ok(bytes) => @follow_keys(bytes)
     :closed => @has_input = false
-    :timed_out | :canceled => @follow_keys([])
+    // A hint is only given if no key was found after it fell due, so that a hush or the end of
+    // input that came in time can't be overtaken. One that fell due meanwhile is given on the next
+    // turn.
+    :timed_out | :canceled => {
+      @follow_keys([])
+      @give_due_hint(began)
+    }
     :failed(_) | :malformed => fail error.other("can't read the keyboard")
   }
 }

@@ -6,6 +6,9 @@ import ./library { Library }
 import ./moves { Choice, Position, Prompt }
 import ./playback { Clip, Playback }
 
+// The cue that will play by itself, after `wait` of silence.
+data Hint { cue: Position, wait: Duration, silent_since: MonotonicTime? = none }
+
 pub type Session {
   pub readonly exercise: Exercise,
   pub readonly position: Position = Position {},
@@ -13,6 +16,7 @@ pub type Session {
   pub readonly awaited: Prompt? = none,
   pub readonly is_over: Bool = false,
   pub playback: Playback,
+  hint: Hint? = none,
   library: Library = Library.new(),
   habits: Habits = Habits.new(),
   guesses: List<Prompt> = [],
@@ -24,6 +28,19 @@ pub type Session {
     not @is_over and not @position.is_unaided and prompt == @position.prompt(@exercise)
   }
   claim every method except [add_clip] { identical(@library.clips, old @library.clips) }
+  // The only hint that's ever coming is the next cue of this step, after this step's wait.
+  claim if @hint is some(hint) {
+    not @is_over
+      and @position.next_cue(@exercise) == hint.cue
+      and @exercise.steps[@position.step].wait == hint.wait
+  }
+  // Once the hints are off, only a choice brings them back.
+  claim every method except [choose, request] {
+    if old @hint is none { @hint is none }
+  }
+  claim every method except [begin_wait] {
+    @hint?.silent_since is none or @hint?.silent_since == (old @hint)?.silent_since
+  }
 
 // Whether all that's left to send is the whole of this prompt's clip, or else nothing is being sent
 // and the prompt is awaited. During the learner's turn, it's neither sent nor awaited.
@@ -39,6 +56,14 @@ spec fn Session.has_switched_to(self, prompt: Prompt) -> Bool {
 pub spec fn Session.sends_only_latest(self) -> Bool {
   cue = @playback.current_cue() else return true
   cue == @position and not cue.is_unaided and @awaited is none and not @is_over
+}
+
+// Whether there's silence, if a wait is running.
+pub spec fn Session.waits_only_in_silence(self) -> Bool {
+  @hint?.silent_since is none
+    or (@awaited is none
+      and @playback.current_cue() is none
+      and @playback.confirmed == @playback.sent)
 }
 
 // Begins by entering the first step. `allowance` is in samples.
@@ -61,6 +86,9 @@ pub fn Session.choose(edit self, choice: Choice) {
     none => @is_over and @playback.unsent().is_empty() and @awaited is none
   }
 
+  // No silence from before the choice counts toward a later hint.
+  claim @hint?.silent_since is none
+
   // Every choice counts toward the habits, and does so before the next guesses are made.
   claim Habits.add(_, choice) called and Habits.add.calls.size == 1
   claim if not @is_over {
@@ -75,12 +103,13 @@ pub fn Session.choose(edit self, choice: Choice) {
   }
 }
 
-// Stops the cue, whether it's playing or still being made.
+// Stops the cue, whether it's playing or still being made, and calls off the coming hint.
 pub fn Session.hush(edit self) {
-  claim @playback.unsent().is_empty() and @awaited is none
+  claim @playback.unsent().is_empty() and @awaited is none and @hint is none
 
   @playback.stop()
   @awaited = none
+  @hint = none
 }
 
 pub fn Session.end(edit self) {
@@ -92,6 +121,7 @@ fn Session.request(edit self, position: Position) {
   proved require position.is_in(@exercise) and @awaited is none and not @is_over
 
   @position = position
+  @hint = hint_after(position, @exercise)
   @guesses = @habits.likely_prompts(position, @exercise)
   @guesses.truncate(@max_guesses)
   if position.is_unaided { return }
@@ -101,6 +131,49 @@ fn Session.request(edit self, position: Position) {
     some(clip) => @playback.start(position, clip)
     none => @awaited = prompt
   }
+}
+
+fn hint_after(position: Position, exercise: Exercise) -> Hint? {
+  Hint { cue: try position.next_cue(exercise), wait: try exercise.steps[position.step].wait }
+}
+
+// Starts the wait for the coming hint, if all has gone silent and it isn't running yet.
+pub fn Session.begin_wait(edit self, now: MonotonicTime) {
+  claim if @hint?.silent_since is some(since) { since == ((old @hint)?.silent_since else now) }
+
+  if @is_busy() or @playback.unplayed() > 0 { return }
+  if edit @hint is some(hint) and hint.silent_since is none { hint.silent_since = now }
+}
+
+// Returns none unless a wait is running.
+pub fn Session.time_until_hint(self, now: MonotonicTime) -> Duration? {
+  hint = try @hint
+  hint.wait - (now - try hint.silent_since)
+}
+
+// Requests the coming hint if it has fallen due, and returns whether it had.
+pub fn Session.give_due_hint(edit self, now: MonotonicTime) -> Bool {
+  proved require @waits_only_in_silence()
+
+  claim result
+    == (old @hint is some(hint) and hint.silent_since is some(since) and now - since >= hint.wait)
+  claim if result {
+    (old @position).next_cue(@exercise) == @position
+      and @has_switched_to(@position.prompt(@exercise))
+      and @hint?.silent_since is none
+  } else {
+    identical(self, old self)
+  }
+
+  // A hint never talks over a cue, or takes the place of one that the learner asked for.
+  claim if result { not (old self).is_busy() and (old @playback).unplayed() == 0 }
+  claim identical(@habits, old @habits)
+
+  hint = @hint else return false
+  remaining = @time_until_hint(now) else return false
+  if remaining > 0s { return false }
+  @request(hint.cue)
+  true
 }
 
 // Whether some of the cue that the learner asked for has yet to be sent.
@@ -148,11 +221,12 @@ pub fn Session.add_clip(edit self, prompt: Prompt, take clip: Clip) {
 pub fn Session.add_failure(edit self, prompt: Prompt) -> Bool {
   // A guess that fails doesn't cancel the learner's request, and no failure makes a sound.
   claim result == (old @awaited == prompt)
-  claim if result { @awaited is none } else { @awaited == old @awaited }
+  claim if result { @awaited is none and @hint is none } else { @awaited == old @awaited }
   claim identical(@playback, old @playback)
 
   @library.add_failure(prompt)
   if @awaited != prompt { return false }
   @awaited = none
+  @hint = none
   true
 }

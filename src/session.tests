@@ -78,6 +78,41 @@ test "entering a timed step plays nothing, even if its cue is ready" {
   expect session.play_piece() == [] and not session.is_busy()
 }
 
+fn at(time: Duration) -> MonotonicTime { MonotonicTime.distant_past() + time }
+
+test "a hint needs the whole wait, which begins once the last visit's sound has been played" {
+  var session = timed()
+  session.add_clip(prompt("kuh"), [1, 2, 3])
+  session.choose(:more)
+  session.playback.advance()
+  session.choose(:no)
+  session.begin_wait(at(0s))
+  session.playback.confirm(2)
+  session.begin_wait(at(5s))
+  session.begin_wait(at(6s))
+  expect not session.give_due_hint(at(7s - 1us))
+  expect session.give_due_hint(at(7s)) and session.play_piece() == [1, 2]
+}
+
+test "after a hush or a failure, hints only come back with the next choice" {
+  var session = timed()
+  if each(true, false) {
+    session.hush()
+  } else {
+    session.choose(:repeat)
+    expect session.add_failure(prompt("kuh"))
+  }
+
+  session.add_clip(prompt("kuh"), [1])
+  session.begin_wait(at(0s))
+  expect not session.give_due_hint(at(1h))
+
+  session.choose(:repeat)
+  expect session.play_piece() == [1]
+  session.begin_wait(at(1h))
+  expect session.give_due_hint(at(1h + 2s)) and session.awaited == prompt("coff")
+}
+
 // Each choice at the hub leads to a different prompt, and every other step leads back to it.
 const hub = """
   step hub

@@ -1,4 +1,5 @@
 // A voice and a player for the simulated machine. Both work at 1,000 samples a second.
+import error
 import io
 import tasks
 import ./samples { texts }
@@ -8,6 +9,8 @@ pub fn run(program: Str) -> u8 {
     match program {
       "say" => say(500)
       "say-long" => say(1500)
+      "say-quickly" => say(500, time: 1s)
+      "say-all-but-coff" => say(500, time: 1s, unsayable: "coff")
       // This can only make one cue at a time, as if that took all of a GPU.
       "say-in-turn" => {
         _lock = io.lock("voice.lock")
@@ -23,6 +26,7 @@ pub fn run(program: Str) -> u8 {
       }
       "play" => play(until: none)
       "play-briefly" => play(until: 700)
+      "play-and-hold-back" => play(until: none, held_back: 500)
       "lock-and-play" => {
         _ = tasks.sleep(1s)
         _lock = io.lock("cues.csv")
@@ -37,19 +41,21 @@ pub fn run(program: Str) -> u8 {
   0
 }
 
-// Takes 2 s, and writes `length` samples at normal speed. Each says which prompt it's part of.
-fn say(length: Int) {
+// Writes `length` samples at normal speed. Each says which prompt it's part of.
+fn say(length: Int, time: Duration = 2s, unsayable: Str? = none) {
   speed = Env.args()[1].to_int() else panic("the speed is a number")
   text = io.read_stdin().trim().utf8_lossy()
   index = texts.find(text) else panic("the text is one of the exercise's")
-  _ = tasks.sleep(2s)
+  _ = tasks.sleep(time)
+  if unsayable == text { fail error.other("it can't be said") }
   var bytes = List<u8>()
   for _ in 0..length * 100 / speed { bytes.put_le16(u16(index * 1000 + speed)) }
   io.write_stdout(bytes)
 }
 
-// Takes all that it's sent at once, and plays 10 samples every 10 ms.
-fn play(until: Int?) {
+// Takes all that it's sent at once, and plays 10 samples every 10 ms. It confirms the count
+// `held_back` 3 s late.
+fn play(until: Int?, held_back: Int? = none) {
   while until != Speaker.played() {
     wait = if Speaker.unplayed() == 0 { forever } else { 10ms }
     input = tasks.limit_waits(wait, () => Stdin.read(65536))
@@ -58,7 +64,13 @@ fn play(until: Int?) {
       else => {
         if Speaker.unplayed() == 0 { return }
         if input is :closed { _ = tasks.sleep(10ms) }
-        io.write_stdout("{Speaker.play(10)}\n")
+        count = Speaker.play(10)
+        if count == held_back {
+          io.write_stdout("{count - 1}\n")
+          _ = tasks.sleep(3s)
+        }
+
+        io.write_stdout("{count}\n")
       }
     }
   }
