@@ -38,19 +38,23 @@ pub fn Library.add_failure(edit self, prompt: Prompt) { @failed.add(prompt) }
 // Returns all that the voice should be working on now. Any other work is to be stopped.
 //
 // `guesses` has the likeliest first, and `running` is what the voice is working on already.
+// `hint` goes ahead of them all.
 pub fn Library.assign(
   self,
   awaited: Prompt?,
   guesses: [Prompt],
   running: [Prompt],
   jobs: Size,
+  hint: Prompt? = none,
 ) -> List<Prompt> {
   claim if awaited is some(prompt) { result == [prompt] } else { result.size <= jobs }
+  claim if awaited is none and hint is not none and jobs > 0 { result.first() == hint }
 
-  // Otherwise the jobs go to guesses that have yet to be made, and none is left idle if one
-  // remains.
+  // The other jobs go to guesses that have yet to be made, and none is left idle if one remains.
   claim if awaited is none {
-    every prompt in result { guesses.has(prompt) and @is_untried(prompt) }
+    every prompt in result {
+      hint == prompt or (guesses.has(prompt) and @is_untried(prompt))
+    }
   }
 
   claim if awaited is none and result.size < jobs {
@@ -62,9 +66,11 @@ pub fn Library.assign(
   if awaited is some(prompt) { return [prompt] }
 
   // A guess that's under way keeps its job, or every change in the order would waste its work.
-  needed = guesses.filter(guess => not @clips.has(guess) and not @failed.has(guess))
+  needed =
+    guesses.filter(guess => hint != guess and not @clips.has(guess) and not @failed.has(guess))
   var assigned = needed.filter(guess => running.has(guess))
   assigned.append(needed.filter(guess => not running.has(guess)))
+  if hint is some(prompt) { assigned.insert(0, prompt) }
   assigned.truncate(jobs)
   assigned
 }

@@ -14,6 +14,11 @@ test "a guess that's under way goes on for as long as it's wanted" {
   expect Library.new().assign(none, prompts("a b c"), prompts("z c"), 2) == prompts("c a")
 }
 
+test "the coming hint takes a running guess's job, and has only one" {
+  expect Library.new().assign(none, prompts("a b"), prompts("a"), 1, prompt("b")) == prompts("b")
+  expect Library.new().assign(none, prompts("a b"), prompts("a"), 9, prompt("b")) == prompts("b a")
+}
+
 test "a guess isn't made again, whether it worked or failed" {
   var library = Library.new()
   library.add(prompt("a"), [1], [])

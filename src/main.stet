@@ -19,6 +19,7 @@ claim never uses Stdin except [Runner.handle_next_events]
 claim never uses Session.choose except [Runner.act]
 claim never uses Session.add_clip except [Runner.collect_clips]
 claim never uses Session.add_failure except [Runner.collect_clips]
+claim never uses Session.add_crowding except [Runner.collect_clips]
 claim never uses Session.hush except [Runner.act, Runner.finish]
 claim never uses Session.begin_wait except [Runner.begin_wait]
 claim never uses Session.give_due_hint except [Runner.give_due_hint]

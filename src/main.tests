@@ -558,9 +558,10 @@ fn expect_start(cue: Str, time: MonotonicTime) {
 }
 
 test "each hint comes after its wait, and nothing follows the last" with scenarios {
+  options = each("--jobs 2", "--jobs 1", "--jobs 1 --guesses 0")
   with_punctual_tool(() => {
     began = Clock.monotonic()
-    app = start_command(timed_arguments())
+    app = start_command("{timed_arguments()} {options}")
     expect_start("kuh 100", began + 2s)
     expect_start("coff 100", began + 4.5s)
     expect_start("coffee 100", began + 7s)
@@ -572,6 +573,23 @@ test "each hint comes after its wait, and nothing follows the last" with scenari
         "A hot, dark drink.",
         line,
       ])
+  })
+}
+
+test "hints keep a slower speed, and a hush holds them until the next choice" with scenarios {
+  with_punctual_tool(() => {
+    began = Clock.monotonic()
+    app = start_command("{timed_arguments()} --guesses 0")
+    pause(1.5s)
+    app.type_text("s")
+    expect_start("kuh 80", began + 2.5s)
+    expect_start("coff 80", began + 2.5s + 625ms + 2s)
+    expect app.stdout().ends_with("Cue 2 of 3, slow\n")
+    press(app, "h", 10s)
+    expect Speaker.runs() is [_, (_, sent)]
+      and saved()[1] == "coffee,2,coff,80,cut short,{sent},625"
+    press(app, "m", 2s)
+    expect cues_sent() == ["kuh 80", "coff 80", "coffee 80"]
   })
 }
 

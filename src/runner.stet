@@ -210,8 +210,12 @@ fn Runner.collect_clips(edit self) {
   // A failure is only held against the prompt that failed.
   claim before Session.add_failure(_, prompt) {
     last Voice.next_outcome returned some(outcome)
-      and outcome is :failed(failed, _) | :crowded_out(failed) | :cannot_run(failed, _)
+      and outcome is :failed(failed, _) | :cannot_run(failed, _)
       and failed == prompt
+  }
+
+  claim before Session.add_crowding(_, prompt) {
+    last Voice.next_outcome returned some(:crowded_out(failed)) and failed == prompt
   }
 
   // Unless the learner is waiting for it, nothing that the voice does touches their cue, or ends
@@ -224,8 +228,7 @@ fn Runner.collect_clips(edit self) {
     match take outcome {
       :made(prompt, clip) => @session.add_clip(prompt, clip)
       :failed(prompt, reason) => if @session.add_failure(prompt) { screen.show_failure(reason) }
-      // A prompt that stays awaited is made again.
-      :crowded_out(prompt) => if @session.awaited != prompt { _ = @session.add_failure(prompt) }
+      :crowded_out(prompt) => @session.add_crowding(prompt)
       :cannot_run(prompt, cause) => if @session.add_failure(prompt) { fail cause }
     }
   }

@@ -7,7 +7,15 @@ import ./moves { Choice, Position, Prompt }
 import ./playback { Clip, Playback }
 
 // The cue that will play by itself, after `wait` of silence.
-data Hint { cue: Position, wait: Duration, silent_since: MonotonicTime? = none }
+data Hint {
+  cue: Position,
+  wait: Duration,
+  silent_since: MonotonicTime? = none,
+  preparation: Preparation = :beside_guesses,
+}
+
+// How a hint's clip is made ahead of time, if it isn't ready.
+type Preparation = beside_guesses | alone | given_up
 
 pub type Session {
   pub readonly exercise: Exercise,
@@ -183,11 +191,29 @@ pub fn Session.is_busy(self) -> Bool { @awaited is not none or @playback.is_send
 pub fn Session.voice_work(self, running: [Prompt], jobs: Size) -> List<Prompt> {
   // No guess is worked on while the learner waits.
   claim if @awaited is some(prompt) { result == [prompt] }
-  claim if @awaited is none and result.size < jobs {
+
+  // Otherwise the coming hint is first, and the guesses have every other job.
+  claim if @awaited is none and jobs > 0 and @hint is some(hint) {
+    prompt = hint.cue.prompt(@exercise)
+    result.first() == prompt or @library.clips.has(prompt) or hint.preparation is :given_up
+  }
+
+  claim if @awaited is none
+      and (@hint?.preparation != :alone or @hint_to_make() is none)
+      and result.size < jobs {
     every guess in @guesses { result.has(guess) or not @library.is_untried(guess) }
   }
 
-  @library.assign(@awaited, @wanted(), running, jobs)
+  hint = @hint_to_make()
+  only_job = if @hint?.preparation == :alone { @awaited else hint } else { @awaited }
+  @library.assign(only_job, @wanted(), running, jobs, hint)
+}
+
+fn Session.hint_prompt(self) -> Prompt? { (try @hint).cue.prompt(@exercise) }
+
+fn Session.hint_to_make(self) -> Prompt? {
+  prompt = try @hint_prompt()
+  if @library.clips.has(prompt) or @hint?.preparation == :given_up { none } else { prompt }
 }
 
 // The prompts to have ready. The current one is needed for a repeat, even if it was hushed.
@@ -214,7 +240,9 @@ pub fn Session.add_clip(edit self, prompt: Prompt, take clip: Clip) {
     @playback.start(@position, clip)
   }
 
-  @library.add(prompt, clip, @wanted())
+  var kept = @wanted()
+  if @hint_prompt() is some(hint) { kept.push(hint) }
+  @library.add(prompt, clip, kept)
 }
 
 // Returns true if the learner was waiting for this prompt.
@@ -225,8 +253,21 @@ pub fn Session.add_failure(edit self, prompt: Prompt) -> Bool {
   claim identical(@playback, old @playback)
 
   @library.add_failure(prompt)
+  if @hint_prompt() == prompt and edit @hint is some(hint) { hint.preparation = :given_up }
   if @awaited != prompt { return false }
   @awaited = none
   @hint = none
   true
+}
+
+// Records a failure that another run of the voice may have caused. Only a guess is blamed for it.
+pub fn Session.add_crowding(edit self, prompt: Prompt) {
+  claim @awaited == old @awaited and identical(@playback, old @playback)
+
+  if @awaited == prompt { return }
+  if @hint_prompt() == prompt and edit @hint is some(hint) {
+    hint.preparation = :alone
+  } else {
+    @library.add_failure(prompt)
+  }
 }

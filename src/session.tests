@@ -113,6 +113,22 @@ test "after a hush or a failure, hints only come back with the next choice" {
   expect session.give_due_hint(at(1h + 2s)) and session.awaited == prompt("coff")
 }
 
+test "the coming hint is tried beside the guesses, then alone, and then not until it's due" {
+  var session = timed()
+  session.add_clip(prompt("kuh"), [1])
+  session.add_crowding(prompt("coff"))  // It's only a guess so far.
+  session.choose(:repeat)
+  expect session.voice_work([], 2) is [first, _] and first == prompt("coff")
+  session.add_crowding(prompt("coff"))
+  expect session.voice_work([], 2) == [prompt("coff")]
+  expect not session.add_failure(prompt("coff"))
+  expect not session.voice_work([], 9).has(prompt("coff"))
+
+  _ = session.play_piece()
+  session.begin_wait(at(0s))
+  expect session.give_due_hint(at(2s)) and session.voice_work([], 2) == [prompt("coff")]
+}
+
 // Each choice at the hub leads to a different prompt, and every other step leads back to it.
 const hub = """
   step hub
