@@ -5,6 +5,7 @@ import io
 import sockets
 import terminal
 import unix
+import ./csv_file { CsvFile }
 import ./cue_log
 import ./exercise
 import ./playback { Playback }
@@ -94,6 +95,9 @@ fn practice(options: Options) {
   }
 
   _single_keys = read_single_keys()
+  started_player =
+    Player.start(player.Options { program: options.player.setting(), rate, allowance })
+  list = CsvFile.prepare(options.log.path(), cue_log.header)
   allowance_samples = allowance.micros() * rate / 1_000_000
   var runner = Runner.new(
     Session.new(steps, allowance_samples, options.guesses),
@@ -102,11 +106,11 @@ fn practice(options: Options) {
       rate,
       time_limit: options.timeout,
     }),
-    Player.start(player.Options { program: options.player.setting(), rate, allowance }),
+    started_player,
     options.jobs,
   )
   with screen.Unshown = screen.new_queue() {
-    cue_log.with_log(options.log.path(), save => screen.with_screen(() => runner.run(save)))
+    list.with_writer(save => screen.with_screen(() => runner.run(save)))
   }
 }
 
