@@ -100,7 +100,7 @@ fn practice(options: Options) {
   list = CsvFile.prepare(options.log.path(), cue_log.header)
   allowance_samples = allowance.micros() * rate / 1_000_000
   var runner = Runner.new(
-    Session.new(steps, allowance_samples, options.guesses),
+    Session.new(steps, allowance_samples, options.guesses, Clock.monotonic()),
     Voice.new(voice.Options {
       program: options.voice.setting(),
       rate,

@@ -17,14 +17,15 @@ pub spec fn is_raw_sound(bytes: [u8], samples: [Sample]) -> Bool {
 // This is well below PIPE_BUF, so a pipe takes a piece whole or not at all.
 const piece_size = 256
 
-// The cue that's being sent, which began at `start` in the stream.
-data Sending { cue: Position, clip: Clip, start: Size }
+// The cue that's being sent, which began at `start` in the stream. `visit` says which visit to a
+// step it was played for.
+data Sending { cue: Position, visit: Size, clip: Clip, start: Size }
 
 // A cue that's no longer being sent. If it was stopped, `start..end` is less than its `length`.
-data Span { cue: Position, start: Size, end: Size, length: Size }
+data Span { cue: Position, visit: Size, start: Size, end: Size, length: Size }
 
 // The last word on a cue: the player confirmed `confirmed` of its `length` samples.
-pub data Played { cue: Position, start: Size, confirmed: Size, length: Size }
+pub data Played { cue: Position, visit: Size, start: Size, confirmed: Size, length: Size }
 
 pub fn Played.is_heard(self) -> Bool { @confirmed == @length }
 
@@ -74,7 +75,7 @@ spec fn Playback.start_of(self, index: Int) -> Int {
 pub spec fn Playback.reported(self) -> Int { @start_of(0) }
 
 spec fn Sending.span_until(self, end: Size) -> Span {
-  Span { cue: @cue, start: @start, end, length: @clip.size }
+  Span { cue: @cue, visit: @visit, start: @start, end, length: @clip.size }
 }
 
 // Whether these reports have each sample in `from..to` once, and in order, and no others.
@@ -92,6 +93,7 @@ pub spec fn Playback.unsent(self) -> [Sample] {
 
 // The cue that those samples will be listed as.
 pub spec fn Playback.current_cue(self) -> Position? { @sending?.cue }
+pub spec fn Playback.current_visit(self) -> Size? { @sending?.visit }
 
 pub fn Playback.new(allowance: Size) -> Playback { Playback { allowance } }
 
@@ -101,11 +103,11 @@ pub fn Playback.unplayed(self) -> Int { @sent - @confirmed }
 pub fn Playback.is_sending(self) -> Bool { @sending is not none }
 
 // Replaces the cue that's being sent, if there is one.
-pub fn Playback.start(edit self, cue: Position, take clip: Clip) {
+pub fn Playback.start(edit self, cue: Position, visit: Size, take clip: Clip) {
   claim @unsent() == old clip
 
   @stop()
-  @sending = Sending { cue, clip, start: @sent }
+  @sending = Sending { cue, visit, clip, start: @sent }
 }
 
 // Drops the rest of the cue. What the player already has will still be played.
@@ -119,9 +121,9 @@ pub fn Playback.stop(edit self) {
     @unconfirmed == old @unconfirmed
   }
 
-  Sending { cue, clip, start } = @sending.take() else return
+  Sending { cue, visit, clip, start } = @sending.take() else return
   if start < @sent {
-    @unconfirmed.push(Span { cue, start, end: @sent, length: clip.size })
+    @unconfirmed.push(Span { cue, visit, start, end: @sent, length: clip.size })
   }
 }
 
@@ -177,6 +179,17 @@ pub fn Playback.take_played(edit self) -> List<Played> {
   finished
 }
 
+// Returns the cues that are no longer being sent and have yet to be taken, each with as much as has
+// been confirmed so far, which may be nothing.
+pub fn Playback.outstanding(self) -> List<Played> {
+  claim result.size == @unconfirmed.size
+  claim every at, span in @unconfirmed {
+    span.is_reported_as(result[at], max(@confirmed, span.start))
+  }
+
+  @unconfirmed.map(span => span.played(max(@confirmed, span.start)))
+}
+
 // Like `take_played`, for when the player will confirm nothing more.
 pub fn Playback.take_remaining(edit self) -> List<Played> {
   claim every played in result {
@@ -207,11 +220,18 @@ fn Span.played(self, confirmed: Size) -> Played {
   // A cue that was stopped early is never heard, however much the player confirms.
   claim if @end - @start < @length { not result.is_heard() }
 
-  Played { cue: @cue, start: @start, confirmed: min(confirmed, @end) - @start, length: @length }
+  Played {
+    cue: @cue,
+    visit: @visit,
+    start: @start,
+    confirmed: min(confirmed, @end) - @start,
+    length: @length,
+  }
 }
 
 spec fn Span.is_reported_as(self, played: Played, confirmed: Int) -> Bool {
   played.cue == @cue
+    and played.visit == @visit
     and played.length == @length
     and played.confirmed == min(confirmed, @end) - @start
     and played.is_heard() == (@end - @start == @length and @end <= confirmed)

@@ -12,7 +12,7 @@ fn Playback.send_all(edit self) -> List<Sample> {
 
 test "sound goes out in small pieces, up to the allowance" {
   var playback = Playback.new(600)
-  playback.start(cue(0), List.filled(1000, Sample(7)))
+  playback.start(cue(0), 0, List.filled(1000, Sample(7)))
   expect playback.next_piece().size == 256
   expect playback.send_all().size == 600
   playback.confirm(10)
@@ -21,7 +21,7 @@ test "sound goes out in small pieces, up to the allowance" {
 
 test "a cue is heard at its last sample, and not one sooner" {
   var playback = Playback.new(9)
-  playback.start(cue(0), [1, 2, 3])
+  playback.start(cue(0), 0, [1, 2, 3])
   expect playback.send_all() == [1, 2, 3]
   playback.confirm(2)
   expect playback.take_played() == []
@@ -32,19 +32,20 @@ test "a cue is heard at its last sample, and not one sooner" {
 
 test "the next cue's samples don't make a skipped one heard" {
   var playback = Playback.new(2)
-  playback.start(cue(0), [1, 2, 3])
+  playback.start(cue(0), 0, [1, 2, 3])
   expect playback.send_all() == [1, 2]
-  playback.start(cue(1), [4, 5, 6])
+  playback.start(cue(1), 0, [4, 5, 6])
   expect playback.send_all() == []
   playback.confirm(1)
   expect playback.send_all() == [4]
   playback.confirm(3)
-  expect playback.take_played() == [Played { cue: cue(0), start: 0, confirmed: 2, length: 3 }]
+  expect playback.take_played()
+    == [Played { cue: cue(0), visit: 0, start: 0, confirmed: 2, length: 3 }]
 }
 
 test "a count can't go backward, or past what was sent" {
   var playback = Playback.new(9)
-  playback.start(cue(0), [1, 2, 3])
+  playback.start(cue(0), 0, [1, 2, 3])
   _ = playback.send_all()
   playback.confirm(2)
   expect playback.confirm(each(-1, 1, 4)) fails ImpossibleCount { confirmed: 2, sent: 3, .. }
@@ -61,7 +62,7 @@ test "the list matches what came out of the speaker" (allowance: Few, actions: L
     match action {
       :start(length) => {
         unsent = List.filled_by(length, at => Sample(lengths.size * 10 + at))
-        playback.start(cue(lengths.size), unsent)
+        playback.start(cue(lengths.size), 0, unsent)
         lengths.push(length)
       }
       :stop => {

@@ -13,7 +13,7 @@ fn start(take steps: List<ScriptStep>) -> Player {
 // Its samples are the bytes "abcdef", and its allowance is two of them.
 fn playing() -> Playback {
   var playback = Playback.new(2)
-  playback.start(Position {}, [0x6261, 0x6463, 0x6665])
+  playback.start(Position {}, 0, [0x6261, 0x6463, 0x6665])
   playback
 }
 

@@ -115,7 +115,7 @@ fn Runner.give_due_hint(edit self, now: MonotonicTime) {
 
 // Stops the cue, and waits for the player to confirm what it already has.
 fn Runner.finish(edit self, save: fn(Text)) {
-  @session.end()
+  @session.end(Clock.monotonic())
   @voice.work_on([])
   @player.end_input()
   @save_played(save)
@@ -259,10 +259,10 @@ fn Runner.act(edit self, action: Action) {
   if @session.is_over { return }
   match action {
     :choose(choice) => {
-      @session.choose(choice)
+      @session.choose(choice, Clock.monotonic())
       if not @session.is_over { screen.show_cue(@session) }
     }
     :hush => @session.hush()
-    :quit => @session.end()
+    :quit => @session.end(Clock.monotonic())
   }
 }

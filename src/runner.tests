@@ -10,7 +10,7 @@ with Exec, Scripts = FakeExec.new(), Net = FakeStreams.new(), screen.Unshown = s
 fn new_runner(jobs: Size = 2) -> Runner {
   Exec.register("play", Script { steps: [:read_to_end, :sleep(3s), :stdout("2\n")] })
   Runner.new(
-    Session.new(parse(samples.drinks), allowance: 2, max_guesses: 4),
+    Session.new(parse(samples.drinks), allowance: 2, max_guesses: 4, now: Clock.monotonic()),
     Voice.new(voice.Options { program: "say", rate: 1000, time_limit: 30s }),
     Player.start(player.Options { program: "play", rate: 1000, allowance: 2ms }),
     jobs,

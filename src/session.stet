@@ -4,7 +4,8 @@ import ./exercise { Exercise }
 import ./forecast { Habits }
 import ./library { Library }
 import ./moves { Choice, Position, Prompt }
-import ./playback { Clip, Playback }
+import ./playback { Clip, Playback, Played }
+import ./visits { Answer, Result, Visit, Visits, answer_for }
 
 // The cue that will play by itself, after `wait` of silence.
 data Hint {
@@ -24,6 +25,7 @@ pub type Session {
   pub readonly awaited: Prompt? = none,
   pub readonly is_over: Bool = false,
   pub playback: Playback,
+  pub readonly visits: Visits,
   hint: Hint? = none,
   library: Library = Library.new(),
   habits: Habits = Habits.new(),
@@ -42,6 +44,7 @@ pub type Session {
       and @position.next_cue(@exercise) == hint.cue
       and @exercise.steps[@position.step].wait == hint.wait
   }
+  claim every method except [choose, end, take_results] { identical(@visits, old @visits) }
   // Once the hints are off, only a choice brings them back.
   claim every method except [choose, request] {
     if old @hint is none { @hint is none }
@@ -60,10 +63,16 @@ spec fn Session.has_switched_to(self, prompt: Prompt) -> Bool {
   }
 }
 
-// Whether the cue that's being sent, if any, is the one that the learner asked for last.
+// Whether the cue that's being sent, if any, is the one that the learner asked for last, and counts
+// toward the current visit.
 pub spec fn Session.sends_only_latest(self) -> Bool {
   cue = @playback.current_cue() else return true
-  cue == @position and not cue.is_unaided and @awaited is none and not @is_over
+  cue == @position
+    and @playback.current_visit() is some(visit)
+    and visit == @visits.settled + @visits.unsettled.size
+    and not cue.is_unaided
+    and @awaited is none
+    and not @is_over
 }
 
 // Whether there's silence, if a wait is running.
@@ -74,18 +83,35 @@ pub spec fn Session.waits_only_in_silence(self) -> Bool {
       and @playback.confirmed == @playback.sent)
 }
 
+// The visits that would await a result, if the current one were given this answer.
+spec fn Session.unsettled_after(self, given: Answer?, now: MonotonicTime) -> [Visit] {
+  answer = given else return @visits.unsettled
+  @visits.unsettled + [Visit { step: @position.step, answer, time: now - @visits.entered }]
+}
+
 // Begins by entering the first step. `allowance` is in samples.
-pub fn Session.new(take exercise: Exercise, allowance: Size, max_guesses: Size) -> Session {
+pub fn Session.new(
+  take exercise: Exercise,
+  allowance: Size,
+  max_guesses: Size,
+  now: MonotonicTime,
+) -> Session {
   claim result.playback.allowance == allowance
   claim result.position == Position.entering(0, result.exercise) and result.library.clips.is_empty()
   claim result.has_switched_to(result.position.prompt(result.exercise))
 
-  var session = Session { exercise, playback: Playback.new(allowance), max_guesses }
+  var session = Session {
+    exercise,
+    playback: Playback.new(allowance),
+    visits: Visits.new(now),
+    max_guesses,
+  }
+
   session.request(Position.entering(0, session.exercise))
   session
 }
 
-pub fn Session.choose(edit self, choice: Choice) {
+pub fn Session.choose(edit self, choice: Choice, now: MonotonicTime) {
   proved require not @is_over
 
   // Nothing of the old cue is left to send.
@@ -93,6 +119,9 @@ pub fn Session.choose(edit self, choice: Choice) {
     some(next) => @position == next and @has_switched_to(next.prompt(@exercise))
     none => @is_over and @playback.unsent().is_empty() and @awaited is none
   }
+
+  // Each answer ends one visit, even if it leads back to the same step, and no other choice does.
+  claim @visits.unsettled == (old self).unsettled_after(answer_for(choice), now)
 
   // No silence from before the choice counts toward a later hint.
   claim @hint?.silent_since is none
@@ -105,6 +134,7 @@ pub fn Session.choose(edit self, choice: Choice) {
 
   @hush()
   @habits.add(choice)
+  if answer_for(choice) is some(answer) { @visits.leave(@position.step, answer, now) }
   match @position.after(choice, @exercise) {
     some(next) => @request(next)
     none => @is_over = true
@@ -120,8 +150,12 @@ pub fn Session.hush(edit self) {
   @hint = none
 }
 
-pub fn Session.end(edit self) {
+pub fn Session.end(edit self, now: MonotonicTime) {
+  claim @visits.unsettled
+    == (old self).unsettled_after(if old @is_over { none } else { :stopped }, now)
+
   @hush()
+  if not @is_over { @visits.leave(@position.step, :stopped, now) }
   @is_over = true
 }
 
@@ -136,7 +170,7 @@ fn Session.request(edit self, position: Position) {
 
   prompt = position.prompt(@exercise)
   match @library.clips.get(prompt) {
-    some(clip) => @playback.start(position, clip)
+    some(clip) => @playback.start(position, @visits.current(), clip)
     none => @awaited = prompt
   }
 }
@@ -237,7 +271,7 @@ pub fn Session.add_clip(edit self, prompt: Prompt, take clip: Clip) {
 
   if @awaited == prompt {
     @awaited = none
-    @playback.start(@position, clip)
+    @playback.start(@position, @visits.current(), clip)
   }
 
   var kept = @wanted()
@@ -270,4 +304,13 @@ pub fn Session.add_crowding(edit self, prompt: Prompt) {
   } else {
     @library.add_failure(prompt)
   }
+}
+
+// Returns each result whose help is now settled. `taken` has the cues that have been taken from the
+// playback since the last call.
+pub fn Session.take_results(edit self, taken: [Played]) -> List<Result> {
+  outstanding = @playback.outstanding()
+  @visits.credit(taken)
+  @visits.credit(outstanding)
+  @visits.take_settled(outstanding)
 }

@@ -1,10 +1,12 @@
 import ./exercise { parse }
 import ./samples
 
+const began = MonotonicTime.distant_past()
+
 fn prompt(text: Str) -> Prompt { Prompt { text, speed: :normal } }
 
 fn drinks() -> Session {
-  Session.new(parse(samples.drinks), allowance: 2, max_guesses: 4)
+  Session.new(parse(samples.drinks), allowance: 2, max_guesses: 4, now: began)
 }
 
 // Sends one piece, and has the player confirm it.
@@ -27,7 +29,7 @@ test "a guess is silent until it's asked for, and then plays at once" {
   var session = drinks()
   session.add_clip(prompt("cof"), [4, 5])
   expect session.play_piece() == []
-  session.choose(:more)
+  session.choose(:more, began)
   expect session.awaited is none and session.play_piece() == [4, 5]
 }
 
@@ -36,14 +38,14 @@ test "a choice stops the old cue, even if the new one isn't ready" {
   session.add_clip(prompt("k"), [1, 2, 3])
   _ = session.play_piece()
   choice = each(Choice.all)
-  session.choose(choice)
+  session.choose(choice, began)
   expected: List<u16> = if choice is :repeat { [1, 2] } else { [] }
   expect session.play_piece() == expected
 }
 
 test "a cue that was skipped or hushed while it was being made stays silent" {
   var session = drinks()
-  if each(true, false) { session.choose(:skip) } else { session.hush() }
+  if each(true, false) { session.choose(:skip, began) } else { session.hush() }
   session.add_clip(prompt("k"), [1, 2, 3])
   expect session.play_piece() == []
 }
@@ -51,47 +53,45 @@ test "a cue that was skipped or hushed while it was being made stays silent" {
 test "a guess that failed is tried again when it's asked for" {
   var session = drinks()
   expect not session.add_failure(prompt("cof"))
-  session.choose(:more)
+  session.choose(:more, began)
   expect session.voice_work([], 2) == [prompt("cof")]
   expect session.add_failure(prompt("cof")) and not session.is_busy()
 }
 
 test "skipping the last step stops its cue and ends the session" {
   var session = drinks()
-  session.choose(:skip)
+  session.choose(:skip, began)
   session.add_clip(prompt("m"), [1, 2, 3])
-  session.choose(:skip)
+  session.choose(:skip, began)
   expect session.is_over and session.play_piece() == []
 }
 
 fn timed(max_guesses: Size = 4) -> Session {
-  Session.new(parse(samples.timed), allowance: 2, max_guesses: max_guesses)
+  Session.new(parse(samples.timed), allowance: 2, max_guesses: max_guesses, now: began)
 }
 
 test "entering a timed step plays nothing, even if its cue is ready" {
   var session = timed()
   session.add_clip(prompt("kuh"), [1, 2, 3])
   expect session.play_piece() == []
-  session.choose(:more)
+  session.choose(:more, began)
   expect session.play_piece() == [1, 2]
-  session.choose(:no)
+  session.choose(:no, began)
   expect session.play_piece() == [] and not session.is_busy()
 }
-
-fn at(time: Duration) -> MonotonicTime { MonotonicTime.distant_past() + time }
 
 test "a hint needs the whole wait, which begins once the last visit's sound has been played" {
   var session = timed()
   session.add_clip(prompt("kuh"), [1, 2, 3])
-  session.choose(:more)
+  session.choose(:more, began)
   session.playback.advance()
-  session.choose(:no)
-  session.begin_wait(at(0s))
+  session.choose(:no, began)
+  session.begin_wait(began)
   session.playback.confirm(2)
-  session.begin_wait(at(5s))
-  session.begin_wait(at(6s))
-  expect not session.give_due_hint(at(7s - 1us))
-  expect session.give_due_hint(at(7s)) and session.play_piece() == [1, 2]
+  session.begin_wait(began + 5s)
+  session.begin_wait(began + 6s)
+  expect not session.give_due_hint(began + 7s - 1us)
+  expect session.give_due_hint(began + 7s) and session.play_piece() == [1, 2]
 }
 
 test "after a hush or a failure, hints only come back with the next choice" {
@@ -99,25 +99,25 @@ test "after a hush or a failure, hints only come back with the next choice" {
   if each(true, false) {
     session.hush()
   } else {
-    session.choose(:repeat)
+    session.choose(:repeat, began)
     expect session.add_failure(prompt("kuh"))
   }
 
   session.add_clip(prompt("kuh"), [1])
-  session.begin_wait(at(0s))
-  expect not session.give_due_hint(at(1h))
+  session.begin_wait(began)
+  expect not session.give_due_hint(began + 1h)
 
-  session.choose(:repeat)
+  session.choose(:repeat, began)
   expect session.play_piece() == [1]
-  session.begin_wait(at(1h))
-  expect session.give_due_hint(at(1h + 2s)) and session.awaited == prompt("coff")
+  session.begin_wait(began + 1h)
+  expect session.give_due_hint(began + 1h + 2s) and session.awaited == prompt("coff")
 }
 
 test "the coming hint is tried beside the guesses, then alone, and then not until it's due" {
   var session = timed()
   session.add_clip(prompt("kuh"), [1])
   session.add_crowding(prompt("coff"))  // It's only a guess so far.
-  session.choose(:repeat)
+  session.choose(:repeat, began)
   expect session.voice_work([], 2) is [first, _] and first == prompt("coff")
   session.add_crowding(prompt("coff"))
   expect session.voice_work([], 2) == [prompt("coff")]
@@ -125,8 +125,8 @@ test "the coming hint is tried beside the guesses, then alone, and then not unti
   expect not session.voice_work([], 9).has(prompt("coff"))
 
   _ = session.play_piece()
-  session.begin_wait(at(0s))
-  expect session.give_due_hint(at(2s)) and session.voice_work([], 2) == [prompt("coff")]
+  session.begin_wait(began)
+  expect session.give_due_hint(began + 2s) and session.voice_work([], 2) == [prompt("coff")]
 }
 
 // Each choice at the hub leads to a different prompt, and every other step leads back to it.
@@ -152,9 +152,9 @@ const hub = """
   """
 
 fn first_guess_at_hub(choices: [Choice]) -> List<Prompt> {
-  var session = Session.new(parse(hub), allowance: 2, max_guesses: 4)
+  var session = Session.new(parse(hub), allowance: 2, max_guesses: 4, now: began)
   session.add_clip(prompt("first"), [1])
-  for choice in choices { session.choose(choice) }
+  for choice in choices { session.choose(choice, began) }
   expect session.position == Position {}
   session.voice_work([], 1)
 }
@@ -187,7 +187,7 @@ test "all that's played is the cue that was asked for last, from its start" (eve
     work = session.voice_work([], 3)
     match event {
       :choose(choice) => {
-        session.choose(choice)
+        session.choose(choice, began)
         if session.is_over { break }
         due = sound_of(session.position.prompt(session.exercise))
       }
@@ -212,10 +212,10 @@ test "once the voice has nothing left to do, no choice has to wait" (
   events: List<Event>,
   last_choice: Choice,
 ) {
-  var session = Session.new(parse(hub), allowance: 2, max_guesses: 99)
+  var session = Session.new(parse(hub), allowance: 2, max_guesses: 99, now: began)
   for event in events {
     match event {
-      :choose(choice) => session.choose(choice)
+      :choose(choice) => session.choose(choice, began)
       :hush => session.hush()
       :make(job) => if session.voice_work([], 3).get(job) is some(made) {
         session.add_clip(made, [1])
@@ -228,6 +228,76 @@ test "once the voice has nothing left to do, no choice has to wait" (
   }
 
   while session.voice_work([], 1) is [next] { session.add_clip(next, [1]) }
-  session.choose(last_choice)
+  session.choose(last_choice, began)
   expect session.awaited is none
+}
+
+fn Session.new_results(edit self) -> List<(Answer, Int)> {
+  taken = @playback.take_played()
+  @take_results(taken).map(each => (each.visit.answer, each.help))
+}
+
+test "a result waits for the first sample of a higher cue, and later results wait behind it" {
+  var session = timed()
+  session.add_clip(prompt("kuh"), [1, 2, 3])
+  session.choose(:more, began)
+  session.playback.advance()
+  session.choose(:no, began)
+  session.choose(:skip, began)
+  expect session.new_results() == []
+  session.playback.confirm(1)
+  expect session.new_results() == [(:not_yet, 1), (:skipped, 0)]
+  session.playback.confirm(2)
+  for _ in 0..2 { session.end(began) }
+  expect session.new_results() == [(:stopped, 0)]
+}
+
+test "a cue that was sent but never confirmed is no help" {
+  var session = timed()
+  for text in ["kuh", "coff"] { session.add_clip(prompt(text), [1]) }
+  session.choose(:more, began)
+  _ = session.play_piece()
+  session.choose(:more, began)
+  session.playback.advance()
+  session.end(began + 3s)
+  remaining = session.playback.take_remaining()
+  expect session.take_results(remaining)
+    == [Result { visit: Visit { step: 0, answer: :stopped, time: 3s }, help: 1 }]
+}
+
+type Turn = choose(Choice) | send | confirm_one
+
+// The model marks each sample with its visit and its cue, and looks only at those that are
+// confirmed.
+test "each visit's help is the highest cue that came out of the speaker" (turns: List<Turn>) {
+  text = "step a\nwait 1s\ncue a\ncue b\ncue c\nno a\nstep b\ncue a\ncue b\nyes a\nno b"
+  var session = Session.new(parse(text), allowance: 5, max_guesses: 0, now: began)
+  var visit = 0, stream = List<(Int, Int)>(), helps = List<Int>()
+  for turn in turns {
+    match turn {
+      :choose(choice) => {
+        session.choose(choice, began)
+        if choice is :yes | :no | :skip { visit += 1 }
+      }
+      :send => {
+        if session.awaited is some(awaited) { session.add_clip(awaited, [1, 2]) }
+        for _ in session.playback.next_piece() { stream.push((visit, session.position.cue + 1)) }
+        session.playback.advance()
+      }
+      :confirm_one => session.playback.confirm(min(session.playback.confirmed + 1, stream.size))
+    }
+
+    helps.append(session.new_results().map(each => each.1))
+  }
+
+  session.end(began)
+  remaining = session.playback.take_remaining()
+  helps.append(session.take_results(remaining).map(each => each.help))
+
+  var expected = List.filled(visit + 1, 0)
+  for (number, cue) in stream[..session.playback.confirmed] {
+    expected[number] = max(expected[number], cue)
+  }
+
+  expect helps == expected
 }
