@@ -10,18 +10,19 @@ import ./cue_log
 import ./exercise
 import ./playback { Playback }
 import ./player { Player }
-import ./runner { Runner }
+import ./results
+import ./runner { Row, Runner }
 import ./screen
 import ./session { Session }
 import ./voice { Voice }
 
-// There's no way around the functions whose claims cover the keys, clips, sound and list.
+// There's no way around the functions whose claims cover the keys, clips, sound, hints and files.
 claim never uses Stdin except [Runner.handle_next_events]
 claim never uses Session.choose except [Runner.act]
 claim never uses Session.add_clip except [Runner.collect_clips]
 claim never uses Session.add_failure except [Runner.collect_clips]
 claim never uses Session.add_crowding except [Runner.collect_clips]
-claim never uses Session.hush except [Runner.act, Runner.finish]
+claim never uses Session.hush except [Runner.act, Runner.finish, Runner.save_remaining]
 claim never uses Session.begin_wait except [Runner.begin_wait]
 claim never uses Session.give_due_hint except [Runner.give_due_hint]
 claim never uses Session.request except [Session.new, Session.choose, Session.give_due_hint]
@@ -36,6 +37,7 @@ claim never uses player.confirm_line except [Player.listen]
 claim never uses Playback.confirm except [player.confirm_line]
 claim never uses Playback.take_played except [Runner.save_played]
 claim never uses Playback.take_remaining except [Runner.save_remaining]
+claim never uses Session.take_results except [Runner.save_rows]
 
 // After a signal, this is long enough for the player to finish the largest allowance, and for the
 // list to be saved.
@@ -47,6 +49,7 @@ data Options {
   voice: cli.Setting,            // the program that turns text into samples
   player: cli.Setting,           // the program that plays samples and confirms them
   log: cli.File,                 // the CSV file to add the played cues to
+  results: cli.File?,            // the CSV file to add each step's answer and help to
   allowance: Allowance = 200ms,  // the most unplayed sound that the player may have
   rate: Rate = 22050,            // samples per second
   guesses: Size = 8,             // how many later cues to have ready
@@ -59,6 +62,7 @@ Options is cli.Cli {
   voice as "--voice PROGRAM"
   player as "--player PROGRAM"
   log as "--log FILE"
+  results as "--results FILE"
   allowance as "--allowance DURATION"
   timeout as "--timeout DURATION"
 }
@@ -78,6 +82,36 @@ fn read_single_keys() -> SingleKeys? {
   SingleKeys { earlier }
 }
 
+fn check_files_differ(options: Options) {
+  if io.is_same_file(options.exercise.path(), options.log.path()) {
+    fail error.other("--log names the exercise")
+  }
+
+  path = options.results?.path() else return
+
+  // Only files that exist can be compared. It gets no header yet, which might be the wrong one.
+  if io.stat(path) is none { _ = io.open_to_write(path) }
+  if io.is_same_file(path, options.exercise.path()) {
+    fail error.other("--results names the exercise")
+  }
+
+  if io.is_same_file(path, options.log.path()) {
+    fail error.other("--results names the list of cues")
+  }
+}
+
+// Runs `work`, and saves each of its rows in the right file. If one file is slow or fails, the
+// other still gets all of its rows.
+fn with_files<E>(list: CsvFile, results_file: CsvFile?, work: fn(fn(Row)) fails E) {
+  list.with_writer(save_cue => match results_file {
+    none => work(row => if row is :cue(text) { save_cue(text) })
+    some(file) => file.with_writer(save_result => work(row => match row {
+      :cue(text) => save_cue(text)
+      :result(text) => save_result(text)
+    }))
+  })
+}
+
 fn practice(options: Options) {
   // The session's allowance is the most samples that play in no longer than was asked for, at the
   // rate that the player and the voice are given.
@@ -90,14 +124,17 @@ fn practice(options: Options) {
 
   Options { allowance, rate, .. } = options
   steps = exercise.parse(io.read_text(options.exercise.path()))
-  if io.is_same_file(options.exercise.path(), options.log.path()) {
-    fail error.other("--log names the exercise")
-  }
+  check_files_differ(options)
 
   _single_keys = read_single_keys()
   started_player =
     Player.start(player.Options { program: options.player.setting(), rate, allowance })
   list = CsvFile.prepare(options.log.path(), cue_log.header)
+  results_file = match options.results {
+    some(file) => CsvFile.prepare(file.path(), results.header)
+    none => none
+  }
+
   allowance_samples = allowance.micros() * rate / 1_000_000
   var runner = Runner.new(
     Session.new(steps, allowance_samples, options.guesses, Clock.monotonic()),
@@ -110,7 +147,7 @@ fn practice(options: Options) {
     options.jobs,
   )
   with screen.Unshown = screen.new_queue() {
-    list.with_writer(save => screen.with_screen(() => runner.run(save)))
+    with_files(list, results_file, save => screen.with_screen(() => runner.run(save)))
   }
 }
 

@@ -38,8 +38,8 @@ fn quit(app: HostProcess) {
 }
 
 // The saved rows, without their times.
-fn saved() -> List<Text> {
-  rows = csv.rows(read_file("cues.csv") else panic("there's a list"), ',')
+fn saved(file: Str = "cues.csv") -> List<Text> {
+  rows = csv.rows(read_file(file) else panic("the file is there"), ',')
   rows[1..].map(row => row[1..].join(","))
 }
 
@@ -537,13 +537,22 @@ test "a screen that's closed ends the session, and loses no cue" with scenarios 
 }
 
 fn timed_arguments(voice: Str = "say-quickly", player: Str = "play") -> Text {
-  arguments(voice, player, "timed")
+  arguments(voice, player, "timed") + " --results results.csv"
 }
+
+fn saved_results() -> List<Text> { saved("results.csv") }
 
 // The simulator's usual delays would make the player slower than real time.
 fn with_punctual_tool(scene: fn()) {
   sim.set_max_delay(0ms)
   with_tool(scene)
+}
+
+// Returns once the first step is entered, which is only after the files' headers have been saved.
+fn start_session(command_line: Str) -> HostProcess {
+  app = start_command(command_line)
+  while app.stdout() == "" and app.exit_code() is none { pause(1ms) }
+  app
 }
 
 fn cues_sent() -> List<Text> { Speaker.runs().map(run => run.0) }
@@ -560,8 +569,8 @@ fn expect_start(cue: Str, time: MonotonicTime) {
 test "each hint comes after its wait, and nothing follows the last" with scenarios {
   options = each("--jobs 2", "--jobs 1", "--jobs 1 --guesses 0")
   with_punctual_tool(() => {
+    app = start_session("{timed_arguments()} {options}")
     began = Clock.monotonic()
-    app = start_command("{timed_arguments()} {options}")
     expect_start("kuh 100", began + 2s)
     expect_start("coff 100", began + 4.5s)
     expect_start("coffee 100", began + 7s)
@@ -573,13 +582,15 @@ test "each hint comes after its wait, and nothing follows the last" with scenari
         "A hot, dark drink.",
         line,
       ])
+    app.signal(:term)
+    expect app.wait_for_exit(1s) == 128 + 15 and saved_results() == ["coffee,stopped,3,12.0"]
   })
 }
 
 test "hints keep a slower speed, and a hush holds them until the next choice" with scenarios {
   with_punctual_tool(() => {
+    app = start_session("{timed_arguments()} --guesses 0")
     began = Clock.monotonic()
-    app = start_command("{timed_arguments()} --guesses 0")
     pause(1.5s)
     app.type_text("s")
     expect_start("kuh 80", began + 2.5s)
@@ -595,8 +606,8 @@ test "hints keep a slower speed, and a hush holds them until the next choice" wi
 
 test "a wait doesn't begin until the player has confirmed the last sample" with scenarios {
   with_punctual_tool(() => {
+    _ = start_session(timed_arguments(player: "play-and-hold-back"))
     began = Clock.monotonic()
-    _ = start_command(timed_arguments(player: "play-and-hold-back"))
     expect_start("kuh 100", began + 2s)
     expect_start("coff 100", began + 7.5s)
   })
@@ -604,8 +615,8 @@ test "a wait doesn't begin until the player has confirmed the last sample" with 
 
 test "a new visit gets a whole wait, which a key with no use doesn't lengthen" with scenarios {
   with_punctual_tool(() => {
+    app = start_session(timed_arguments())
     began = Clock.monotonic()
-    app = start_command(timed_arguments())
     pause(1.5s)
     press(app, "n", 1s)
     app.type_text("x")
@@ -615,7 +626,7 @@ test "a new visit gets a whole wait, which a key with no use doesn't lengthen" w
 
 test "a hint that fails is only reported once it's due, and no other follows it" with scenarios {
   with_punctual_tool(() => {
-    app = start_command(timed_arguments("say-all-but-coff"))
+    app = start_session(timed_arguments("say-all-but-coff"))
     pause(4.5s)
     expect not app.stdout().contains("failed")
 
@@ -624,13 +635,15 @@ test "a hint that fails is only reported once it's due, and no other follows it"
     expect app.stdout().contains("The voice failed")
     pause(8.4s)
     expect cues_sent() == ["kuh 100"]
+    press(app, "k", 100ms)
+    expect saved_results() == ["coffee,skipped,1,15.0"]
   })
 }
 
 test "a hush or the end of input stops a hint that fell due while the program was suspended"
     with scenarios {
   with_punctual_tool(() => {
-    app = start_command(timed_arguments())
+    app = start_session(timed_arguments())
     pause(1.5s)
     app.signal(:stop)
     keys = each("h", "", "\n")
@@ -640,5 +653,57 @@ test "a hush or the end of input stops a hint that fell due while the program wa
     app.signal(:cont)
     pause(1m)
     expect cues_sent() == [] and app.stdout().ends_with("Your turn\n")
+  })
+}
+
+test "a word that's said unaided needed no help, and an untimed step has a result too"
+    with scenarios {
+  with_punctual_tool(() => {
+    app = start_session(timed_arguments())
+    pause(1.5s)
+    expect app.stdout().lines()[1..] == ["", "A hot, dark drink.", "Your turn"]
+    press(app, "y", 3.5s)
+    quit(app)
+    expect saved() == ["toast,1,tuh,100,heard,500,500"]
+    expect saved_results() == ["coffee,said it,0,1.5", "toast,stopped,1,3.5"]
+  })
+}
+
+test "sound that's confirmed after the answer is help for its own visit alone" with scenarios {
+  with_punctual_tool(() => {
+    app = start_session(timed_arguments())
+    pause(2005ms)
+    expect Speaker.played() == 0 and Speaker.unplayed() == 50
+    press(app, "n", 1050ms)
+    press(app, "y", 100ms)
+    expect saved() == ["coffee,1,kuh,100,cut short,50,500"] and app.exit_code() is none
+    expect saved_results() == ["coffee,not yet,1,2.0", "coffee,said it,0,1.0"]
+  })
+}
+
+test "each session adds its results under one header" with scenarios {
+  with_punctual_tool(() => {
+    for keys in ["yy", ""] {
+      expect run_command(timed_arguments(), input: keys).exit_code == 0 and cues_sent() == []
+      pause(1s)
+    }
+
+    expect saved_results()
+      == ["coffee,said it,0,0.0", "toast,said it,0,0.0", "coffee,stopped,0,0.0"]
+    rows = csv.rows(read_file("results.csv") else panic("the file is there"), ',')
+    expect rows[0] == ["session", "step", "answer", "help", "seconds"]
+    expect rows[1][0] == rows[2][0] and rows[2][0] < rows[3][0]
+  })
+}
+
+test "the results can't go in the exercise or the list, even one that isn't there yet"
+    with scenarios {
+  (file, what) =
+    each(("timed", "exercise"), ("cues.csv", "list of cues"), ("./cues.csv", "list of cues"))
+  with_tool(() => {
+    expect run_command(timed_arguments().replace("results.csv", file), input: "m")
+      == CommandResult { exit_code: 1, stderr: "prompts: --results names the {what}\n" }
+    expect cues_sent() == [] and read_file("timed") == samples.timed
+    expect (read_file("cues.csv") else "") == ""
   })
 }

@@ -5,6 +5,7 @@ import ./cue_log
 import ./keyboard { Action, Keyboard }
 import ./playback { ImpossibleCount, Playback, Played }
 import ./player { Player }
+import ./results
 import ./screen
 import ./session { Session }
 import ./voice { Voice }
@@ -12,11 +13,15 @@ import ./voice { Voice }
 // This many bytes fill a pipe. Reading fewer could leave a skip waiting while more sound is sent.
 const max_waiting_keys = 65536
 
+// A row for the list of cues, or for the results.
+pub type Row = cue(Text) | result(Text)
+
 pub type Runner {
   session: Session,
   voice: Voice,
   player: Player,
   jobs: Size,
+  began: Moment,
   keyboard: Keyboard = Keyboard.new(),
   has_input: Bool = true,
 }
@@ -32,13 +37,14 @@ pub fn Runner.new(
 ) -> Runner {
   proved require session.sends_only_latest() and session.waits_only_in_silence()
 
-  Runner { session, voice, player, jobs }
+  Runner { session, voice, player, jobs, began: Clock.now() }
 }
 
 // Runs the session until it's over, or the task is canceled. However it ends, `save` has by then
-// been given a row for each cue that was played.
-pub fn Runner.run(edit self, save: fn(Text)) {
+// been given a row for each cue that was played, and for each visit.
+pub fn Runner.run(edit self, save: fn(Row)) {
   claim Runner.save_remaining called
+  claim @session.is_over and @session.visits.unsettled.is_empty()
   claim before Playback.confirm(_, _) { Runner.save_remaining never called }
 
   // Nothing is printed from here, since a frozen screen would hold up the sound and the keys.
@@ -53,7 +59,7 @@ pub fn Runner.run(edit self, save: fn(Text)) {
   @save_remaining(save)
 }
 
-fn Runner.play_session(edit self, save: fn(Text)) {
+fn Runner.play_session(edit self, save: fn(Row)) {
   // The cues that the player has finished with are saved before it's waited for again.
   claim before Player.wait(_) {
     after Player.listen returned _ { Runner.save_played called }
@@ -72,7 +78,7 @@ fn Runner.play_session(edit self, save: fn(Text)) {
   @finish(save)
 }
 
-fn Runner.follow_learner(edit self, save: fn(Text)) {
+fn Runner.follow_learner(edit self, save: fn(Row)) {
   // Before each wait, the player has been fed, and the voice has been given the session's work.
   claim before Runner.handle_next_events(_) {
     Player.feed.calls.size > Runner.handle_next_events.calls.size
@@ -114,7 +120,7 @@ fn Runner.give_due_hint(edit self, now: MonotonicTime) {
 }
 
 // Stops the cue, and waits for the player to confirm what it already has.
-fn Runner.finish(edit self, save: fn(Text)) {
+fn Runner.finish(edit self, save: fn(Row)) {
   @session.end(Clock.monotonic())
   @voice.work_on([])
   @player.end_input()
@@ -129,7 +135,7 @@ fn Runner.finish(edit self, save: fn(Text)) {
   @player.wait_for_exit()
 }
 
-fn Runner.save_played(edit self, save: fn(Text)) {
+fn Runner.save_played(edit self, save: fn(Row)) {
   claim after Playback.take_played(_) returned cues { Runner.save_rows(_, cues) called }
   claim Runner.save_rows.calls.size == 1
 
@@ -137,20 +143,37 @@ fn Runner.save_played(edit self, save: fn(Text)) {
   @save_rows(played, save)
 }
 
-fn Runner.save_remaining(edit self, save: fn(Text)) {
+fn Runner.save_remaining(edit self, save: fn(Row)) {
   claim after Playback.take_remaining(_) returned cues { Runner.save_rows(_, cues) called }
   claim Runner.save_rows.calls.size == 1
+  claim @session.is_over and @session.visits.unsettled.is_empty()
 
+  // If the player failed, nothing has ended the last visit yet.
+  @session.end(Clock.monotonic())
   remaining = @session.playback.take_remaining()
   @save_rows(remaining, save)
 }
 
-fn Runner.save_rows(self, cues: [Played], save: fn(Text)) {
+fn Runner.save_rows(edit self, cues: [Played], save: fn(Row)) {
   // Each cue gets one row, in order.
   claim cue_log.row.calls.size == cues.size
   claim before cue_log.row(played, _, _) { cues.get(cue_log.row.calls.size) == played }
 
-  for played in cues { save(cue_log.row(played, @session.exercise, Clock.now())) }
+  // The results are worked out from those same cues, and each gets one row, in order.
+  claim Session.take_results.calls.size == 1
+  claim last Session.take_results(_, cues) returned settled
+    and results.row.calls.size == settled.size
+  claim before results.row(each, _, _) {
+    last Session.take_results returned settled and settled.get(results.row.calls.size) == each
+  }
+
+  for played in cues {
+    save(:cue(cue_log.row(played, @session.exercise, Clock.now())))
+  }
+
+  for each in @session.take_results(cues) {
+    save(:result(results.row(each, @session.exercise, @began)))
+  }
 }
 
 // When the input ends, the last cue that it asked for is still played.
@@ -165,8 +188,8 @@ fn Runner.handle_next_events(edit self) {
     after Stdin.read(_) returned :ok(bytes) { Runner.follow_keys(_, bytes) called }
   }
 
-  began = Clock.monotonic()
-  until_hint = @session.time_until_hint(began) else forever
+  now = Clock.monotonic()
+  until_hint = @session.time_until_hint(now) else forever
   (_, printed, typed) = tasks.race(
     () => tasks.limit_waits(until_hint, () => @voice.wait()),
     () => @player.wait(),
@@ -183,7 +206,7 @@ fn Runner.handle_next_events(edit self) {
     // turn.
     :timed_out | :canceled => {
       @follow_keys([])
-      @give_due_hint(began)
+      @give_due_hint(now)
     }
     :failed(_) | :malformed => fail error.other("can't read the keyboard")
   }

@@ -1,0 +1,25 @@
+// The saved results, which are a CSV file with a row for each visit to a step.
+import ./csv_file
+import ./exercise { Exercise }
+import ./visits { Answer, Result }
+
+pub const header = "session,step,answer,help,seconds\n"
+
+table describe(answer: Answer) -> Str {
+  :said_it => "said it"
+  :not_yet => "not yet"
+  :skipped => "skipped"
+  :stopped => "stopped"
+}
+
+pub fn row(settled: Result, exercise: Exercise, session_began: Moment) -> Text {
+  Result { visit, help } = settled
+  tenths = visit.time / 100ms
+  csv_file.row([
+    "{session_began}",
+    exercise.steps[visit.step].name,
+    describe(visit.answer),
+    "{help}",
+    "{tenths / 10}.{tenths % 10}",
+  ])
+}
