@@ -14,6 +14,12 @@ pub fn row(cells: [Text]) -> Text {
   writer.take_text()
 }
 
+pub data Unsaved { reason: LogLine }
+
+pub Unsaved is Shown {
+  fn text(self) -> LogLine { @reason }
+}
+
 pub type CsvFile { path: Path, header: Text }
 
 // Finds out now if the file can't be saved, and not after the learner has begun.
@@ -44,7 +50,9 @@ pub fn CsvFile.with_writer<E>(self, work: fn(fn(Text)) fails E) {
       },
       // The last rows come after a signal or a failure, so only the queue's closing ends this.
       () => tasks.uncanceled(forever, () => {
-        while queue.pop(rows) is :ok(row) { cores.without_blocking(() => @append(row)) }
+        while queue.pop(rows) is :ok(row) {
+          cores.without_blocking(() => @append(row)) catch e { fail Unsaved { reason: "{e}" } }
+        }
       }),
     )
   )

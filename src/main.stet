@@ -5,7 +5,7 @@ import io
 import sockets
 import terminal
 import unix
-import ./csv_file { CsvFile }
+import ./csv_file { CsvFile, Unsaved }
 import ./cue_log
 import ./exercise
 import ./playback { Playback }
@@ -103,13 +103,23 @@ fn check_files_differ(options: Options) {
 // Runs `work`, and saves each of its rows in the right file. If one file is slow or fails, the
 // other still gets all of its rows.
 fn with_files<E>(list: CsvFile, results_file: CsvFile?, work: fn(fn(Row)) fails E) {
-  list.with_writer(save_cue => match results_file {
-    none => work(row => if row is :cue(text) { save_cue(text) })
-    some(file) => file.with_writer(save_result => work(row => match row {
+  file = results_file
+    else return list.with_writer(save_cue => work(row => if row is :cue(text) { save_cue(text) }))
+
+  var lost_result: Unsaved? = none
+  list.with_writer(save_cue => {
+    file.with_writer(save_result => work(row => match row {
       :cue(text) => save_cue(text)
       :result(text) => save_result(text)
-    }))
-  })
+    })) catch Unsaved(lost) {
+      lost_result = lost
+    }
+  }) catch Unsaved(lost_cue) {
+    // A full disk fails both, and the therapist has to know that each is missing a row.
+    fail lost_result.map(lost => Unsaved { reason: "{lost_cue}, and {lost}" }) else lost_cue
+  }
+
+  if lost_result is some(lost) { fail lost }
 }
 
 fn practice(options: Options) {

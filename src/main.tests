@@ -498,6 +498,20 @@ test "after a quit, a cue is saved without waiting for the player to finish the 
 
 type Ending = quit | end_of_input | signal | no_player | no_voice | no_screen
 
+fn end_session(app: HostProcess, ending: Ending) {
+  match ending {
+    :quit => app.type_text("q")
+    :end_of_input => app.close_input()
+    :signal => app.signal(:term)
+    :no_player => {}
+    :no_voice => app.type_text("m")
+    :no_screen => {
+      app.close_output()
+      app.type_text("r")
+    }
+  }
+}
+
 test "a row that can't be saved is reported, however the session ends" with scenarios {
   ending = each(Ending.all)
   with_tool(() => {
@@ -508,18 +522,7 @@ test "a row that can't be saved is reported, however the session ends" with scen
     scenarios.main_host().set_disk_fault(:full)
     Exec.register("say-long", exec.Script { runnable: false })
     pause(1.2s)
-    match ending {
-      :quit => app.type_text("q")
-      :end_of_input => app.close_input()
-      :signal => app.signal(:term)
-      :no_player => {}
-      :no_voice => app.type_text("m")
-      :no_screen => {
-        app.close_output()
-        app.type_text("r")
-      }
-    }
-
+    end_session(app, ending)
     expect app.wait_for_exit(5s) == if ending is :signal { 128 + 15 } else { 1 }
     expect app.stderr().contains("cues.csv")
   })
@@ -705,5 +708,85 @@ test "the results can't go in the exercise or the list, even one that isn't ther
       == CommandResult { exit_code: 1, stderr: "prompts: --results names the {what}\n" }
     expect cues_sent() == [] and read_file("timed") == samples.timed
     expect (read_file("cues.csv") else "") == ""
+  })
+}
+
+test "however the session ends, its last visit has one result" with scenarios {
+  ending = each(Ending.all)
+  with_punctual_tool(() => {
+    player = if ending is :no_player { "play-briefly" } else { "play" }
+    app = start_session("{arguments("say-long", player)} --results results.csv")
+    pause(1s)
+    Exec.register("say-long", exec.Script { runnable: false })
+    pause(1.2s)
+    end_session(app, ending)
+    (exit_code, seconds) = match ending {
+      :quit => (0, "2.2")
+      :end_of_input => (0, "3.4")
+      :signal => (128 + 15, "2.2")
+      :no_player => (1, "2.7")
+      :no_voice | :no_screen => (1, "2.2")
+    }
+
+    expect app.wait_for_exit(5s) == exit_code and saved_results() == ["coffee,stopped,1,{seconds}"]
+  })
+}
+
+test "if either file stays locked, the session ends, and the other has all its rows"
+    with scenarios {
+  (player, locked, other, row) = each(
+    ("lock-and-play", "cues.csv", "results.csv", "toast,stopped,1,10.5"),
+    ("lock-results-and-play", "results.csv", "cues.csv", "toast,1,tuh,100,heard,500,500"),
+  )
+  with_punctual_tool(() => {
+    app = start_session(timed_arguments(player: player))
+    pause(1.5s)
+    app.type_text("y")
+    expect app.wait_for_exit(9.9s) is none
+    expect app.wait_for_exit(1s) == 1 and app.stderr().contains(locked)
+    expect saved(other).last() == row and not app.stderr().contains(other)
+  })
+}
+
+test "a full disk is reported for both files, and then no session begins" with scenarios {
+  with_punctual_tool(() => {
+    app = start_session(timed_arguments())
+    scenarios.main_host().set_disk_fault(:full)
+    expect app.wait_for_exit(5s) == 1
+    expect app.stderr().contains("cues.csv") and app.stderr().contains("results.csv")
+
+    file = each("new.csv", "missing/new.csv")
+    other = run_command(timed_arguments().replace("results.csv", file))
+    expect other.exit_code == 1 and other.stdout == "" and other.stderr.contains(file)
+  })
+}
+
+test "results that pile up behind a disk that hangs hold nothing up, and outlast a signal"
+    with scenarios {
+  with_punctual_tool(() => {
+    app = start_session(timed_arguments())
+    scenarios.main_host().set_disk_fault(:stalled("results.csv"))
+    press(app, "n", 3s)
+    press(app, "y", 2s)
+    app.signal(:term)
+    pause(10s)
+    expect saved() == ["coffee,1,kuh,100,heard,500,500", "toast,1,tuh,100,heard,500,500"]
+    scenarios.main_host().set_disk_fault(:ok)
+    expect app.wait_for_exit(1s) == 128 + 15
+    expect saved_results()
+      == ["coffee,not yet,0,0.0", "coffee,said it,1,3.0", "toast,stopped,1,2.0"]
+  })
+}
+
+test "two sessions at once both add to one results file" with scenarios {
+  with_tool(() => {
+    codes = tasks.map(["yy", "kk"], keys => run_command(timed_arguments(), input: keys).exit_code)
+    expect codes == [0, 0]
+    expect saved_results().sorted() == [
+      "coffee,said it,0,0.0",
+      "coffee,skipped,0,0.0",
+      "toast,said it,0,0.0",
+      "toast,skipped,0,0.0",
+    ]
   })
 }

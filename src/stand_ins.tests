@@ -27,9 +27,9 @@ pub fn run(program: Str) -> u8 {
       "play" => play(until: none)
       "play-briefly" => play(until: 700)
       "play-and-hold-back" => play(until: none, held_back: 500)
-      "lock-and-play" => {
+      "lock-and-play" | "lock-results-and-play" => {
         _ = tasks.sleep(1s)
-        _lock = io.lock("cues.csv")
+        _lock = io.lock(if program == "lock-and-play" { "cues.csv" } else { "results.csv" })
         play(until: none)
       }
       else => return 1
