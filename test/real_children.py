@@ -15,6 +15,7 @@ import unittest
 from pathlib import Path
 
 EXERCISE = "step one\ncue a\ncue b\nno three\nstep two\ncue c\nstep three\ncue d\n"
+TIMED = "step one\nwait 1s\ncue a\ncue b\nno one\nstep two\ncue c\n"
 
 # Writes its one-letter text 20,000 times, unless the test has made a file to say otherwise.
 VOICE = """#!/bin/sh
@@ -60,6 +61,11 @@ def saved():
     return [(row["text"], row["result"], int(row["samples_played"])) for row in rows]
 
 
+def results():
+    rows = csv.DictReader(read("results.csv").splitlines())
+    return [(row["step"], row["answer"], int(row["help"])) for row in rows]
+
+
 def all_shown(keyboard, terminal):
     """Reads to a mark, since the end of a terminal's output may still be on its way."""
     os.write(terminal, b"\0")
@@ -98,6 +104,10 @@ class RealChildren(unittest.TestCase):
             )
         self.addCleanup(self.app.__exit__, None, None, None)
         self.addCleanup(self.app.kill)
+
+    def start_timed(self, options="", **others):
+        Path("exercise").write_text(TIMED)
+        self.start(f"--rate 8000 --results results.csv {options}", **others)
 
     def choose(self, key):
         before = read("screen").count("Cue")
@@ -321,6 +331,65 @@ class RealChildren(unittest.TestCase):
         termios.tcflow(terminal, termios.TCOON)
         self.assertEqual(self.app.wait(30), 0)
         self.assertRegex(all_shown(keyboard, terminal), b"(?s)Cue 1 of 2.*Cue 2 of 2.*Cue 1 of 1")
+
+    def test_a_wait_begins_at_the_last_confirmation(self):
+        self.start_timed("--allowance 10s")
+        self.expect_received("aa" * 10000)
+        self.confirm(9999)
+        time.sleep(1.5)
+        confirmed = time.monotonic()
+        self.confirm(10000)
+        wait_until(lambda: "b" in read("received"))
+        self.assertGreaterEqual(time.monotonic() - confirmed, 1)
+
+    def test_help_that_is_confirmed_after_the_answer(self):
+        self.start_timed()
+        self.expect_received("aa" * 1600)
+        self.choose(b"ny")
+        time.sleep(0.2)
+        self.assertEqual(results(), [])
+        self.confirm(1)
+        wait_until(lambda: results() == [("one", "not yet", 1), ("one", "said it", 0)])
+        self.confirm(1600)
+        wait_until(lambda: saved() == [("a", "cut short", 1600)])
+
+    def test_a_waiting_hush_comes_before_a_hint_that_is_overdue(self):
+        for is_terminal in [False, True]:
+            keys, keyboard = reversed(pty.openpty()) if is_terminal else os.pipe()
+            self.start_timed(keys=keys)
+            wait_until(lambda: "Your turn" in read("screen"))
+            self.app.send_signal(signal.SIGSTOP)
+            os.waitpid(self.app.pid, os.WUNTRACED)
+            os.write(keyboard, b"h")
+            time.sleep(1.2)
+            self.app.send_signal(signal.SIGCONT)
+            time.sleep(0.3)
+            self.assertNotIn("Cue", read("screen"))
+            self.expect_received("")
+            self.doCleanups()
+            self.setUp()
+
+    def test_the_results_cannot_reach_the_list_by_a_link(self):
+        for link, target in itertools.permutations(["results.csv", "cues.csv"]):
+            os.symlink(target, link)
+            self.start_timed()
+            self.assertEqual(self.app.wait(30), 1)
+            self.assertEqual(read("errors"), "prompts: --results names the list of cues\n")
+            self.doCleanups()
+            self.setUp()
+
+    def test_both_files_get_the_usual_permissions(self):
+        self.addCleanup(os.umask, os.umask(0o002))
+        self.start_timed(player="./fast", keys=subprocess.DEVNULL)
+        self.assertEqual(self.app.wait(30), 0)
+        for name in ["cues.csv", "results.csv"]:
+            self.assertEqual(Path(name).stat().st_mode & 0o777, 0o664)
+
+    def test_as_many_answers_as_a_pipe_holds(self):
+        self.start_timed(player="./fast")
+        self.app.communicate(b"n" * 65536, timeout=60)
+        self.assertEqual(self.app.returncode, 0)
+        self.assertTrue(results() == [("one", "not yet", 0)] * 65536 + [("one", "stopped", 0)])
 
 
 unittest.main()
