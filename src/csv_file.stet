@@ -50,8 +50,11 @@ pub fn CsvFile.with_writer<E>(self, work: fn(fn(Text)) fails E) {
       },
       // The last rows come after a signal or a failure, so only the queue's closing ends this.
       () => tasks.uncanceled(forever, () => {
-        while queue.pop(rows) is :ok(row) {
-          cores.without_blocking(() => @append(row)) catch e { fail Unsaved { reason: "{e}" } }
+        // Each save syncs the disk, and piped answers can come far faster than that.
+        while queue.pop_many(rows, Size.largest()) is :ok(waiting) {
+          cores.without_blocking(() => @append(waiting.join(""))) catch e {
+            fail Unsaved { reason: "{e}" }
+          }
         }
       }),
     )
