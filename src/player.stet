@@ -69,7 +69,12 @@ pub fn Player.start(options: Options) -> Player {
 pub fn Player.feed(edit self, edit playback: Playback) {
   claim if succeeds { @is_blocked or playback.next_piece().is_empty() }
   claim if succeeds and @is_blocked { last try_send_piece returned false }
-  claim if playback.is_sending() { playback.current_cue() == (old playback).current_cue() }
+  claim if playback.is_sending() {
+    playback.current_cue() == (old playback).current_cue()
+      and playback.current_visit() == (old playback).current_visit()
+  }
+
+  claim if not (old playback).is_sending() { identical(playback, old playback) }
 
   @is_blocked = false
   while not playback.next_piece().is_empty() {
@@ -124,6 +129,8 @@ pub fn Player.wait(self) -> List<u8> {
 // Passes the player's confirmations on, and fails if it has ended or stalled.
 pub fn Player.listen(edit self, take bytes: List<u8>, edit playback: Playback) {
   claim playback.current_cue() == (old playback).current_cue()
+  claim playback.current_visit() == (old playback).current_visit()
+  claim playback.sent == old playback.sent and playback.confirmed >= old playback.confirmed
 
   // Look once more before blaming the player, since this program may have been suspended.
   now = Clock.monotonic()

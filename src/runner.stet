@@ -44,7 +44,6 @@ pub fn Runner.new(
 // been given a row for each cue that was played, and for each visit.
 pub fn Runner.run(edit self, save: fn(Row)) {
   claim Runner.save_remaining called
-  claim @session.is_over and @session.visits.unsettled.is_empty()
   claim before Playback.confirm(_, _) { Runner.save_remaining never called }
 
   // Nothing is printed from here, since a frozen screen would hold up the sound and the keys.
@@ -167,6 +166,12 @@ fn Runner.save_rows(edit self, cues: [Played], save: fn(Row)) {
     last Session.take_results returned settled and settled.get(results.row.calls.size) == each
   }
 
+  claim identical(@session.playback, old @session.playback)
+    and @session.is_over == old @session.is_over
+  claim if @session.playback.reported() == @session.playback.sent {
+    @session.visits.unsettled.is_empty()
+  }
+
   for played in cues {
     save(:cue(cue_log.row(played, @session.exercise, Clock.now())))
   }
@@ -188,6 +193,11 @@ fn Runner.handle_next_events(edit self) {
     after Stdin.read(_) returned :ok(bytes) { Runner.follow_keys(_, bytes) called }
   }
 
+  // A hint is never judged by a time that's still to come.
+  claim before Session.give_due_hint(_, time) {
+    any Clock.monotonic returned reading { reading == time }
+  }
+
   now = Clock.monotonic()
   until_hint = @session.time_until_hint(now) else forever
   (_, printed, typed) = tasks.race(
@@ -201,9 +211,8 @@ fn Runner.handle_next_events(edit self) {
   match typed {
     :ok(bytes) => @follow_keys(bytes)
     :closed => @has_input = false
-    // A hint is only given if no key was found after it fell due, so that a hush or the end of
-    // input that came in time can't be overtaken. One that fell due meanwhile is given on the next
-    // turn.
+    // A hint is only given if no key was found after it fell due, so that it can't overtake a hush
+    // or the end of input. One that fell due during the race is given on the next turn.
     :timed_out | :canceled => {
       @follow_keys([])
       @give_due_hint(now)
@@ -274,7 +283,7 @@ fn Runner.act(edit self, action: Action) {
   } else {
     match action {
       :choose(choice) => Session.choose(_, choice) called and Session.choose.calls.size == 1
-      :hush => not @session.is_busy() and not @session.is_over
+      :hush => not @session.is_busy() and not @session.is_hint_coming() and not @session.is_over
       :quit => not @session.is_busy() and @session.is_over
     }
   }

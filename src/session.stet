@@ -68,12 +68,13 @@ spec fn Session.has_switched_to(self, prompt: Prompt) -> Bool {
 pub spec fn Session.sends_only_latest(self) -> Bool {
   cue = @playback.current_cue() else return true
   cue == @position
-    and @playback.current_visit() is some(visit)
-    and visit == @visits.settled + @visits.unsettled.size
+    and @playback.current_visit() == @visits.current
     and not cue.is_unaided
     and @awaited is none
     and not @is_over
 }
+
+pub spec fn Session.is_hint_coming(self) -> Bool { @hint is not none }
 
 // Whether there's silence, if a wait is running.
 pub spec fn Session.waits_only_in_silence(self) -> Bool {
@@ -99,6 +100,7 @@ pub fn Session.new(
   claim result.playback.allowance == allowance
   claim result.position == Position.entering(0, result.exercise) and result.library.clips.is_empty()
   claim result.has_switched_to(result.position.prompt(result.exercise))
+  claim result.visits.current == 0 and result.hint?.silent_since is none
 
   var session = Session {
     exercise,
@@ -121,6 +123,7 @@ pub fn Session.choose(edit self, choice: Choice, now: MonotonicTime) {
   }
 
   // Each answer ends one visit, even if it leads back to the same step, and no other choice does.
+  claim @visits.current == old @visits.current + if choice is :yes | :no | :skip { 1 } else { 0 }
   claim @visits.unsettled == (old self).unsettled_after(answer_for(choice), now)
 
   // No silence from before the choice counts toward a later hint.
@@ -170,7 +173,7 @@ fn Session.request(edit self, position: Position) {
 
   prompt = position.prompt(@exercise)
   match @library.clips.get(prompt) {
-    some(clip) => @playback.start(position, @visits.current(), clip)
+    some(clip) => @playback.start(position, @visits.current, clip)
     none => @awaited = prompt
   }
 }
@@ -271,7 +274,7 @@ pub fn Session.add_clip(edit self, prompt: Prompt, take clip: Clip) {
 
   if @awaited == prompt {
     @awaited = none
-    @playback.start(@position, @visits.current(), clip)
+    @playback.start(@position, @visits.current, clip)
   }
 
   var kept = @wanted()
@@ -309,6 +312,18 @@ pub fn Session.add_crowding(edit self, prompt: Prompt) {
 // Returns each result whose help is now settled. `taken` has the cues that have been taken from the
 // playback since the last call.
 pub fn Session.take_results(edit self, taken: [Played]) -> List<Result> {
+  claim identical(self, Session { ..old self, visits: @visits })
+  claim @visits.current == old @visits.current
+  claim result.map(each => each.visit) + @visits.unsettled == old @visits.unsettled
+  claim if @playback.reported() == @playback.sent { @visits.unsettled.is_empty() }
+
+  // Help is settled from the cues that are in the list and those that may yet be, and no others.
+  claim before Visits.take_settled(tally, cues) {
+    cues == (old @playback).outstanding() and tally.credited == old @visits.credited + taken + cues
+  }
+
+  claim last Visits.take_settled returned settled and result == settled
+
   outstanding = @playback.outstanding()
   @visits.credit(taken)
   @visits.credit(outstanding)

@@ -18,6 +18,7 @@ pub data Visit { step: Size, answer: Answer, time: Duration }
 pub data Result { visit: Visit, help: Int }
 
 pub type Visits {
+  pub readonly current: Size = 0,
   // When the current visit began.
   pub readonly entered: MonotonicTime,
   // How many visits have had their result.
@@ -25,8 +26,9 @@ pub type Visits {
   // The later ones that are over, oldest first. The player may still have some of their sound.
   pub readonly unsettled: List<Visit> = [],
   help_by_visit: Map<Int, Int> = Map(),
-  credited: ProofOnly<List<Played>> = proof_only([]),
+  pub readonly credited: ProofOnly<List<Played>> = proof_only([]),
 }
+  claim @current == @settled + @unsettled.size
   // Until a visit is settled, its help is the highest of its cues that had any sound confirmed.
   claim every played in @credited {
     if played.confirmed > 0 and played.visit >= @settled { not @is_raised_by(played) }
@@ -41,11 +43,10 @@ spec fn has_cue(cues: [Played], visit: Int, number: Int) -> Bool {
 
 pub fn Visits.new(now: MonotonicTime) -> Visits { Visits { entered: now } }
 
-pub fn Visits.current(self) -> Size { @settled + @unsettled.size }
-
 // Ends the current visit, which was to `step`. Any next one begins at the same moment.
 pub fn Visits.leave(edit self, step: Size, answer: Answer, now: MonotonicTime) {
   @unsettled.push(Visit { step, answer, time: now - @entered })
+  @current += 1
   @entered = now
 }
 
