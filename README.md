@@ -3,11 +3,13 @@
 Plays the spoken cues of a therapist's branching exercise, from a first sound to the whole word. The
 voice is slow, so the cues that the learner's recent choices make likely are prepared in the
 background. The player is fed a little at a time, so repeating, slowing and skipping act promptly.
+A step can let the learner try first and hint after each silence, and the help that each word needed
+can be saved.
 
 ## Running it
 Build it with `stet build`. This try-out needs Python and ALSA's library, but no sound card:
 
-    ALSA_DEVICE=null tmp/main examples/breakfast.txt --log tmp/cues.csv \
+    ALSA_DEVICE=null tmp/main examples/breakfast.txt --log tmp/cues.csv --results tmp/results.csv \
       --voice examples/tone-voice.py --player examples/alsa-player.py
 
 Leave out `ALSA_DEVICE=null` to hear it. For speech in place of tones, install espeak-ng and sox and
@@ -31,6 +33,7 @@ options.
 ## An exercise
     step coffee
       show A hot, dark drink, made from beans.
+      wait 5s
       cue kuh
       cue coffee
       yes end
@@ -39,6 +42,20 @@ options.
 The learner sees a step's `show` lines, and hears its cues. `yes`, `no` and `skip` each name a step,
 or `end`. If they're left out, `yes` and `no` lead to the following step, and `skip` goes where `yes`
 does. A line that begins with `#` is a comment.
+
+## Letting the learner try first
+Give a step one `wait` line, such as `wait 5s`, `wait 1500ms` or `wait 1m30s`, from 100ms to 10m.
+The step then begins in silence, with its `show` lines and `Your turn`. After the wait, the first cue
+plays. Once that has been heard, the wait runs again and the next cue plays, at the speed that the
+learner has chosen. After the last cue, nothing happens until a key. In a step with no `wait`, the
+first cue plays at once, and each of the others needs a key.
+
+- The wait is all silence. It only begins once the player has finished all its sound.
+- The learner can answer or ask for help at any time, which cancels the running wait. During
+  `Your turn`, `r`, `s` and `m` each play the first cue, and `s` plays it at 80%.
+- For a break, press `h`. No hint comes until the next choice, which is any of `r s m y n k`. The
+  same goes after a message that the voice failed. No hint comes after piped input ends.
+- The coming hint is prepared first, so it's on time if the voice needs less than the wait.
 
 ## The voice and the player
 Sound is raw, with no header: mono, signed 16-bit and little-endian, at `--rate` samples a second.
@@ -56,6 +73,24 @@ confirmed its last sample, and `cut short` if it confirmed only some.
 
     time,step,cue,text,speed,result,samples_played,samples
     2027-01-07T20:46:35.674321Z,coffee,1,kuh,100,heard,9921,9921
+
+## The results
+With `--results FILE`, each session adds a row to that CSV file for each visit to a step, timed or
+not. A branch back to the same step is a new visit. The file can't be the exercise or the list.
+
+    session,step,answer,help,seconds
+    2027-01-07T20:46:30.112345Z,coffee,said it,1,7.4
+
+| Column | What it says |
+|-|-|
+| session | When the session began, in UTC |
+| answer | `said it`, `not yet`, `skipped`, or `stopped` if the session ended during the visit |
+| help | The highest cue of which any sound was played, even just after the answer, or 0 for none |
+| seconds | The time from entering the step to the answer or the stop, rounded down to a tenth |
+
+So `said it` with help 0 is a word that was found unaided. Only a step with a `wait` gives a fair
+chance of that. A row is saved as soon as its help is known. If either file can't be saved, the
+session ends and says so.
 
 ## What's proved, and what's tested
 The numbers are those of the rules in NOTES.md.
@@ -84,13 +119,24 @@ The numbers are those of the rules in NOTES.md.
 6. **The list.** *Proved:* each cue that has a confirmed sample is reported once, in order, with its
    own count, and one row is made for it, whether the session ends or fails. *Only tested:* waiting
    for the player's last confirmations, what a row says, and that the rows reach the file in order.
+7. **Hints.** *Proved:* a hint is only given once its step's whole wait has passed with no cue
+   awaited, being sent or unconfirmed. It's the next cue of the current step, at the current speed.
+   No silence from before a choice counts toward it, so none is left over from an earlier visit.
+   After a hush, or the failure of a cue that was asked for, only a choice brings hints back. *Only
+   tested:* that hints do come, and on time, and that a key which is waiting is read first.
+8. **Results.** *Proved:* each answer ends one visit, and so does stopping the session. Each of those
+   gets one row, in order, whether the session ends or fails. Its help is the highest of its cues
+   with a confirmed sample, among those that are listed or about to be, and the row waits for as
+   long as the player could confirm a higher one. *Only tested:* the answer's words, the seconds,
+   how a row is written, and that the rows reach the file in order.
 
-It's also proved that no branch or choice leads outside the exercise, that each choice is added to
-the habits before the guesses are made again, and that each free job is assigned an untried guess,
-unless the learner is waiting. So is that the event loop never prints, and that neither of the
-voice's outputs is a terminal. How the habits rank the guesses, that all the assigned ones are
-started, which cue or step a choice leads to, the rest of reading an exercise, what the screen
-says, the time limits and the exit codes are only tested.
+It's also proved that no branch or choice leads outside the exercise, and that each choice, but no
+hint, is added to the habits before the guesses are made again. Unless the learner is waiting, a
+coming hint that's still to be made has the first job, and each free job is assigned an untried guess,
+except while that hint is being made again alone. The event loop is proved never to print, and
+neither of the voice's outputs to be a terminal. How the habits rank the guesses, that all the
+assigned ones start promptly, which cue or step a choice leads to, the rest of reading an exercise,
+what the screen says, the time limits and the exit codes are only tested.
 
 The proofs don't rule out a panic or a hang, and they trust the system and Stet's library to say
 truly what a pipe took and which child wrote what. The tests run the whole program on a simulated

@@ -83,4 +83,5 @@ const breakfast: [u8] = embed "../examples/breakfast.txt"
 test "the example is a valid exercise" {
   steps = parse(breakfast.utf8_lossy()).steps
   expect steps.map(step => step.name) == ["coffee", "coffee in a phrase", "toast"]
+  expect steps[0].wait == 5s and steps[1].wait is none and steps[2].wait == 8s
 }
