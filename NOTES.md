@@ -18,6 +18,8 @@
    between a hush and my next choice.
 8. Each visit gets exactly one result, in order, and its help is exactly the highest cue that the
    list has for that visit.
+9. Every cue that I hear has its whole lead-in just before it, and the voice's sound is unchanged.
+   With no lead-in, the player is sent nothing but the voice's sound.
 
 ## Other rules
 - A player confirms by printing the number of samples that it has played so far, a line at a time.
@@ -61,3 +63,8 @@
   of piped input, the visit stops once all of its last cue has been sent to the player.
 - SIGKILL or a power cut loses the result of the current visit, and any that wasn't yet saved.
 - If `--results` and `--log` name one file that doesn't exist, it's left there, empty.
+- A lead-in is sound like any other to the player. It counts toward the allowance and the player's
+  confirmations, and a wait doesn't begin until all that was sent of it is confirmed.
+- Whatever stops a cue stops its lead-in too. The next cue gets a whole lead-in of its own.
+- A cue that got no further than its lead-in isn't listed, and is no help.
+- A cue is the current one from the start of its lead-in, so `m` during it asks for the cue after.
