@@ -1,9 +1,7 @@
 # Notes
 
 ## Open questions
-- **May guesses be made beside the coming hint?** Here the hint gets the first job and guesses get the
-  rest, so that no job is idle. A voice that makes one cue at a time needs `--jobs 1` for its hints
-  to be sure of playing on time.
+None.
 
 ## Rules that must always hold
 1. Once I skip, or make any other choice, no more of the old cue is sent to the player.
@@ -53,6 +51,7 @@
 - A cue's row is saved when the player finishes with it, and has that time, in UTC. So SIGKILL or a
   power cut loses the cue that was playing, and any row that was still on its way to the disk.
 - A hush during `Your turn` doesn't end the turn, so `r`, `s` and `m` still play cue 1.
+- Guesses may be made beside the coming hint. The hint gets the first job, and they get the rest.
 - The coming hint takes a guess's job if none is free, and is made even if it once failed as a guess.
   If it fails beside another run, it's made again at once, alone. If it fails alone, it's tried again
   when it falls due, and only then can the learner be told.

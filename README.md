@@ -55,7 +55,8 @@ first cue plays at once, and each of the others needs a key.
   `Your turn`, `r`, `s` and `m` each play the first cue, and `s` plays it at 80%.
 - For a break, press `h`. No hint comes until the next choice, which is any of `r s m y n k`. The
   same goes after a message that the voice failed. No hint comes after piped input ends.
-- The coming hint is prepared first, so it's on time if the voice needs less than the wait.
+- The coming hint is prepared first, so it's on time if the voice needs less than the wait. A voice
+  that makes one cue at a time needs `--jobs 1` for that.
 
 ## The voice and the player
 Sound is raw, with no header: mono, signed 16-bit and little-endian, at `--rate` samples a second.
