@@ -1,6 +1,7 @@
 // Decides which samples go to the player, and works out from its confirmations what was heard.
 //
-// The player sees one stream, with the cues end to end. Places in it are counted in samples.
+// The player sees one stream, in which each cue follows its own lead-in of blank sound. Places in
+// it are counted in samples.
 import ./moves { Position }
 
 pub type Sample = u16
@@ -17,8 +18,10 @@ pub spec fn is_raw_sound(bytes: [u8], samples: [Sample]) -> Bool {
 // This is well below PIPE_BUF, so a pipe takes a piece whole or not at all.
 const piece_size = 256
 
-// The cue that's being sent, which began at `start` in the stream. `visit` says which visit to a
-// step it was played for.
+const blank_piece: List<Sample> = List.filled(piece_size, Sample(0))
+
+// The cue that's being sent. Its clip begins at `start` in the stream, which is still to come
+// during its lead-in. `visit` says which visit to a step it was played for.
 data Sending { cue: Position, visit: Size, clip: Clip, start: Size }
 
 // A cue that's no longer being sent. If it was stopped, `start..end` is less than its `length`.
@@ -39,6 +42,7 @@ pub ImpossibleCount is Shown {
 
 pub type Playback {
   pub readonly allowance: Size,
+  pub readonly lead_in: Size,
   pub readonly sent: Size = 0,
   pub readonly confirmed: Size = 0,
   sending: Sending? = none,
@@ -95,7 +99,9 @@ pub spec fn Playback.unsent(self) -> [Sample] {
 pub spec fn Playback.current_cue(self) -> Position? { @sending?.cue }
 pub spec fn Playback.current_visit(self) -> Size? { @sending?.visit }
 
-pub fn Playback.new(allowance: Size) -> Playback { Playback { allowance } }
+pub fn Playback.new(allowance: Size, lead_in: Size = 0) -> Playback {
+  Playback { allowance, lead_in }
+}
 
 // This counts all that's in the pipe, the player and the sound card.
 pub fn Playback.unplayed(self) -> Int { @sent - @confirmed }
@@ -107,10 +113,10 @@ pub fn Playback.start(edit self, cue: Position, visit: Size, take clip: Clip) {
   claim @unsent() == old clip
 
   @stop()
-  @sending = Sending { cue, visit, clip, start: @sent }
+  @sending = Sending { cue, visit, clip, start: @sent + @lead_in }
 }
 
-// Drops the rest of the cue. What the player already has will still be played.
+// Drops the rest of the cue and of its lead-in. What the player already has will still be played.
 pub fn Playback.stop(edit self) {
   claim @unsent().is_empty()
 
@@ -133,7 +139,9 @@ pub fn Playback.next_piece(self) -> [Sample] {
   claim result == @unsent()[..result.size]
 
   sending = @sending else return []
-  sending.clip[@sent - sending.start..].first_items(min(piece_size, @allowance - @unplayed()))
+  room = min(piece_size, @allowance - @unplayed())
+  if @sent < sending.start { return blank_piece[..min(room, sending.start - @sent)] }
+  sending.clip[@sent - sending.start..].first_items(room)
 }
 
 // Records that the player has been given `next_piece`.
