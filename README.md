@@ -58,6 +58,20 @@ first cue plays at once, and each of the others needs a key.
 - The coming hint is prepared first, so it's on time if the voice needs less than the wait. A voice
   that makes one cue at a time needs `--jobs 1` for that.
 
+## Waking a speaker before each cue
+Wireless speakers and hearing aids doze off in a silence, and swallow the start of the next sound,
+which is most of a cue such as "kuh". If the learner's cues seem to be missing their start, add
+`--lead-in 300ms`, and lengthen it until a first sound comes through whole. It takes 0s to 2s, and is
+0s by default.
+
+Each cue, whether it's the first, a repeat, more help or a hint, then follows that much blank sound,
+which is the same at every speed. That delays the cue by as long, so use the shortest that works.
+
+- A hint's lead-in begins when the wait is over.
+- A key stops a lead-in as promptly as it stops a cue. If the cue itself never began, it isn't listed
+  and doesn't count as help.
+- The list counts only the voice's samples.
+
 ## The voice and the player
 Sound is raw, with no header: mono, signed 16-bit and little-endian, at `--rate` samples a second.
 

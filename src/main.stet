@@ -51,6 +51,7 @@ data Options {
   log: cli.File,                 // the CSV file to add the played cues to
   results: cli.File?,            // the CSV file to add each step's answer and help to
   allowance: Allowance = 200ms,  // the most unplayed sound that the player may have
+  lead_in: LeadIn = 0s,          // blank sound before each cue, if a speaker swallows its start
   rate: Rate = 22050,            // samples per second
   guesses: Size = 8,             // how many later cues to have ready
   jobs: Jobs = 2,                // how many guesses to work on at once
@@ -64,10 +65,12 @@ Options is cli.Cli {
   log as "--log FILE"
   results as "--results FILE"
   allowance as "--allowance DURATION"
+  lead_in as "--lead-in DURATION"
   timeout as "--timeout DURATION"
 }
 
 type Allowance = Duration where 1ms <= it <= 10s
+type LeadIn = Duration where 0s <= it <= 2s
 type Rate = Int where 1000 <= it <= 768_000
 type Jobs = Int where 1 <= it <= 256
 type Timeout = Duration where it > 0s
@@ -132,7 +135,7 @@ fn practice(options: Options) {
   claim before Player.start(given) { given.rate == options.rate }
   claim before Voice.new(given) { given.rate == options.rate }
 
-  Options { allowance, rate, .. } = options
+  Options { allowance, lead_in, rate, .. } = options
   steps = exercise.parse(io.read_text(options.exercise.path()))
   check_files_differ(options)
 
@@ -146,8 +149,9 @@ fn practice(options: Options) {
   }
 
   allowance_samples = allowance.micros() * rate / 1_000_000
+  lead_in_samples = lead_in.micros() * rate / 1_000_000
   var runner = Runner.new(
-    Session.new(steps, allowance_samples, options.guesses, Clock.monotonic()),
+    Session.new(steps, allowance_samples, options.guesses, Clock.monotonic(), lead_in_samples),
     Voice.new(voice.Options {
       program: options.voice.setting(),
       rate,

@@ -20,6 +20,7 @@ fn with_tool(scene: fn()) {
   files: [(Str, [u8])] = [
     ("drinks", samples.drinks),
     ("timed", samples.timed),
+    ("breakfast", samples.breakfast),
     ("broken", "step a\ncue a\nyes b"),
   ]
   scenarios.run(main, autostart: false, files: files, other_programs: stand_ins.run, scene)
@@ -788,5 +789,114 @@ test "two sessions at once both add to one results file" with scenarios {
       "toast,said it,0,0.0",
       "toast,skipped,0,0.0",
     ]
+  })
+}
+
+fn lead_in_arguments(
+  options: Str = "--rate 1000 --lead-in 100ms",
+  voice: Str = "say-quickly",
+  player: Str = "play",
+) -> Text {
+  "breakfast --voice {voice} --player {player} --log cues.csv --results results.csv {options}"
+}
+
+test "a lead-in is only sent once its cue is ready, and isn't counted in the list" with scenarios {
+  with_punctual_tool(() => {
+    app = start_session(lead_in_arguments())
+    pause(999ms)
+    expect Speaker.runs() == []
+    pause(6ms)
+    expect Speaker.runs() == [("blank", 100), ("tuh 100", 100)]
+    pause(1995ms)
+    quit(app)
+    expect Speaker.runs() == [("blank", 100), ("tuh 100", 500)]
+    expect saved() == ["toast,1,tuh,100,heard,500,500"]
+    expect saved_results() == ["toast,stopped,1,3.0"]
+    expect app.stdout().lines()[1..] == ["", "Cue 1 of 2 (one moment)"]
+  })
+}
+
+test "a repeat has the same lead-in at any speed" with scenarios {
+  with_punctual_tool(() => {
+    app = start_session(lead_in_arguments())
+    pause(3s)
+    for key in ["r", "s"] { press(app, key, 3s) }
+    quit(app)
+    expect Speaker.runs() == [
+      ("blank", 100),
+      ("tuh 100", 500),
+      ("blank", 100),
+      ("tuh 100", 500),
+      ("blank", 100),
+      ("tuh 80", 625),
+    ]
+    expect saved() == [
+      "toast,1,tuh,100,heard,500,500",
+      "toast,1,tuh,100,heard,500,500",
+      "toast,1,tuh,80,heard,625,625",
+    ]
+  })
+}
+
+test "a hint's lead-in begins after the whole wait" with scenarios {
+  with_punctual_tool(() => {
+    app = start_session(lead_in_arguments())
+    began = Clock.monotonic()
+    pause(3s)
+    app.type_text("y")
+    for (cue, due) in [("kuh 100", 5s), ("coffee 100", 7.6s)] {
+      earlier = cues_sent()
+      pause(began + due - 1ms - Clock.monotonic())
+      expect cues_sent() == earlier and Speaker.unplayed() == 0
+      pause(602ms)
+      expect Speaker.runs()[earlier.size..] == [("blank", 100), (cue, 500)]
+      expect Speaker.unplayed() == 0
+    }
+
+    pause(began + 10s - Clock.monotonic())
+    quit(app)
+    expect saved_results() == ["toast,said it,1,3.0", "coffee,stopped,2,7.0"]
+  })
+}
+
+test "a cue that's cut short counts only the voice's samples" with scenarios {
+  with_punctual_tool(() => {
+    app = start_session(lead_in_arguments())
+    pause(1205ms)
+    expect Speaker.played() + Speaker.unplayed() == 400
+    press(app, "h", 1s)
+    expect saved() == ["toast,1,tuh,100,cut short,300,500"]
+  })
+}
+
+test "a cue that the voice fails on gets no lead-in" with scenarios {
+  with_punctual_tool(() => {
+    app = start_session(lead_in_arguments(voice: "say-all-but-tuh"))
+    pause(5s)
+    quit(app)
+    expect app.stdout().ends_with("The voice failed: it exited with 1. Press r to try again.\n")
+    expect Speaker.runs() == [] and saved() == [] and saved_results() == ["toast,stopped,0,5.0"]
+  })
+}
+
+test "a lead-in is rounded down to whole samples, and there's none by default" with scenarios {
+  (options, count) = each(
+    ("--rate 22050 --lead-in 10ms", 220),
+    ("--rate 22050 --lead-in 0s", 0),
+    ("--rate 22050", 0),
+    ("--rate 1000 --lead-in 999us", 0),
+    ("--rate 1000 --lead-in 2s", 2000),
+  )
+  with_tool(() => {
+    expect run_command(lead_in_arguments(options)).exit_code == 0
+    lead_in: List<(Text, Int)> = if count > 0 { [("blank", count)] } else { [] }
+    expect Speaker.runs() == lead_in + [("tuh 100", 500)]
+  })
+}
+
+test "a lead-in that's out of range or has no unit is a bad command line" with scenarios {
+  with_tool(() => {
+    result = run_command(lead_in_arguments("--lead-in {each("2001ms", "100", "-1ms")}"))
+    expect result.exit_code == 2 and result.stderr.contains("--lead-in") and Speaker.runs() == []
   })
 }

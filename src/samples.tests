@@ -31,6 +31,16 @@ pub const timed = """
     cue toast
   """
 
+pub const breakfast = """
+  step toast
+    cue tuh
+    cue toast
+  step coffee
+    wait 2s
+    cue kuh
+    cue coffee
+  """
+
 // The texts of their cues.
 pub const texts: List<Text> = [
   "k", "cof", "coffee", "a cup of", "t", "tea", "m", "milk", "kuh", "coff", "tuh", "toast",

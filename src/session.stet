@@ -90,12 +90,13 @@ spec fn Session.unsettled_after(self, given: Answer?, now: MonotonicTime) -> [Vi
   @visits.unsettled + [Visit { step: @position.step, answer, time: now - @visits.entered }]
 }
 
-// Begins by entering the first step. `allowance` is in samples.
+// Begins by entering the first step. `allowance` and `lead_in` are in samples.
 pub fn Session.new(
   take exercise: Exercise,
   allowance: Size,
   max_guesses: Size,
   now: MonotonicTime,
+  lead_in: Size = 0,
 ) -> Session {
   claim result.playback.allowance == allowance
   claim result.position == Position.entering(0, result.exercise) and result.library.clips.is_empty()
@@ -104,7 +105,7 @@ pub fn Session.new(
 
   var session = Session {
     exercise,
-    playback: Playback.new(allowance),
+    playback: Playback.new(allowance, lead_in),
     visits: Visits.new(now),
     max_guesses,
   }

@@ -11,6 +11,7 @@ pub fn run(program: Str) -> u8 {
       "say-long" => say(1500)
       "say-quickly" => say(500, time: 1s)
       "say-all-but-coff" => say(500, time: 1s, unsayable: "coff")
+      "say-all-but-tuh" => say(500, time: 1s, unsayable: "tuh")
       // This can only make one cue at a time, as if that took all of a GPU.
       "say-in-turn" => {
         _lock = io.lock("voice.lock")
@@ -100,9 +101,11 @@ pub fn Recording.played(self) -> Int { @count }
 pub fn Recording.unplayed(self) -> Int { @samples.size - @count }
 pub fn Recording.most_unplayed(self) -> Int { @peak }
 
-// What the player was sent, as each prompt's text and speed, and its number of samples.
+// What the player was sent, as each prompt's text and speed, or "blank", and its number of samples.
 pub fn Recording.runs(self) -> List<(Text, Int)> {
-  @samples
-    .chunks_by(sample => sample)
-    .map(run => ("{texts[run[0] / 1000]} {run[0] % 1000}", Int(run.size)))
+  @samples.chunks_by(sample => sample).map(run => (source_of(run[0]), Int(run.size)))
+}
+
+fn source_of(sample: u16) -> Text {
+  if sample == 0 { "blank" } else { "{texts[sample / 1000]} {sample % 1000}" }
 }
