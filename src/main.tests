@@ -366,16 +366,21 @@ test "whatever is pressed, the list has just what was played, in order" (
   })
 }
 
-// The list in the form of `Speaker.runs`, which can't tell a cue from its repeat.
-fn listed_runs() -> List<(Text, Int)> {
-  var runs = List<(Text, Int)>()
-  for row in saved() {
+// Each row's text and speed, and the number of its samples that were played.
+fn listed_cues() -> List<(Text, Int)> {
+  saved().map(row => {
     [_, _, text, speed, result, played, length] =
       row.split(',').list() else panic("a row has 7 cells")
     expect (result == "heard") == (played == length)
 
-    prompt = "{text} {speed}"
-    count = played.to_int() else panic("it's a number")
+    ("{text} {speed}", played.to_int() else panic("it's a number"))
+  })
+}
+
+// The list in the form of `Speaker.runs`, which can't tell a cue from its repeat.
+fn listed_runs() -> List<(Text, Int)> {
+  var runs = List<(Text, Int)>()
+  for (prompt, count) in listed_cues() {
     if edit runs.last() is some(run) and run.0 == prompt {
       run.1 += count
     } else {
@@ -898,5 +903,73 @@ test "a lead-in that's out of range or has no unit is a bad command line" with s
   with_tool(() => {
     result = run_command(lead_in_arguments("--lead-in {each("2001ms", "100", "-1ms")}"))
     expect result.exit_code == 2 and result.stderr.contains("--lead-in") and Speaker.runs() == []
+  })
+}
+
+test "a hint that's answered in its lead-in is no help, and the next wait is all silence"
+    with scenarios {
+  with_punctual_tool(() => {
+    app = start_session("{timed_arguments()} --lead-in 1s")
+    began = Clock.monotonic()
+    pause(2505ms)
+    press(app, "n", 1s)
+    expect saved() == [] and saved_results() == ["coffee,not yet,0,2.5"]
+
+    // The player ran out of blank sound at 2.55 s.
+    pause(began + 4549ms - Clock.monotonic())
+    expect Speaker.runs() == [("blank", 550)]
+    pause(1502ms)
+    expect Speaker.runs() == [("blank", 550 + 1000), ("kuh 100", 500)] and Speaker.unplayed() == 0
+  })
+}
+
+test "a session that ends in a lead-in lists no cue, unless it's only the input that ended"
+    with scenarios {
+  ending = each(Ending.all)
+  with_punctual_tool(() => {
+    player = if ending is :no_player { "play-briefly" } else { "play" }
+    app = start_session(lead_in_arguments("--rate 1000 --lead-in 1s", "say", player))
+    pause(1s)
+    Exec.register("say", exec.Script { runnable: false })
+    pause(1.2s)
+    end_session(app, ending)
+    (exit_code, help_and_seconds) = match ending {
+      :quit => (0, "0,2.2")
+      :end_of_input => (0, "1,3.3")
+      :signal => (128 + 15, "0,2.2")
+      :no_player => (1, "0,2.7")
+      :no_voice | :no_screen => (1, "0,2.2")
+    }
+
+    rows: List<Text> = if ending is :end_of_input { ["toast,1,tuh,100,heard,500,500"] } else { [] }
+    expect app.wait_for_exit(5s) == exit_code and saved() == rows
+    expect saved_results() == ["toast,stopped,{help_and_seconds}"]
+  })
+}
+
+test "whatever is pressed, each cue that's played follows a whole lead-in" (
+  presses: Presses,
+  is_timed: Bool,
+) with scenarios {
+  set_time_limit(120s)
+  with_tool(() => {
+    file = if is_timed { "timed" } else { "drinks" }
+    app = start_command("{arguments(file: file)} --guesses 2 --lead-in 120ms")
+    pause(2s)
+    for (gap, key) in presses {
+      pause(gap.time)
+      if app.exit_code() is none { app.type_text(key.name) }
+    }
+
+    if app.exit_code() is none { app.close_input() }
+    expect app.wait_for_exit(5s) == 0 and Speaker.most_unplayed() <= 50
+
+    // A lead-in that was cut short runs on into the next one.
+    runs = Speaker.runs()
+    for at, run in runs {
+      if run.0 != "blank" { expect runs[at - 1].0 == "blank" and runs[at - 1].1 >= 120 }
+    }
+
+    expect listed_cues() == runs.filter(run => run.0 != "blank")
   })
 }

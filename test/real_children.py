@@ -391,5 +391,29 @@ class RealChildren(unittest.TestCase):
         self.assertEqual(self.app.returncode, 0)
         self.assertTrue(results() == [("one", "not yet", 0)] * 65536 + [("one", "stopped", 0)])
 
+    def test_a_skip_in_a_lead_in_and_the_first_sample_after_one(self):
+        self.start("--rate 8000 --lead-in 250ms --results results.csv")
+        self.expect_received("\0\0" * 1600)
+        self.choose(b"k")
+        # Blank sound can't raise the help, so the result doesn't wait for it to be confirmed.
+        wait_until(lambda: results() == [("one", "skipped", 0)])
+        self.confirm(1600)
+        self.expect_received("\0\0" * 3200)
+        self.confirm(3200)
+        self.expect_received("\0\0" * (1600 + 2000) + "cc" * 1200)
+        self.confirm(3601)
+        self.confirmations.write(b"broken\n")
+        self.assertEqual(self.app.wait(30), 1)
+        self.assertEqual(saved(), [("c", "cut short", 1)])
+        self.assertEqual(results(), [("one", "skipped", 0), ("two", "stopped", 1)])
+
+    def test_as_many_repeats_as_a_pipe_holds_with_the_longest_lead_in(self):
+        self.start("--rate 768000 --lead-in 2s", player="./fast")
+        wait_until(saved)
+        self.app.stdin.write(b"r" * 65536)
+        self.app.stdin.close()
+        self.assertEqual(self.app.wait(60), 0)
+        self.assertEqual(saved(), [("a", "heard", 10000)] * 2)
+
 
 unittest.main()
