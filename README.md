@@ -70,7 +70,7 @@ which is the same at every speed. That delays the cue by as long, so use the sho
 - A hint's lead-in begins when the wait is over.
 - A key stops a lead-in as promptly as it stops a cue. If the cue itself never began, it isn't listed
   and doesn't count as help.
-- The list counts only the voice's samples.
+- The list counts only the voice's samples, though the player's own count includes the lead-ins.
 
 ## The voice and the player
 Sound is raw, with no header: mono, signed 16-bit and little-endian, at `--rate` samples a second.
@@ -144,6 +144,11 @@ The numbers are those of the rules in NOTES.md.
    with a confirmed sample, among those that are listed or about to be, and the row waits for as
    long as the player could confirm a higher one. *Only tested:* the answer's words, the seconds,
    how a row is written, and that the rows reach the file in order.
+9. **The lead-in.** *Proved:* it's rounded down to whole samples. Nothing is sent for a cue until
+   it's ready, and then, unless it's stopped, the player is sent just that many zeros and the voice's
+   own samples. Every cue in the list had a whole lead-in just before it, and its counts leave that
+   out. Rules 1 and 2 cover a lead-in too. *Only tested:* reading the option, its default and its
+   range, and how soon a lead-in begins.
 
 It's also proved that no branch or choice leads outside the exercise, and that each choice, but no
 hint, is added to the habits before the guesses are made again. Unless the learner is waiting, a

@@ -132,6 +132,11 @@ fn practice(options: Options) {
     samples * 1_000_000 <= options.allowance.micros() * options.rate < (samples + 1) * 1_000_000
   }
 
+  // So is its lead-in.
+  claim before Session.new(lead_in: samples) {
+    samples * 1_000_000 <= options.lead_in.micros() * options.rate < (samples + 1) * 1_000_000
+  }
+
   claim before Player.start(given) { given.rate == options.rate }
   claim before Voice.new(given) { given.rate == options.rate }
 

@@ -47,22 +47,28 @@ pub type Playback {
   pub readonly confirmed: Size = 0,
   sending: Sending? = none,
   unconfirmed: List<Span> = [],
+  // All that the player has been sent.
+  stream: ProofOnly<List<Sample>> = proof_only([]),
 }
   // Unplayed sound never exceeds the allowance.
   claim 0 <= @sent - @confirmed <= @allowance
-  claim every method { @allowance == old @allowance }
-  claim every method except [advance] { @sent == old @sent }
+  claim @stream.size == @sent
+  claim every method { @allowance == old @allowance and @lead_in == old @lead_in }
+  claim every method except [advance] { @sent == old @sent and @stream == old @stream }
   claim every method except [confirm] { @confirmed == old @confirmed }
-  claim if @sending is some(sending) { 0 <= @sent - sending.start <= sending.clip.size }
+  claim if @sending is some(sending) { -@lead_in <= @sent - sending.start <= sending.clip.size }
   claim every span in @unconfirmed { span.start < span.end <= span.start + span.length }
-  // The cues that have yet to be reported lie end to end, up to the last sample that was sent.
-  claim every at, span in @unconfirmed { span.end == @start_of(at + 1) }
+  // Each cue has a whole lead-in just before it.
+  claim if @sending is some(sending) { @has_lead_in_before(sending.start) }
+  claim every span in @unconfirmed { @has_lead_in_before(span.start) }
+  // Only lead-ins lie between the cues that have yet to be reported, and after the last of them.
+  claim every at, span in @unconfirmed { @is_blank(span.end, @start_of(at + 1)) }
   claim every at, span in @unconfirmed {
     every earlier in 0..at { @unconfirmed[earlier].end <= span.start }
   }
   // A cue joins them once, when it stops being sent, and only leaves by being reported.
   claim every method except [take_played, take_remaining] {
-    @reported() == (old self).reported()
+    @is_blank((old self).reported(), @reported())
       and if old @sending is some(sending) and @sending != sending and sending.start < @sent {
         @unconfirmed == old @unconfirmed + [sending.span_until(@sent)]
       } else {
@@ -72,7 +78,19 @@ pub type Playback {
 
 // Where the unconfirmed cue at this index starts, or else whatever comes after the last of them.
 spec fn Playback.start_of(self, index: Int) -> Int {
-  @unconfirmed.get(index)?.start else @sending?.start else @sent
+  @unconfirmed.get(index)?.start else min(@sending?.start else @sent, @sent)
+}
+
+// Whether `from..to` has been sent, and is all blank. With no lead-in, it has to be empty.
+spec fn Playback.is_blank(self, from: Int, to: Int) -> Bool {
+  0 <= from <= to <= @stream.size
+    and (@lead_in > 0 or from == to)
+    and every place in from..to { @stream[place] == 0 }
+}
+
+// Whether a whole lead-in ends at `start`, as far as the stream has got.
+spec fn Playback.has_lead_in_before(self, start: Int) -> Bool {
+  @is_blank(start - @lead_in, min(start, @sent))
 }
 
 // The place in the stream that the reports have reached.
@@ -82,16 +100,24 @@ spec fn Sending.span_until(self, end: Size) -> Span {
   Span { cue: @cue, visit: @visit, start: @start, end, length: @clip.size }
 }
 
-// Whether these reports have each sample in `from..to` once, and in order, and no others.
-spec fn account_for(reports: [Played], from: Int, to: Int) -> Bool {
-  (reports.first()?.start else to) == from and every at, played in reports {
-    played.confirmed > 0 and played.start + played.confirmed == (reports.get(at + 1)?.start else to)
+// Whether these reports have each sample in `from..to` once, and in order, and no others. All that
+// they may leave out is the blank sound of lead-ins.
+spec fn Playback.is_accounted_for(self, reports: [Played], from: Int, to: Int) -> Bool {
+  @is_blank(from, reports.first()?.start else to) and every at, played in reports {
+    played.confirmed > 0
+      and @is_blank(played.start + played.confirmed, reports.get(at + 1)?.start else to)
   }
 }
+
+spec fn blank(count: Int) -> [Sample] { range_list(0, count).map(_ => Sample(0)) }
+
+// All that the player gets for a cue that isn't stopped.
+pub spec fn Playback.with_lead_in(self, clip: [Sample]) -> [Sample] { blank(@lead_in) + clip }
 
 // All that will be sent, unless another cue is started.
 pub spec fn Playback.unsent(self) -> [Sample] {
   sending = @sending else return []
+  if @sent < sending.start { return blank(sending.start - @sent) + sending.clip }
   sending.clip[@sent - sending.start..]
 }
 
@@ -110,7 +136,7 @@ pub fn Playback.is_sending(self) -> Bool { @sending is not none }
 
 // Replaces the cue that's being sent, if there is one.
 pub fn Playback.start(edit self, cue: Position, visit: Size, take clip: Clip) {
-  claim @unsent() == old clip
+  claim @unsent() == @with_lead_in(old clip)
 
   @stop()
   @sending = Sending { cue, visit, clip, start: @sent + @lead_in }
@@ -135,7 +161,10 @@ pub fn Playback.stop(edit self) {
 
 // Returns the samples that may be sent now, if any.
 pub fn Playback.next_piece(self) -> [Sample] {
-  claim result.size == min(@unsent().size, min(piece_size, @allowance - (@sent - @confirmed)))
+  // A piece is all lead-in or all clip.
+  spec lead_in_left = (@sending?.start else @sent) - @sent
+  spec left = if lead_in_left > 0 { lead_in_left } else { @unsent().size }
+  claim result.size == min(left, min(piece_size, @allowance - (@sent - @confirmed)))
   claim result == @unsent()[..result.size]
 
   sending = @sending else return []
@@ -147,10 +176,13 @@ pub fn Playback.next_piece(self) -> [Sample] {
 // Records that the player has been given `next_piece`.
 pub fn Playback.advance(edit self) {
   claim @sent == old @sent + (old self).next_piece().size
+  claim @stream == old @stream + (old self).next_piece()
   claim @unsent() == (old self).unsent()[@sent - old @sent..]
   claim @is_sending() == not @unsent().is_empty()
 
-  @sent += @next_piece().size
+  count = @next_piece().size
+  @stream = proof_only(@stream + @next_piece())
+  @sent += count
   if @sending is some(sending) and @sent == sending.start + sending.clip.size { @stop() }
 }
 
@@ -173,11 +205,14 @@ pub fn Playback.take_played(edit self) -> List<Played> {
     if played.is_heard() { played.start + played.length <= @confirmed }
   }
 
+  // No cue reached the player without its whole lead-in just before it.
+  claim every played in result { @is_blank(played.start - @lead_in, played.start) }
+
   // The oldest cues are reported, each as itself, and none that has finished is held back.
   claim result.size <= old @unconfirmed.size and @unconfirmed == (old @unconfirmed)[result.size..]
   claim every at, played in result { (old @unconfirmed)[at].is_reported_as(played, @confirmed) }
   claim every span in @unconfirmed { span.end > @confirmed }
-  claim account_for(result, (old self).reported(), @reported())
+  claim @is_accounted_for(result, (old self).reported(), @reported())
   claim identical(self, Playback { ..old self, unconfirmed: @unconfirmed })
 
   confirmed = @confirmed
@@ -204,8 +239,15 @@ pub fn Playback.take_remaining(edit self) -> List<Played> {
     if played.is_heard() { played.start + played.length <= @confirmed }
   }
 
-  // No confirmed sample is left out of the list.
-  claim account_for(result, (old self).reported(), max((old self).reported(), @confirmed))
+  claim every played in result { @is_blank(played.start - @lead_in, played.start) }
+
+  // No confirmed sample of the voice's is left out of the list, even a blank one.
+  claim every at, span in old @unconfirmed { (at < result.size) == (span.start < @confirmed) }
+  claim if old @sending is some(sending) and sending.start < @confirmed {
+    result.size == old @unconfirmed.size + 1
+  }
+
+  claim @is_accounted_for(result, (old self).reported(), max((old self).reported(), @confirmed))
   claim @reported() == @sent
   claim every at, played in result {
     match (old @unconfirmed).get(at) {
@@ -240,6 +282,7 @@ fn Span.played(self, confirmed: Size) -> Played {
 spec fn Span.is_reported_as(self, played: Played, confirmed: Int) -> Bool {
   played.cue == @cue
     and played.visit == @visit
+    and played.start == @start
     and played.length == @length
     and played.confirmed == min(confirmed, @end) - @start
     and played.is_heard() == (@end - @start == @length and @end <= confirmed)

@@ -53,12 +53,13 @@ pub type Session {
     @hint?.silent_since is none or @hint?.silent_since == (old @hint)?.silent_since
   }
 
-// Whether all that's left to send is the whole of this prompt's clip, or else nothing is being sent
-// and the prompt is awaited. During the learner's turn, it's neither sent nor awaited.
+// Whether all that's left to send is a whole lead-in and this prompt's whole clip, or else nothing
+// is being sent and the prompt is awaited. During the learner's turn, it's neither sent nor
+// awaited.
 spec fn Session.has_switched_to(self, prompt: Prompt) -> Bool {
   if @position.is_unaided { return @playback.unsent().is_empty() and @awaited is none }
   match @library.clips.get(prompt) {
-    some(clip) => @playback.unsent() == clip and @awaited is none
+    some(clip) => @playback.unsent() == @playback.with_lead_in(clip) and @awaited is none
     none => @playback.unsent().is_empty() and @awaited == prompt
   }
 }
@@ -98,7 +99,7 @@ pub fn Session.new(
   now: MonotonicTime,
   lead_in: Size = 0,
 ) -> Session {
-  claim result.playback.allowance == allowance
+  claim result.playback.allowance == allowance and result.playback.lead_in == lead_in
   claim result.position == Position.entering(0, result.exercise) and result.library.clips.is_empty()
   claim result.has_switched_to(result.position.prompt(result.exercise))
   claim result.visits.current == 0 and result.hint?.silent_since is none
@@ -263,7 +264,7 @@ pub fn Session.add_clip(edit self, prompt: Prompt, take clip: Clip) {
 
   // A clip is played if it's awaited. A guess, or a cue that was skipped meanwhile, makes no sound.
   claim if old @awaited == prompt {
-    @playback.unsent() == old clip and @awaited is none
+    @playback.unsent() == @playback.with_lead_in(old clip) and @awaited is none
   } else {
     identical(@playback, old @playback) and @awaited == old @awaited
   }
