@@ -108,56 +108,64 @@ chance of that. A row is saved as soon as its help is known. If either file can'
 session ends and says so.
 
 ## What's proved, and what's tested
-The numbers are those of the rules in NOTES.md.
+The numbers are those of the rules in NOTES.md. REVIEWS.md has the bugs that are known, which are all
+in parts that aren't proved.
 
 1. **Skipping.** *Proved:* each key that has been read is acted on, in order, before any more sound
    is sent. After a choice, a hush or a quit, none of the old cue is left to send. A key that comes
-   after the end does nothing. *Only tested:* turning bytes into keys, that the waiting keys are
-   read along with a confirmation, and that a signal stops the cue.
-2. **The allowance.** *Proved:* it's rounded down to whole samples, and what has gone into the
-   player's pipe is never further than that ahead of what it has confirmed. On each turn, the player
-   is fed until the allowance or its pipe is full or the cue ends. *Checked at run time:* that
-   the pipe takes each piece whole or not at all. The program panics if it doesn't.
-3. **Priority.** *Proved:* while the learner waits for a cue, it's the voice's only job, and each
-   other child is told to stop before one is started. A guess that finishes or fails doesn't cancel
-   the request, or stop a cue that's playing. At most one child is started between turns of the
-   keys. *Only tested:* that those children really die, how soon the cue starts, and that a request
-   which failed beside a guess is made again.
+   after the session's end does nothing. *Only tested:* that keys are read at once, without Enter, and
+   are recognized, and that a signal stops the cue.
+2. **The allowance.** *Proved:* the sound that has been sent to the player is never more than the
+   allowance ahead of what it has confirmed. The program doesn't wait while it has sound to send and
+   the allowance and the player's pipe have room. *Checked on every write:* that the pipe takes a
+   piece of sound whole or not at all. The program crashes if it doesn't.
+3. **Priority.** *Proved:* while the learner waits for a cue, it's the voice's only job, and every
+   other run of the voice is told to stop first. A guess that finishes or fails doesn't cancel the
+   request, or stop a cue that's playing. Keys get a turn between the starts of any two runs. *Only
+   tested:* that the stopped runs really end, how soon the cue starts, and that a request which
+   failed beside a guess is made again. *Not covered:* that the voice still works after one of its
+   runs has been stopped.
 4. **Heard.** *Proved:* a cue is only called heard if all of it was sent and the player's count has
    reached its last sample. A count that goes backward or past what was sent is refused. *Only
-   tested:* reading the player's output as lines, and writing `heard` in the row. Nothing can check
-   that its count is truthful.
-5. **The right sound.** *Proved:* a clip is all that one child wrote before it exited with 0, and is
-   kept under the prompt that the child was started for, and no other. A request plays the clip of
-   its own text and speed, from the start, and only the latest request is ever sent. *Only tested:*
-   that the speed and the text reach the child, and that each clip it finishes is collected.
-6. **The list.** *Proved:* each cue that has a confirmed sample is reported once, in order, with its
-   own count, and one row is made for it, whether the session ends or fails. *Only tested:* waiting
-   for the player's last confirmations, what a row says, and that the rows reach the file in order.
+   tested:* reading the player's output as lines. Nothing can check that its count is truthful.
+5. **The right sound.** *Proved:* a cue's sound is all that one successful run of the voice wrote, and
+   that run was started for the same text and speed. Only the cue that was asked for last is sent,
+   from its start. *Only tested:* that the voice is given that text and speed, that it and the player
+   are given `--rate`, and that a cue which nobody stops is made and played to its end.
+6. **The list.** *Proved:* each cue that the player confirmed any of gets one row, in order, from its
+   own count of samples. *Only tested:* waiting for the player's last confirmations.
 7. **Hints.** *Proved:* a hint is only given once its step's whole wait has passed with no cue
    awaited, being sent or unconfirmed. It's the next cue of the current step, at the current speed.
    No silence from before a choice counts toward it, so none is left over from an earlier visit.
    After a hush, or the failure of a cue that was asked for, only a choice brings hints back. *Only
    tested:* that hints do come, and on time, and that a key which is waiting is read first.
-8. **Results.** *Proved:* each answer ends one visit, and so does stopping the session. Each of those
-   gets one row, in order, whether the session ends or fails. Its help is the highest of its cues
-   with a confirmed sample, among those that are listed or about to be, and the row waits for as
-   long as the player could confirm a higher one. *Only tested:* the answer's words, the seconds,
-   how a row is written, and that the rows reach the file in order.
-9. **The lead-in.** *Proved:* it's rounded down to whole samples. Nothing is sent for a cue until
-   it's ready, and then, unless it's stopped, the player is sent just that many zeros and the voice's
-   own samples. Every cue in the list had a whole lead-in just before it, and its counts leave that
-   out. Rules 1 and 2 cover a lead-in too. *Only tested:* reading the option, its default and its
-   range, and how soon a lead-in begins.
+8. **Results.** *Proved:* each answer ends one visit, and so does stopping the session. Each visit
+   gets one row, in order. Its help is the highest of its cues that the player confirmed any of, and
+   the row waits for as long as the player could confirm a higher one. *Only tested:* the seconds.
+9. **The lead-in.** *Proved:* nothing is sent for a cue until it's ready. What's then sent is the
+   whole lead-in, rounded down to whole samples, and the voice's unchanged sound, or the start of
+   those if the cue is cut short. Every cue in the list had a whole lead-in just before it, and its
+   counts leave that out. Rules 1 and 2 cover a lead-in too. *Only tested:* how soon a lead-in begins.
 
-It's also proved that no branch or choice leads outside the exercise, and that each choice, but no
-hint, is added to the habits before the guesses are made again. Unless the learner is waiting, a
-coming hint that's still to be made has the first job, and each free job is assigned an untried guess,
-except while that hint is being made again alone. The event loop is proved never to print, and
-neither of the voice's outputs to be a terminal. How the habits rank the guesses, that all the
-assigned ones start promptly, which cue or step a choice leads to, the rest of reading an exercise,
-what the screen says, the time limits and the exit codes are only tested.
+The rows of rules 6 and 8 are proved to be made when the session ends or fails, but not if the program
+is killed, as it is by SIGKILL or a second SIGINT. How a row is written out, and that the rows reach
+their file in order, are only tested.
 
-The proofs don't rule out a panic or a hang, and they trust the system and Stet's library to say
-truly what a pipe took and which child wrote what. The tests run the whole program on a simulated
-machine, with faults and with generated key presses, and test/real_children.py runs it on a real one.
+These are proved too:
+- No branch or choice leads outside the exercise.
+- Each choice, but no hint, counts toward the learner's habits before the next guesses are picked.
+- Unless the learner is waiting, a hint that's being prepared ahead has the voice's first job. No
+  other job is left free while a guess is untried, unless that hint is being made alone. *Only
+  tested:* that a hint is prepared ahead at all, and when it's made alone.
+- The code that handles the keys and the sound never writes to the screen itself.
+- The voice's output and messages never go straight to a terminal. They can still get there through
+  a pipe, as with `2>&1 | tee`.
+
+These are only tested: reading the options and the exercise, which cue or step a choice leads to, how
+the habits rank the guesses, that guesses start promptly, what the screen says, the time limits and
+the exit codes.
+
+The proofs don't rule out a crash or a hang, and they trust the system and Stet's library to say
+truly what a pipe took and which run of the voice wrote what. The tests run the whole program on a
+simulated machine, with faults and with generated key presses, and test/real_children.py runs it on a
+real one.
