@@ -8,9 +8,9 @@ import server/scenarios {
   CommandResult, HostProcess, becomes_true, read_file, run_command, start_command,
 }
 import ./samples
-import ./stand_ins { Recording, Speaker }
+import ./stand_ins { Lock, Recording, Speaker, VoiceLock }
 
-with Speaker = Recording {}
+with Speaker = Recording {}, VoiceLock = Lock {}
 
 fn arguments(voice: Str = "say", player: Str = "play", file: Str = "drinks") -> Text {
   "{file} --voice {voice} --player {player} --log cues.csv --rate 1000 --allowance 50ms"
@@ -971,5 +971,28 @@ test "whatever is pressed, each cue that's played follows a whole lead-in" (
     }
 
     expect listed_cues() == runs.filter(run => run.0 != "blank")
+  })
+}
+
+fn breakfast_arguments(voice: Str, options: Str = "") -> Text {
+  "{arguments(voice, file: "breakfast")} --results results.csv {options}"
+}
+
+test "a voice whose guess is stopped frees its lock, and makes every later cue" with scenarios {
+  with_punctual_tool(() => {
+    app = start_session(breakfast_arguments("say-and-unlock", "--jobs 1"))
+    pause(1.6s)
+    for (key, time) in [("s", 2.4s), ("r", 2s), ("m", 2.3s)] { press(app, key, time) }
+    quit(app)
+    expect saved() == [
+      "toast,1,tuh,100,heard,500,500",
+      "toast,1,tuh,80,heard,625,625",
+      "toast,1,tuh,80,heard,625,625",
+      "toast,2,toast,80,heard,625,625",
+    ]
+    expect not app.stdout().contains("failed") and not VoiceLock.is_locked()
+
+    // Only the slow cue's first run, which starts at once, finds the lock taken.
+    expect VoiceLock.refusals() == 1
   })
 }

@@ -1,6 +1,7 @@
 // A voice and a player for the simulated machine. Both work at 1,000 samples a second.
 import error
 import io
+import sockets
 import tasks
 import ./samples { texts }
 
@@ -25,6 +26,7 @@ pub fn run(program: Str) -> u8 {
 
         say(500)
       }
+      "say-and-unlock" => say_and_unlock()
       "play" => play(until: none)
       "play-briefly" => play(until: 700)
       "play-and-hold-back" => play(until: none, held_back: 500)
@@ -53,6 +55,30 @@ fn say(length: Int, time: Duration = 2s, unsayable: Str? = none) {
   for _ in 0..length * 100 / speed { bytes.put_le16(u16(index * 1000 + speed)) }
   io.write_stdout(bytes)
 }
+
+// Holds a lock that only it can free, which takes it 200 ms after a SIGTERM. It has written all
+// of its sound by then, and still exits with 0.
+fn say_and_unlock() {
+  _ = sockets.until_signal([:term], 1m, () => {
+    if not VoiceLock.try_lock() { fail error.other("it's busy") }
+    as_cleanup(() => say(500, time: 0s))
+    if tasks.sleep(1s) is not :woke { _ = as_cleanup(() => tasks.sleep(200ms)) }
+    VoiceLock.unlock()
+  })
+}
+
+pub shared port VoiceLock = Lock { try_lock, unlock, is_locked, refusals }
+
+pub data Lock { is_held: Bool = false, refused: Int = 0 }
+
+pub fn Lock.try_lock(edit self) -> Bool {
+  if @is_held { @refused += 1 }
+  not replace(edit @is_held, true)
+}
+
+pub fn Lock.unlock(edit self) { @is_held = false }
+pub fn Lock.is_locked(self) -> Bool { @is_held }
+pub fn Lock.refusals(self) -> Int { @refused }
 
 // Takes all that it's sent at once, and plays 10 samples every 10 ms. It confirms the count
 // `held_back` 3 s late.
