@@ -996,3 +996,49 @@ test "a voice whose guess is stopped frees its lock, and makes every later cue" 
     expect VoiceLock.refusals() == 1
   })
 }
+
+test "whatever is pressed, a voice that cleans up never fails the learner" (
+  presses: Presses,
+  has_one_job: Bool,
+) with scenarios {
+  set_time_limit(120s)
+  with_punctual_tool(() => {
+    jobs = if has_one_job { 1 } else { 2 }
+    app = start_session(breakfast_arguments("say-and-unlock", "--guesses 3 --jobs {jobs}"))
+    for (gap, key) in presses {
+      pause(gap.time)
+      if app.exit_code() is none { app.type_text(key.name) }
+    }
+
+    if app.exit_code() is none { app.close_input() }
+    expect app.wait_for_exit(5s) == 0 and not app.stdout().contains("failed")
+    expect not VoiceLock.is_locked()
+  })
+}
+
+test "whatever stops a run of the voice, it gets to clean up" with scenarios {
+  set_time_limit(120s)
+  ending = each(Ending.all)
+  timeout = each("30s", "500ms")
+  time = each(0ms, 300ms, 600ms, 1.2s)
+  with_punctual_tool(() => {
+    Exec.register("leave", exec.Script { steps: [:sleep(time + 100ms)] })
+    player = if ending is :no_player { "leave" } else { "play" }
+    app = start_session("{arguments("say-and-unlock", player)} --jobs 1 --timeout {timeout}")
+    pause(time)
+    if ending is :no_voice {
+      Exec.register("say-and-unlock", exec.Script { runnable: false })
+      app.type_text("k")
+    }
+
+    end_session(app, ending)
+    expect app.wait_for_exit(5s) == match ending {
+      :quit | :end_of_input => 0
+      :signal => 128 + 15
+      :no_player | :no_voice | :no_screen => 1
+    }
+
+    expect not VoiceLock.is_locked()
+    if timeout == "500ms" { expect Speaker.runs() == [] }
+  })
+}
