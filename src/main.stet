@@ -31,7 +31,7 @@ claim never uses Voice.work_on except [Runner.follow_learner, Runner.finish]
 claim never uses Playback.new except [Session.new]
 claim never uses Playback.start except [Session.request, Session.add_clip]
 claim never uses player.try_send_piece except [Player.feed]
-claim never uses Net.write except [player.try_send_piece, Voice.wait]
+claim never uses Net.write except [player.try_send_piece, Voice.wait, Voice.stop_all]
 claim never uses Playback.advance except [player.try_send_piece]
 claim never uses player.confirm_line except [Player.listen]
 claim never uses Playback.confirm except [player.confirm_line]

@@ -46,12 +46,16 @@ pub fn Runner.run(edit self, save: fn(Row)) {
   claim Runner.save_remaining called
   claim before Playback.confirm(_, _) { Runner.save_remaining never called }
 
+  // However the session ends, no run of the voice is left to be killed without its grace.
+  claim after Voice.start returned _ { Voice.stop_all called }
+
   // Nothing is printed from here, since a frozen screen would hold up the sound and the keys.
   claim never uses Console
   claim never uses Stdout
 
   @play_session(save) catch e {
     @save_remaining(save)
+    @voice.stop_all()
     fail e
   }
 
@@ -118,7 +122,7 @@ fn Runner.give_due_hint(edit self, now: MonotonicTime) {
   if @session.give_due_hint(now) { screen.show_cue(@session) }
 }
 
-// Stops the cue, and waits for the player to confirm what it already has.
+// Stops the cue and the voice, and waits for the player to confirm what it already has.
 fn Runner.finish(edit self, save: fn(Row)) {
   @session.end(Clock.monotonic())
   @voice.work_on([])
@@ -127,10 +131,14 @@ fn Runner.finish(edit self, save: fn(Row)) {
 
   // After a signal, a plain wait would return at once. `listen` gives up on a player that stalls.
   while @session.playback.unplayed() > 0 {
-    @player.listen(tasks.uncanceled(forever, () => @player.wait()), edit @session.playback)
+    (_, printed) =
+      tasks.uncanceled(forever, () => tasks.race(() => @voice.wait(), () => @player.wait()))
+    @player.listen(printed, edit @session.playback)
+    @collect_clips()
     @save_played(save)
   }
 
+  @voice.stop_all()
   @player.wait_for_exit()
 }
 

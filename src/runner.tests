@@ -25,11 +25,12 @@ test "a key that's read along with a quit asks for no cue" {
 }
 
 test "the voice is stopped when the session ends" {
-  Exec.register("say", Script { steps: [:sleep(1h)] })
+  Exec.register("say", Script { steps: [:read_to_end, :sleep(1h)], ignores_signals: true })
   var runner = new_runner()
   runner.voice.work_on(runner.session.voice_work([], 2))
+  tasks.limit_waits(1s, () => runner.voice.wait())
   runner.finish(_ => {})
-  expect runner.voice.running() == [] and Exec.signals.has(:kill)
+  expect runner.voice.running() == [] and Exec.signals is [:term, ..] and Exec.signals.has(:kill)
 }
 
 test "a key doesn't wait for all the guesses to be started" with Stdin = FakeStdin.new("q") {

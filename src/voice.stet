@@ -12,6 +12,9 @@ const max_clip_seconds = 300
 // The time between the starts of two guesses, which is left for the keys and the player.
 const start_gap = 5ms
 
+// The time that a child has to clean up, between its SIGTERM and its SIGKILL.
+const stop_grace = 250ms
+
 pub data Options { program: Setting, rate: Int, time_limit: Duration }
 
 pub type Outcome =
@@ -61,7 +64,7 @@ spec fn Voice.is_working_on(self, prompt: Prompt) -> Bool {
   any _, job in @jobs { job.prompt == prompt }
 }
 
-// Makes `prompts` all that's being worked on. The other children are killed before any is started.
+// Makes `prompts` all that's being worked on. The other children are stopped before any is started.
 // If several are missing, this starts only the first, so call it again after each `wait`.
 pub fn Voice.work_on(edit self, prompts: [Prompt]) {
   claim every _, job in @jobs { prompts.has(job.prompt) }
@@ -121,6 +124,8 @@ fn Voice.start(edit self, prompt: Prompt) {
     output: :pipe,
     error: if Terminal.is_terminal(:error) { :discard } else { :inherit },
     group: :tree(0s),  // It's usually a script, and stopping it has to stop the synthesizer too.
+    ends_group: :after(stop_grace),
+    parent_death_signal: :term,  // It gets its grace even after a second Ctrl-C, or a crash.
     input_permit: exec.any_input(),
   }
 
@@ -128,7 +133,8 @@ fn Voice.start(edit self, prompt: Prompt) {
   @next_number += 1
   @lone_child = if @children.is_empty() { number } else { none }
   command: Command = "{@options.program} {@options.rate} {prompt.speed.percent}"
-  if not @children.add(number, exec.start(command, options), @options.time_limit) {
+  stop = exec.StopOptions { grace: stop_grace }
+  if not @children.add(number, exec.start(command, options), @options.time_limit, stop) {
     panic("a child's number is only used once")
   }
 
@@ -140,8 +146,15 @@ fn Voice.start(edit self, prompt: Prompt) {
 }
 
 // Waits until a child has news, or `work_on` has more to do. A cancel loses nothing.
+// A child that has outstayed its time limit or its grace is only dealt with in here.
 pub fn Voice.wait(edit self) {
   tasks.limit_waits(if @has_more_to_start { start_gap } else { forever }, () => @children.wait())
+}
+
+// Stops every child, and waits until they've gone. Dropping the voice would kill them outright.
+pub fn Voice.stop_all(edit self) {
+  @jobs = Map()
+  @children.stop_all()
 }
 
 pub fn Voice.next_outcome(edit self) -> Outcome? {
@@ -157,15 +170,17 @@ pub fn Voice.next_outcome(edit self) -> Outcome? {
 }
 
 fn Voice.handle(edit self, event: children.Event<Int>) -> Outcome? {
-  // A job collects all that its own child writes, and nothing from any other.
+  // A job collects all that its own child writes, until it's too long, and nothing from any other.
   claim every number, job in @jobs {
     (old @jobs).get(number) is some(earlier)
       and job.output
-        == if event is :output(writer, bytes) and writer == number {
-          earlier.output + bytes
-        } else {
-          earlier.output
-        }
+        == if event is :output(writer, bytes)
+            and writer == number
+            and not earlier.is_too_long(@options.rate) {
+              earlier.output + bytes
+            } else {
+              earlier.output
+            }
   }
 
   // A clip is all that one child wrote before it exited with 0, and has that child's prompt.
@@ -175,12 +190,14 @@ fn Voice.handle(edit self, event: children.Event<Int>) -> Outcome? {
       and ending.complete
       and (old @jobs).get(number) is some(job)
       and prompt == job.prompt
+      and not job.is_too_long(@options.rate)
       and is_raw_sound(job.output, clip)
   }
 
   match event {
     :output(number, bytes) => {
       edit job = try @jobs.get(number)
+      if job.is_too_long(@options.rate) { return none }
       job.output.extend(bytes)
       if job.is_too_long(@options.rate) { @children.stop(number) }
       none

@@ -32,6 +32,13 @@ cat > received
 wait
 """
 
+# Makes one cue at a time, and needs a moment to free its lock.
+LOCKING_VOICE = """#!/bin/bash
+mkdir lock || exit 1
+trap 'sleep 0.02; rmdir lock' EXIT
+. ./voice
+"""
+
 FAST_PLAYER = """#!/usr/bin/env python3
 import os
 count = 0
@@ -84,7 +91,8 @@ class RealChildren(unittest.TestCase):
         self.addCleanup(os.chdir, os.getcwd())
         os.chdir(tempfile.mkdtemp(dir="."))
         Path("exercise").write_text(EXERCISE)
-        for name, script in [("voice", VOICE), ("player", PLAYER), ("fast", FAST_PLAYER)]:
+        for name, script in [("voice", VOICE), ("player", PLAYER), ("fast", FAST_PLAYER),
+                             ("locking", LOCKING_VOICE)]:
             Path(name).write_text(script)
             Path(name).chmod(0o755)
         os.mkfifo("confirmations")
@@ -414,6 +422,37 @@ class RealChildren(unittest.TestCase):
         self.app.stdin.close()
         self.assertEqual(self.app.wait(60), 0)
         self.assertEqual(saved(), [("a", "heard", 10000)] * 2)
+
+    def test_a_stopped_guess_frees_its_lock_for_the_request(self):
+        Path("b.sh").write_text("echo $$ > b.pid; sleep 60")
+        self.start("--jobs 1 --guesses 1", voice="./locking", player="./fast")
+        wait_until(lambda: saved() and read("b.pid"))
+        self.choose(b"n")
+        wait_until(lambda: saved() == [("a", "heard", 10000), ("d", "heard", 10000)])
+        self.assertNotIn("failed", read("screen"))
+
+    def test_a_voice_frees_its_lock_however_the_session_ends(self):
+        for end, code in [(lambda: self.app.stdin.write(b"q"), 0),
+                          (lambda: self.confirm(1), 1),
+                          (lambda: self.app.terminate(), -signal.SIGTERM),
+                          (lambda: self.app.kill(), -signal.SIGKILL)]:
+            Path("a.sh").write_text("echo $$ > a.pid; sleep 60")
+            self.start(voice="./locking")
+            wait_until(lambda: read("a.pid"))
+            end()
+            self.assertEqual(self.app.wait(30), code)
+            wait_until(lambda: not is_running("a.pid"))
+            self.assertFalse(Path("lock").exists())
+            self.doCleanups()
+            self.setUp()
+
+    def test_a_voice_frees_its_lock_at_either_limit(self):
+        for script, limit, reason in [("sleep 60", "500ms", "it took too long"),
+                                      ("yes", "30s", "it wrote over 300s of sound")]:
+            Path("a.sh").write_text(script)
+            self.start(f"--rate 1000 --guesses 0 --timeout {limit}", voice="./locking")
+            wait_until(lambda: reason in read("screen"))
+            self.assertFalse(Path("lock").exists())
 
 
 unittest.main()
