@@ -1042,3 +1042,35 @@ test "whatever stops a run of the voice, it gets to clean up" with scenarios {
     if timeout == "500ms" { expect Speaker.runs() == [] }
   })
 }
+
+test "no guess is lost to the lock of one that's still cleaning up" with scenarios {
+  with_punctual_tool(() => {
+    app = start_session("{arguments("say-and-unlock")} --jobs 1")
+    pause(4.3s)
+    press(app, "y", 6.7s)
+    press(app, "m", 10ms)
+    expect cues_sent() == ["k 100", "t 100", "tea 100"] and VoiceLock.refusals() == 0
+  })
+}
+
+test "a request doesn't wait for a guess that ignores SIGTERM, which is killed after 250 ms"
+    with scenarios {
+  with_punctual_tool(() => {
+    Exec.register("stubborn", exec.Script {
+      steps: [:read_to_end, :stdout("ab"), :sleep(1s)],
+      ignores_signals: true,
+    })
+
+    app = start_session(breakfast_arguments("stubborn", "--jobs 1"))
+    pause(1.3s)
+    earlier = Exec.signals.size
+    press(app, "s", 249ms)
+    expect Exec.signals[earlier..].has(:term) and not Exec.signals[earlier..].has(:kill)
+    pause(5ms)
+    expect Exec.signals[earlier..].has(:kill)
+    pause(745ms)
+    expect Speaker.played() == 1 and Speaker.unplayed() == 0
+    pause(20ms)
+    expect saved() == ["toast,1,tuh,100,heard,1,1", "toast,1,tuh,80,heard,1,1"]
+  })
+}
