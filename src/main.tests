@@ -1074,3 +1074,22 @@ test "a request doesn't wait for a guess that ignores SIGTERM, which is killed a
     expect saved() == ["toast,1,tuh,100,heard,1,1", "toast,1,tuh,80,heard,1,1"]
   })
 }
+
+test "whatever is pressed, no guess takes the place of a run that has yet to go" (
+  presses: Presses,
+  has_one_job: Bool,
+) with scenarios {
+  set_time_limit(120s)
+  with_punctual_tool(() => {
+    jobs = if has_one_job { 1 } else { 3 }
+    VoiceLock.allow(jobs)
+    app = start_session("{arguments("say-and-unlock")} --jobs {jobs}")
+    for (gap, key) in presses {
+      if app.exit_code() is none { app.type_text(key.name) }
+      pause(gap.time)
+    }
+
+    // Only the run for a cue that the learner had to wait for can have found the voice full.
+    expect VoiceLock.refusals() <= app.stdout().count("(one moment)") - 1
+  })
+}

@@ -67,17 +67,20 @@ fn say_and_unlock() {
   })
 }
 
-pub shared port VoiceLock = Lock { try_lock, unlock, is_locked, refusals }
+pub shared port VoiceLock = Lock { allow, try_lock, unlock, is_locked, refusals }
 
-pub data Lock { is_held: Bool = false, refused: Int = 0 }
+pub data Lock { holders: Int = 0, max_holders: Int = 1, refused: Int = 0 }
+
+pub fn Lock.allow(edit self, holders: Int) { @max_holders = holders }
 
 pub fn Lock.try_lock(edit self) -> Bool {
-  if @is_held { @refused += 1 }
-  not replace(edit @is_held, true)
+  has_room = @holders < @max_holders
+  if has_room { @holders += 1 } else { @refused += 1 }
+  has_room
 }
 
-pub fn Lock.unlock(edit self) { @is_held = false }
-pub fn Lock.is_locked(self) -> Bool { @is_held }
+pub fn Lock.unlock(edit self) { @holders -= 1 }
+pub fn Lock.is_locked(self) -> Bool { @holders > 0 }
 pub fn Lock.refusals(self) -> Int { @refused }
 
 // Takes all that it's sent at once, and plays 10 samples every 10 ms. It confirms the count
