@@ -1093,3 +1093,17 @@ test "whatever is pressed, no guess takes the place of a run that has yet to go"
     expect VoiceLock.refusals() <= app.stdout().count("(one moment)") - 1
   })
 }
+
+test "the coming hint doesn't wait for a stopped guess" with scenarios {
+  with_punctual_tool(() => {
+    Exec.register("stubborn", exec.Script {
+      steps: [:read_to_end, :sleep(1h)],
+      ignores_signals: true,
+    })
+
+    app = start_session(breakfast_arguments("stubborn", "--jobs 1"))
+    press(app, "h", 1s)
+    press(app, "y", 20ms)
+    expect Exec.calls.count(words => words[0] == "stubborn") == 2
+  })
+}

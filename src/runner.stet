@@ -89,19 +89,23 @@ fn Runner.follow_learner(edit self, save: fn(Row)) {
   }
 
   // The keys get a turn between one start and the next.
-  claim before Voice.work_on(_, _) {
+  claim before Voice.work_on(_, _, _, _) {
     Voice.work_on.calls.size == Runner.handle_next_events.calls.size
   }
 
-  claim before Voice.work_on(_, prompts) {
-    last Session.voice_work returned work and prompts == work
+  claim before Voice.work_on(_, prompts, jobs, urgent) {
+    last Session.voice_work returned work
+      and prompts == work
+      and jobs == old @jobs
+      and last Session.urgent_prompt returned prompt
+      and urgent == prompt
   }
 
   screen.show_help()
   screen.show_cue(@session)
   while not @is_done() {
     @player.feed(edit @session.playback)
-    @voice.work_on(@session.voice_work(@voice.running(), @jobs))
+    @voice.work_on(@session.voice_work(@voice.running(), @jobs), @jobs, @session.urgent_prompt())
     @begin_wait()
     @handle_next_events()
     @save_played(save)

@@ -248,6 +248,13 @@ pub fn Session.voice_work(self, running: [Prompt], jobs: Size) -> List<Prompt> {
   @library.assign(only_job, @wanted(), running, jobs, hint)
 }
 
+// Returns the part of the voice's work that isn't a guess, if there is one.
+pub fn Session.urgent_prompt(self) -> Prompt? {
+  claim if @awaited is not none { result == @awaited }
+
+  @awaited else @hint_to_make()
+}
+
 fn Session.hint_prompt(self) -> Prompt? { (try @hint).cue.prompt(@exercise) }
 
 fn Session.hint_to_make(self) -> Prompt? {

@@ -39,6 +39,8 @@ pub type Voice {
   children: children.Children<Int>,
   jobs: Map<Int, Job> = Map(),
   next_number: Int = 0,
+  // This includes those that were stopped, until they've gone.
+  child_count: Int = 0,
   // The newest child, if all the others had gone when it was started.
   lone_child: Int? = none,
   // The prompt that has just been crowded out. If it's wanted again, it's run with no other child.
@@ -66,14 +68,23 @@ spec fn Voice.is_working_on(self, prompt: Prompt) -> Bool {
 
 // Makes `prompts` all that's being worked on. The other children are stopped before any is started.
 // If several are missing, this starts only the first, so call it again after each `wait`.
-pub fn Voice.work_on(edit self, prompts: [Prompt]) {
+// Only the `urgent` one is started while there are `jobs` children, counting the stopped ones.
+pub fn Voice.work_on(
+  edit self,
+  prompts: [Prompt],
+  jobs: Size = Size.largest(),
+  urgent: Prompt? = none,
+) {
   claim every _, job in @jobs { prompts.has(job.prompt) }
   claim if @has_more_to_start {
     prompts.size > 1 and Voice.start called
   } else {
-    every prompt in prompts { @is_working_on(prompt) or @retry == prompt }
+    every prompt in prompts {
+      @is_working_on(prompt) or @retry == prompt or (urgent != prompt and @child_count >= jobs)
+    }
   }
 
+  claim before Voice.start(_, prompt) { urgent == prompt or old @child_count < jobs }
   claim if @retry is some(prompt) { old @retry == prompt and prompts == [prompt] }
   claim every number, job in old @jobs {
     prompts.has(job.prompt) or children.Children<Int>.stop(_, number) called
@@ -95,7 +106,8 @@ pub fn Voice.work_on(edit self, prompts: [Prompt]) {
   @retry = none
 
   running = @running()
-  missing = prompts.filter(prompt => not running.has(prompt))
+  has_room = @child_count < jobs
+  missing = prompts.filter(prompt => not running.has(prompt) and (has_room or urgent == prompt))
   if missing.first() is some(prompt) { @start(prompt) }
   @has_more_to_start = missing.size > 1
 }
@@ -131,6 +143,7 @@ fn Voice.start(edit self, prompt: Prompt) {
 
   number = @next_number
   @next_number += 1
+  @child_count += 1
   @lone_child = if @children.is_empty() { number } else { none }
   command: Command = "{@options.program} {@options.rate} {prompt.speed.percent}"
   stop = exec.StopOptions { grace: stop_grace }
@@ -203,6 +216,7 @@ fn Voice.handle(edit self, event: children.Event<Int>) -> Outcome? {
       none
     }
     :exited(number, ending) => {
+      @child_count -= 1
       job = try @jobs.swap_remove(number)
       outcome = job.outcome(ending, @options.rate)
       if outcome is not :failed(_, _) or @lone_child == number { return outcome }
