@@ -1107,3 +1107,18 @@ test "the coming hint doesn't wait for a stopped guess" with scenarios {
     expect Exec.calls.count(words => words[0] == "stubborn") == 2
   })
 }
+
+test "a request doesn't inherit the failure of a guess that a limit has stopped" with scenarios {
+  with_punctual_tool(() => {
+    Exec.register("beep", exec.Script { steps: [:read_to_end, :stdout("ab")] })
+    Exec.register_once("beep", exec.Script {
+      steps: [:read_to_end, :sleep(1h)],
+      ignores_signals: true,
+    })
+
+    app = start_session(breakfast_arguments("beep", "--jobs 1 --timeout 1s"))
+    press(app, "h", 1.1s)
+    press(app, "r", 50ms)
+    expect saved() == ["toast,1,tuh,100,heard,1,1"]
+  })
+}

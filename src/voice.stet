@@ -30,7 +30,7 @@ pub CannotRun is Shown {
   fn text(self) -> LogLine { "can't run the voice: {@reason}" }
 }
 
-data Job { prompt: Prompt, output: List<u8> = [] }
+data Job { prompt: Prompt, deadline: MonotonicTime, output: List<u8> = [] }
 
 pub type Voice {
   options: Options,
@@ -116,8 +116,11 @@ fn Voice.start(edit self, prompt: Prompt) {
   // The new job has the number of the child that's sent its text.
   claim @next_number == old @next_number + 1
   claim every number: Int {
-    @jobs.get(number)
-      == if number == old @next_number { Job { prompt } } else { (old @jobs).get(number) }
+    if number == old @next_number {
+      @jobs.get(number) is some(job) and job.prompt == prompt and job.output.is_empty()
+    } else {
+      @jobs.get(number) == (old @jobs).get(number)
+    }
   }
 
   claim before children.Children<Int>.add(_, number) { number == old @next_number }
@@ -151,7 +154,7 @@ fn Voice.start(edit self, prompt: Prompt) {
     panic("a child's number is only used once")
   }
 
-  @jobs[number] = Job { prompt }
+  @jobs[number] = Job { prompt, deadline: Clock.monotonic() + @options.time_limit }
 
   // If the child didn't start, its `exited` event will say why.
   _ = @children.send(number, "{prompt.text}\n")
@@ -175,25 +178,43 @@ pub fn Voice.next_outcome(edit self) -> Outcome? {
     last Voice.handle returned some(found) and identical(found, outcome)
   }
 
-  while @children.next() is some(event) {
+  while @next_event() is some(event) {
     if take @handle(event) is some(outcome) { return outcome }
   }
 
   none
 }
 
+fn Voice.next_event(edit self) -> children.Event<Int>? {
+  if take @children.next() is some(event) {
+    if event is :exited(_, _) { @child_count -= 1 }
+    return event
+  }
+
+  // A job that's past a limit ends without waiting out its child's grace. Otherwise a request for
+  // its prompt would take it over, and fail with it.
+  now = Clock.monotonic()
+  for number, job in @jobs {
+    child = @children.child(number) else continue
+    if job.is_too_long(@options.rate) or (now >= job.deadline and not Exec.has_ended(child)) {
+      @children.stop(number)
+      return :exited(number, exec.RunResult { status: :timed_out })
+    }
+  }
+
+  none
+}
+
 fn Voice.handle(edit self, event: children.Event<Int>) -> Outcome? {
-  // A job collects all that its own child writes, until it's too long, and nothing from any other.
+  // A job collects all that its own child writes, and nothing from any other.
   claim every number, job in @jobs {
     (old @jobs).get(number) is some(earlier)
       and job.output
-        == if event is :output(writer, bytes)
-            and writer == number
-            and not earlier.is_too_long(@options.rate) {
-              earlier.output + bytes
-            } else {
-              earlier.output
-            }
+        == if event is :output(writer, bytes) and writer == number {
+          earlier.output + bytes
+        } else {
+          earlier.output
+        }
   }
 
   // A clip is all that one child wrote before it exited with 0, and has that child's prompt.
@@ -203,20 +224,16 @@ fn Voice.handle(edit self, event: children.Event<Int>) -> Outcome? {
       and ending.complete
       and (old @jobs).get(number) is some(job)
       and prompt == job.prompt
-      and not job.is_too_long(@options.rate)
       and is_raw_sound(job.output, clip)
   }
 
   match event {
     :output(number, bytes) => {
       edit job = try @jobs.get(number)
-      if job.is_too_long(@options.rate) { return none }
       job.output.extend(bytes)
-      if job.is_too_long(@options.rate) { @children.stop(number) }
       none
     }
     :exited(number, ending) => {
-      @child_count -= 1
       job = try @jobs.swap_remove(number)
       outcome = job.outcome(ending, @options.rate)
       if outcome is not :failed(_, _) or @lone_child == number { return outcome }

@@ -452,7 +452,17 @@ class RealChildren(unittest.TestCase):
             Path("a.sh").write_text(script)
             self.start(f"--rate 1000 --guesses 0 --timeout {limit}", voice="./locking")
             wait_until(lambda: reason in read("screen"))
-            self.assertFalse(Path("lock").exists())
+            wait_until(lambda: not Path("lock").exists())
+
+    def test_a_suspension_does_not_time_out_a_voice_that_finished(self):
+        Path("a.sh").write_text("echo $$ > a.pid; until [ -e go ]; do sleep 0.01; done")
+        self.start("--timeout 2s", player="./fast")
+        wait_until(lambda: read("a.pid"))
+        self.app.send_signal(signal.SIGSTOP)
+        Path("go").touch()
+        time.sleep(2.2)
+        self.app.send_signal(signal.SIGCONT)
+        wait_until(lambda: saved() == [("a", "heard", 10000)])
 
 
 unittest.main()
