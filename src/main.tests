@@ -21,6 +21,7 @@ fn with_tool(scene: fn()) {
     ("drinks", samples.drinks),
     ("timed", samples.timed),
     ("breakfast", samples.breakfast),
+    ("coffee", samples.coffee),
     ("broken", "step a\ncue a\nyes b"),
   ]
   scenarios.run(main, autostart: false, files: files, other_programs: stand_ins.run, scene)
@@ -558,9 +559,10 @@ fn with_punctual_tool(scene: fn()) {
 }
 
 // Returns once the first step is entered, which is only after the files' headers have been saved.
-fn start_session(command_line: Str) -> HostProcess {
-  app = start_command(command_line)
-  while app.stdout() == "" and app.exit_code() is none { pause(1ms) }
+fn start_session(command_line: Str, has_terminal: Bool = false, waiting: Str = "") -> HostProcess {
+  app = start_command(command_line, has_terminal: has_terminal)
+  app.type_text(waiting)
+  while not app.stdout().contains("q quit") and app.exit_code() is none { pause(1ms) }
   app
 }
 
@@ -1120,5 +1122,19 @@ test "a request doesn't inherit the failure of a guess that a limit has stopped"
     press(app, "h", 1.1s)
     press(app, "r", 50ms)
     expect saved() == ["toast,1,tuh,100,heard,1,1"]
+  })
+}
+
+fn coffee_arguments() -> Text {
+  "{arguments("say-quickly", file: "coffee")} --results results.csv"
+}
+
+test "an answer that's waiting on a terminal is dropped, but one in a pipe isn't" with scenarios {
+  with_punctual_tool(() => {
+    app = start_session(coffee_arguments(), has_terminal: true, waiting: "y")
+    pause(1s)
+    quit(app)
+    expect run_command(coffee_arguments(), input: "y").exit_code == 0
+    expect saved_results() == ["coffee,stopped,0,1.0", "coffee,said it,0,0.0"]
   })
 }

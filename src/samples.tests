@@ -41,6 +41,13 @@ pub const breakfast = """
     cue coffee
   """
 
+pub const coffee = """
+  step coffee
+    wait 2s
+    cue kuh
+    cue coffee
+  """
+
 // The texts of their cues.
 pub const texts: List<Text> = [
   "k", "cof", "coffee", "a cup of", "t", "tea", "m", "milk", "kuh", "coff", "tuh", "toast",
