@@ -1138,3 +1138,23 @@ test "an answer that's waiting on a terminal is dropped, but one in a pipe isn't
     expect saved_results() == ["coffee,stopped,0,1.0", "coffee,said it,0,0.0"]
   })
 }
+
+test "whatever is waiting on a terminal, only a quit has any effect" (
+  earlier: List<Key>,
+  later: List<Key>,
+  is_ctrl_c: Bool?,
+) with scenarios {
+  set_time_limit(120s)
+  quit_key = is_ctrl_c.map(is_so => if is_so { "\u{3}" } else { "q" }) else ""
+  waiting = [earlier, later].map(keys => keys.map(key => key.name).join("")).join(quit_key)
+  with_punctual_tool(() => {
+    app = start_session("{coffee_arguments()} --guesses 0", has_terminal: true, waiting: waiting)
+    if quit_key == "" {
+      expect_start("kuh 100", Clock.monotonic() + 2s)
+      quit(app)
+      expect saved_results() == ["coffee,stopped,1,2.0"]
+    } else {
+      expect app.wait_for_exit(1s) == 0 and saved_results() == ["coffee,stopped,0,0.0"]
+    }
+  })
+}

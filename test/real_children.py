@@ -464,5 +464,21 @@ class RealChildren(unittest.TestCase):
         self.app.send_signal(signal.SIGCONT)
         wait_until(lambda: saved() == [("a", "heard", 10000)])
 
+    def test_only_a_quit_counts_of_all_that_is_waiting_on_a_terminal(self):
+        for waiting, is_shown in itertools.product([b"y", b"y\nh\nk", b"n" * 4000], [False, True]):
+            keyboard, terminal = pty.openpty()
+            for keys, last_row in [(waiting + b"q", ("one", "stopped", 0)),
+                                   (waiting, ("one", "stopped", 1))]:
+                os.write(keyboard, keys)
+                self.start_timed(player="./fast", keys=terminal,
+                                 screen=terminal if is_shown else None)
+                if b"q" not in keys:
+                    wait_until(saved)
+                    os.write(keyboard, b"q")
+                self.assertEqual(self.app.wait(30), 0)
+                self.assertEqual(results(), [last_row])
+                self.doCleanups()
+                self.setUp()
+
 
 unittest.main()
