@@ -17,7 +17,7 @@ import ./session { Session }
 import ./voice { Voice }
 
 // There's no way around the functions whose claims cover the keys, clips, sound, hints and files.
-claim never uses Stdin except [Runner.handle_next_events]
+claim never uses Stdin except [Runner.drop_earlier_keys, Runner.handle_next_events]
 claim never uses Session.choose except [Runner.act]
 claim never uses Session.add_clip except [Runner.collect_clips]
 claim never uses Session.add_failure except [Runner.collect_clips]

@@ -101,6 +101,9 @@ fn Runner.follow_learner(edit self, save: fn(Row)) {
       and urgent == prompt
   }
 
+  claim before Runner.handle_next_events(_) { Runner.drop_earlier_keys.calls.size == 1 }
+
+  @drop_earlier_keys()
   screen.show_help()
   screen.show_cue(@session)
   while not @is_done() {
@@ -109,6 +112,21 @@ fn Runner.follow_learner(edit self, save: fn(Row)) {
     @begin_wait()
     @handle_next_events()
     @save_played(save)
+  }
+}
+
+// What's already waiting on a terminal was typed before the learner saw the first step.
+fn Runner.drop_earlier_keys(edit self) {
+  claim before Stdin.read(_) { Terminal.is_terminal(:input) returned true }
+  claim before Runner.act(_, action) { action is :quit }
+  claim every Keyboard.read(_, _) returned actions { @session.is_over or not actions.has(:quit) }
+
+  if not Terminal.is_terminal(:input) { return }
+
+  // The read only wins this race if it has no need to wait.
+  while not @is_done()
+      and tasks.race(() => {}, () => Stdin.read(max_waiting_keys)) is (_, :ok(typed)) {
+    if @keyboard.read(typed).has(:quit) { @act(:quit) }
   }
 }
 
