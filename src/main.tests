@@ -1158,3 +1158,15 @@ test "whatever is waiting on a terminal, only a quit has any effect" (
     }
   })
 }
+
+test "files that were swapped, or another exercise, are refused and left alone" with scenarios {
+  with_tool(() => {
+    expect run_command(timed_arguments(), input: "yy").exit_code == 0
+    names = ["cues.csv", "results.csv", "drinks"]
+    earlier = names.map(name => read_file(name))
+    files = each("--log results.csv --results cues.csv", "--log drinks --results results.csv")
+    result = run_command("timed --voice say --player play --rate 1000 {files}", input: "m")
+    expect result.exit_code == 1 and result.stderr.contains("--log")
+    expect Speaker.runs() == [] and names.map(name => read_file(name)) == earlier
+  })
+}
