@@ -5,7 +5,8 @@ import sim
 import tasks
 import unix
 import server/scenarios {
-  CommandResult, HostProcess, becomes_true, read_file, run_command, start_command,
+  CommandResult, HostProcess, becomes_true, read_file, read_file_bytes, run_command, start_command,
+  write_file,
 }
 import ./samples
 import ./stand_ins { Lock, Recording, Speaker, VoiceLock }
@@ -1168,5 +1169,94 @@ test "files that were swapped, or another exercise, are refused and left alone" 
     result = run_command("timed --voice say --player play --rate 1000 {files}", input: "m")
     expect result.exit_code == 1 and result.stderr.contains("--log")
     expect Speaker.runs() == [] and names.map(name => read_file(name)) == earlier
+  })
+}
+
+table SavedFile | option: Str | path: Str     | header: Str {
+  list          | "--log"     | "cues.csv"    | "time,step,cue,text,speed,result,samples_played,samples"
+  results       | "--results" | "results.csv" | "session,step,answer,help,seconds"
+}
+
+// Runs a session that has one row for each file. The other file starts out empty.
+fn run_with_file(file: SavedFile, contents: [u8]) -> CommandResult {
+  for other in SavedFile.all { write_file(other.path, "") }
+  write_file(file.path, contents)
+  run_command(timed_arguments(), input: "m")
+}
+
+fn expect_refusal(file: SavedFile, contents: [u8]) {
+  result = run_with_file(file, contents)
+  expect result.exit_code == 1 and result.stdout == "" and Speaker.runs() == []
+  for other in SavedFile.all {
+    expect result.stderr.contains(other.option) == (other == file)
+    expect read_file_bytes(other.path) is some(found)
+      and if other == file { found == contents } else { found.is_empty() }
+  }
+}
+
+test "a header counts however a spreadsheet has saved it" with scenarios {
+  file = each(SavedFile.all)
+  quote = each("", "\"")
+  cells = file.header.split(',').map(cell => "{quote}{cell}{quote}").join(",")
+  contents = "{each("", "\u{feff}")}{cells}{each("\n", "\r\n", "")}"
+  with_tool(() => {
+    expect run_with_file(file, contents).exit_code == 0
+    expect saved().size == 1 and saved_results().size == 1
+    expect read_file(file.path) is some(found) and found.starts_with(contents)
+  })
+}
+
+test "a file is refused if any byte of its header is wrong, or missing" (
+  file: SavedFile,
+  place: u8,
+  byte: u8?,
+) with scenarios {
+  set_time_limit(120s)
+  var contents = concat([file.header, "\nrow\n"])
+  at = Int(place) % (file.header.size + 1)
+  removed = contents.remove(at)
+  if byte is some(other) and other != removed { contents.insert(at, other) }
+  with_tool(() => expect_refusal(file, contents))
+}
+
+test "a file is refused unless its header is all of its first line" with scenarios {
+  file = each(SavedFile.all)
+  header = file.header
+  contents = each(
+    "\n{header}\n",
+    "\u{feff}",
+    "{header},notes\n",
+    "\"{header}\"\n",
+    "\"{header}",
+    "{header}{" ".repeat(5000)}\n",
+  )
+  with_tool(() => expect_refusal(file, contents))
+}
+
+test "a file that's replaced by another kind during a session gets no row" with scenarios {
+  file = each(SavedFile.all)
+  with_tool(() => {
+    app = start_session(timed_arguments())
+    write_file(file.path, samples.drinks)
+    app.type_text("m")
+    app.close_input()
+    expect app.wait_for_exit(5s) == 1 and app.stderr().contains(file.option)
+    expect read_file(file.path) == samples.drinks
+  })
+}
+
+test "two sessions that begin at once with new files swapped don't mix their rows" with scenarios {
+  delay = Duration.from_ms(each(0..10) * 5)
+  with_tool(() => {
+    _ = tasks.map([("a", "b", 0s), ("b", "a", delay)], ((list, other, time)) => {
+      pause(time)
+      options = "--voice say --player play --rate 1000 --guesses 0"
+      run_command("timed {options} --log {list} --results {other}", input: "yy").exit_code
+    })
+
+    for name in ["a", "b"] {
+      rows = csv.rows(read_file(name) else panic("the file is there"), ',')
+      expect rows.all(row => row.size == rows[0].size)
+    }
   })
 }

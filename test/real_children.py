@@ -480,5 +480,23 @@ class RealChildren(unittest.TestCase):
                 self.doCleanups()
                 self.setUp()
 
+    def test_a_list_that_is_replaced_while_it_is_locked_gets_no_row(self):
+        self.start("--rate 8000 --allowance 2s")
+        self.expect_received("aa" * 10000)
+        with open("cues.csv") as log:
+            fcntl.flock(log, fcntl.LOCK_EX)
+            self.confirm(10000)
+            time.sleep(0.2)
+            os.rename("exercise", "cues.csv")
+        self.assertEqual(self.app.wait(30), 1)
+        self.assertEqual(read("cues.csv"), EXERCISE)
+
+    def test_a_pipe_or_a_device_needs_no_header(self):
+        command = "exercise --voice ./voice --player ./fast --log /dev/stderr --results /dev/null"
+        ended = subprocess.run([os.environ["PROGRAM"], *command.split()], input=b"",
+                               capture_output=True, timeout=30)
+        self.assertEqual(ended.returncode, 0)
+        self.assertIn(b",one,1,a,100,heard,10000,10000\n", ended.stderr)
+
 
 unittest.main()
