@@ -38,6 +38,7 @@ claim never uses Playback.confirm except [player.confirm_line]
 claim never uses Playback.take_played except [Runner.save_played]
 claim never uses Playback.take_remaining except [Runner.save_remaining]
 claim never uses Session.take_results except [Runner.save_rows]
+claim never uses io.append_lines except [CsvFile.append]
 
 // After a signal, this is long enough for the player to finish the largest allowance, and for the
 // list to be saved.
@@ -85,12 +86,15 @@ fn read_single_keys() -> SingleKeys? {
   SingleKeys { earlier }
 }
 
-fn check_files_differ(options: Options) {
+// Returns the list of cues and the results, and adds nothing to either, in case the other is wrong.
+fn checked_files(options: Options) -> (CsvFile, CsvFile?) {
   if io.is_same_file(options.exercise.path(), options.log.path()) {
     fail error.other("--log names the exercise")
   }
 
-  path = options.results?.path() else return
+  list = CsvFile { option: "--log", path: options.log.path(), header: cue_log.header }
+  list.check_header()
+  path = options.results?.path() else return (list, none)
 
   // Only files that exist can be compared. It gets no header yet, which might be the wrong one.
   if io.stat(path) is none { _ = io.open_to_write(path) }
@@ -101,6 +105,10 @@ fn check_files_differ(options: Options) {
   if io.is_same_file(path, options.log.path()) {
     fail error.other("--results names the list of cues")
   }
+
+  results_file = CsvFile { option: "--results", path, header: results.header }
+  results_file.check_header()
+  (list, results_file)
 }
 
 // Runs `work`, and saves each of its rows in the right file. If one file is slow or fails, the
@@ -142,16 +150,13 @@ fn practice(options: Options) {
 
   Options { allowance, lead_in, rate, .. } = options
   steps = exercise.parse(io.read_text(options.exercise.path()))
-  check_files_differ(options)
+  (list, results_file) = checked_files(options)
 
   _single_keys = read_single_keys()
   started_player =
     Player.start(player.Options { program: options.player.setting(), rate, allowance })
-  list = CsvFile.prepare(options.log.path(), cue_log.header)
-  results_file = match options.results {
-    some(file) => CsvFile.prepare(file.path(), results.header)
-    none => none
-  }
+  list.prepare()
+  if results_file is some(file) { file.prepare() }
 
   allowance_samples = allowance.micros() * rate / 1_000_000
   lead_in_samples = lead_in.micros() * rate / 1_000_000
