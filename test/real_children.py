@@ -130,6 +130,15 @@ class RealChildren(unittest.TestCase):
         time.sleep(0.1)  # Give any excess time to arrive.
         self.assertTrue(read("received") == expected)
 
+    def play_first_cue(self, script):
+        """Runs a session of one cue, whose voice also runs `script`. Returns the time it took."""
+        Path("cues.csv").unlink(missing_ok=True)
+        Path("a.sh").write_text(script)
+        began = time.monotonic()
+        self.start("--guesses 0", player="./fast", keys=subprocess.DEVNULL)
+        self.assertEqual(self.app.wait(30), 0)
+        return time.monotonic() - began
+
     def test_skip_allowance_and_last_sample(self):
         self.start()
         self.expect_received("aa" * 1600)
@@ -497,6 +506,23 @@ class RealChildren(unittest.TestCase):
                                capture_output=True, timeout=30)
         self.assertEqual(ended.returncode, 0)
         self.assertIn(b",one,1,a,100,heard,10000,10000\n", ended.stderr)
+
+    def test_a_cue_is_ready_once_its_helper_has_ended(self):
+        # The quickest of a few tries counts, since a busy machine can hold up any one of them.
+        seconds = min(self.play_first_cue("sleep 0.1; sleep 0.2 &") for _ in range(3))
+        self.assertEqual(saved(), [("a", "heard", 10000)])
+        self.assertTrue(0.3 <= seconds < 1.1, seconds)
+
+    def test_a_voice_that_keeps_a_log_makes_every_cue(self):
+        Path("exercise").write_text("".join(f"step {n}\ncue {n}\n" for n in range(100)))
+        Path("voice").write_text("#!/bin/bash\nexec 2> >(tee -a voice.log >&2)\n"
+                                 "sleep 0.01; head -c 100 /dev/zero\n")
+        self.start("--guesses 0", player="./fast")
+        for count in range(1, 101):
+            wait_until(lambda: len(saved()) == count or "failed" in read("screen"))
+            self.assertNotIn("failed", read("screen"))
+            self.app.stdin.write(b"y")
+        self.assertEqual(saved(), [(str(n), "heard", 50) for n in range(100)])
 
 
 unittest.main()
