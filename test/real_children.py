@@ -524,5 +524,15 @@ class RealChildren(unittest.TestCase):
             self.app.stdin.write(b"y")
         self.assertEqual(saved(), [(str(n), "heard", 50) for n in range(100)])
 
+    def test_any_helper_has_a_second_to_end_and_no_longer(self):
+        helpers = ["{} &", "{} > /dev/null &", "(setsid {} > /dev/null 2>&1 &)"]
+        for helper, seconds in itertools.product(helpers, [0.05, 0.5, 5]):
+            with self.subTest(helper=helper, seconds=seconds):
+                command = f"sh -c 'echo $$ > helper.pid; exec sleep {seconds}'"
+                self.assertGreaterEqual(self.play_first_cue(helper.format(command)), min(seconds, 1))
+                self.assertEqual(saved(), [("a", "heard", 10000)] if seconds < 1 else [])
+                self.assertEqual("it left a process running" in read("screen"), seconds > 1)
+                self.assertFalse(is_running("helper.pid"))
+
 
 unittest.main()
