@@ -15,6 +15,9 @@ const start_gap = 5ms
 // The time that a child has to clean up, between its SIGTERM and its SIGKILL.
 const stop_grace = 250ms
 
+// The time that a child's helpers have to end once it has exited. Its job lasts until they have.
+const helper_time = 1s
+
 pub data Options { program: Setting, rate: Int, time_limit: Duration }
 
 pub type Outcome =
@@ -138,7 +141,8 @@ fn Voice.start(edit self, prompt: Prompt) {
     input: :pipe,
     output: :pipe,
     error: if Terminal.is_terminal(:error) { :discard } else { :inherit },
-    group: :tree(0s),  // It's usually a script, and stopping it has to stop the synthesizer too.
+    // It's usually a script, and stopping it has to stop the synthesizer too.
+    group: :tree(helper_time),
     ends_group: :after(stop_grace),
     parent_death_signal: :term,  // It gets its grace even after a second Ctrl-C, or a crash.
     input_permit: exec.any_input(),
