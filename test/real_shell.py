@@ -1,0 +1,91 @@
+#!/usr/bin/env python3
+"""Runs the built program, $PROGRAM, as a job of an interactive shell."""
+import os
+import pty
+import signal
+import tempfile
+import termios
+import time
+import unittest
+from pathlib import Path
+
+FILES = {
+    "exercise": "step coffee\nwait 2s\ncue kuh\ncue coffee\n",
+    "voice": "#!/bin/sh\nhead -c 2 /dev/zero\n",
+    "player": "#!/bin/sh\nif [ $(head -c 2 | wc -c) = 2 ]; then echo 1; cat > /dev/null; fi\n",
+    "prompts": '#!/bin/sh\necho $$ > pid\nexec "$PROGRAM" exercise --voice ./voice'
+               ' --player ./player --log cues.csv --results results.csv --rate 1000\n',
+}
+
+
+def wait_until(condition):
+    deadline = time.monotonic() + 10
+    while not condition():
+        assert time.monotonic() < deadline, "it didn't happen in time"
+        time.sleep(0.005)
+
+
+def read(name):
+    return Path(name).read_text() if Path(name).exists() else ""
+
+
+class RealShell(unittest.TestCase):
+    def start(self, redirection=""):
+        self.addCleanup(os.chdir, os.getcwd())
+        os.chdir(tempfile.mkdtemp(dir="."))
+        for name, text in FILES.items():
+            Path(name).write_text(text)
+            Path(name).chmod(0o755)
+
+        # With no line editing, the shell leaves the terminal in its usual mode.
+        shell, self.keyboard = pty.fork()
+        if shell == 0:
+            os.execvp("bash", ["bash", "--norc", "--noediting", "+o", "history", "-i"])
+        self.addCleanup(os.waitpid, shell, 0)
+        self.addCleanup(os.close, self.keyboard)
+        self.shell = shell
+        self.usual_modes = self.modes()
+        self.type(f"./prompts {redirection}\n")
+        wait_until(lambda: read("results.csv"))
+        time.sleep(0.1)  # Give the session time to begin.
+        self.job = os.tcgetpgrp(self.keyboard)
+
+    def type(self, text):
+        os.write(self.keyboard, text.encode())
+
+    def modes(self):
+        return termios.tcgetattr(self.keyboard)
+
+    def suspend(self, kind=signal.SIGSTOP):
+        os.killpg(self.job, kind)
+        wait_until(lambda: os.tcgetpgrp(self.keyboard) == self.shell)
+        wait_until(lambda: self.modes() == self.usual_modes)
+
+    def resume(self, command="fg"):
+        self.type(f"{command}\n")
+        wait_until(lambda: self.modes()[3] & (termios.ICANON | termios.ECHO) == 0)
+
+    def expect_end(self, result):
+        wait_until(lambda: not Path("/proc", read("pid").strip()).exists())
+        self.assertIn(f",coffee,{result},", read("results.csv"))
+        self.assertEqual(self.modes(), self.usual_modes)
+        self.doCleanups()
+
+    def test_an_answer_after_a_suspension(self):
+        self.start()
+        self.suspend()
+        self.resume()
+        self.type("y")
+        self.expect_end("said it,0")
+
+    def test_a_hush_after_a_suspension(self):
+        self.start()
+        self.suspend(signal.SIGTSTP)
+        self.resume()
+        self.type("h")
+        time.sleep(2.2)
+        self.type("q")
+        self.expect_end("stopped,0")
+
+
+unittest.main()
