@@ -1,5 +1,6 @@
 #!/usr/bin/env python3
 """Runs the built program, $PROGRAM, as a job of an interactive shell."""
+import itertools
 import os
 import pty
 import signal
@@ -86,6 +87,36 @@ class RealShell(unittest.TestCase):
         time.sleep(2.2)
         self.type("q")
         self.expect_end("stopped,0")
+
+    def test_keys_work_after_any_suspension_wherever_the_screen_goes(self):
+        for redirection, kind, command in itertools.product(
+            ["", "> screen", "| cat"], [signal.SIGTSTP, signal.SIGSTOP], ["fg", "bg; sleep 0.1; fg"]
+        ):
+            self.start(redirection)
+            self.type("h")
+            for _ in range(2):
+                time.sleep(0.05)
+                self.suspend(kind)
+                self.resume(command)
+            self.type("y")
+            self.expect_end("said it,0")
+
+    def test_a_hush_that_is_typed_along_with_fg_comes_before_an_overdue_hint(self):
+        for redirection in ["", "> screen"]:
+            self.start(redirection)
+            self.suspend()
+            time.sleep(2)
+            self.type("fg\nh")
+            time.sleep(0.3)
+            self.type("q")
+            self.expect_end("stopped,0")
+
+    def test_a_suspended_job_can_be_killed_without_losing_its_result(self):
+        for redirection, command in itertools.product(["", "> screen"], ["", "bg; sleep 0.1;"]):
+            self.start(redirection)
+            self.suspend()
+            self.type(f"{command} kill %1\n")
+            self.expect_end("stopped,0")
 
 
 unittest.main()
