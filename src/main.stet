@@ -4,7 +4,6 @@ import error
 import io
 import sockets
 import terminal
-import unix
 import ./csv_file { CsvFile, Unsaved }
 import ./cue_log
 import ./exercise
@@ -14,6 +13,7 @@ import ./results
 import ./runner { Row, Runner }
 import ./screen
 import ./session { Session }
+import ./single_keys
 import ./voice { Voice }
 
 // There's no way around the functions whose claims cover the keys, clips, sound, hints and files.
@@ -76,16 +76,6 @@ type Rate = Int where 1000 <= it <= 768_000
 type Jobs = Int where 1 <= it <= 256
 type Timeout = Duration where it > 0s
 
-unique type SingleKeys { earlier: unix.InputMode } cleanup Terminal.set_input_mode(earlier)
-
-// Stops a terminal from holding keys back for Enter, until the result is dropped.
-// `terminal.in_place` does that, but only if the output goes to the terminal too.
-fn read_single_keys() -> SingleKeys? {
-  if Terminal.is_terminal(:output) or not Terminal.is_terminal(:input) { return none }
-  :done(earlier) = Terminal.set_input_mode(:raw) else fail error.other("can't read the keyboard")
-  SingleKeys { earlier }
-}
-
 // Returns the list of cues and the results, and adds nothing to either, in case the other is wrong.
 fn checked_files(options: Options) -> (CsvFile, CsvFile?) {
   if io.is_same_file(options.exercise.path(), options.log.path()) {
@@ -133,7 +123,7 @@ fn with_files<E>(list: CsvFile, results_file: CsvFile?, work: fn(fn(Row)) fails 
   if lost_result is some(lost) { fail lost }
 }
 
-fn practice(options: Options) {
+fn practice(options: Options, signals: sockets.SignalQueue) {
   // The session's allowance is the most samples that play in no longer than was asked for, at the
   // rate that the player and the voice are given.
   claim before Session.new(allowance: samples) {
@@ -152,7 +142,7 @@ fn practice(options: Options) {
   steps = exercise.parse(io.read_text(options.exercise.path()))
   (list, results_file) = checked_files(options)
 
-  _single_keys = read_single_keys()
+  _single_keys = single_keys.begin()
   started_player =
     Player.start(player.Options { program: options.player.setting(), rate, allowance })
   list.prepare()
@@ -171,12 +161,15 @@ fn practice(options: Options) {
     options.jobs,
   )
   with screen.Unshown = screen.new_queue() {
-    with_files(list, results_file, save => screen.with_screen(() => runner.run(save)))
+    with_files(list, results_file, save => screen.with_screen(() => runner.run(signals, save)))
   }
 }
 
 fn run(options: Options) -> u8 {
-  practice(options) catch e { return io.report(1, "prompts: {e}") }
+  single_keys.with_signals(signals => practice(options, signals)) catch e {
+    return io.report(1, "prompts: {e}")
+  }
+
   0
 }
 

@@ -1,5 +1,6 @@
 // The event loop. It waits for the learner, the player, the voice and the next hint at once.
 import error
+import sockets { SignalQueue }
 import tasks
 import ./cue_log
 import ./keyboard { Action, Keyboard }
@@ -8,6 +9,7 @@ import ./player { Player }
 import ./results
 import ./screen
 import ./session { Session }
+import ./single_keys
 import ./voice { Voice }
 
 // This many bytes fill a pipe. Reading fewer could leave a skip waiting while more sound is sent.
@@ -42,7 +44,7 @@ pub fn Runner.new(
 
 // Runs the session until it's over, or the task is canceled. However it ends, `save` has by then
 // been given a row for each cue that was played, and for each visit.
-pub fn Runner.run(edit self, save: fn(Row)) {
+pub fn Runner.run(edit self, signals: SignalQueue, save: fn(Row)) {
   claim Runner.save_remaining called
   claim before Playback.confirm(_, _) { Runner.save_remaining never called }
 
@@ -53,7 +55,7 @@ pub fn Runner.run(edit self, save: fn(Row)) {
   claim never uses Console
   claim never uses Stdout
 
-  @play_session(save) catch e {
+  @play_session(signals, save) catch e {
     @save_remaining(save)
     @voice.stop_all()
     fail e
@@ -62,13 +64,13 @@ pub fn Runner.run(edit self, save: fn(Row)) {
   @save_remaining(save)
 }
 
-fn Runner.play_session(edit self, save: fn(Row)) {
+fn Runner.play_session(edit self, signals: SignalQueue, save: fn(Row)) {
   // The cues that the player has finished with are saved before it's waited for again.
   claim before Player.wait(_) {
     after Player.listen returned _ { Runner.save_played called }
   }
 
-  @follow_learner(save) catch e {
+  @follow_learner(signals, save) catch e {
     // A player that isn't at fault goes on playing what it has, which belongs in the list too. If
     // it then fails as well, the first failure is the one to report.
     if e is not player.Fault(_) | ImpossibleCount(_) {
@@ -81,9 +83,9 @@ fn Runner.play_session(edit self, save: fn(Row)) {
   @finish(save)
 }
 
-fn Runner.follow_learner(edit self, save: fn(Row)) {
+fn Runner.follow_learner(edit self, signals: SignalQueue, save: fn(Row)) {
   // Before each wait, the player has been fed, and the voice has been given the session's work.
-  claim before Runner.handle_next_events(_) {
+  claim before Runner.handle_next_events(_, _) {
     Player.feed.calls.size > Runner.handle_next_events.calls.size
       and Voice.work_on.calls.size > Runner.handle_next_events.calls.size
   }
@@ -101,31 +103,28 @@ fn Runner.follow_learner(edit self, save: fn(Row)) {
       and urgent == prompt
   }
 
-  claim before Runner.handle_next_events(_) { Runner.drop_earlier_keys.calls.size == 1 }
+  claim before Runner.handle_next_events(_, _) { Runner.drop_earlier_keys.calls.size == 1 }
 
-  @drop_earlier_keys()
+  @drop_earlier_keys(signals)
   screen.show_help()
   screen.show_cue(@session)
   while not @is_done() {
     @player.feed(edit @session.playback)
     @voice.work_on(@session.voice_work(@voice.running(), @jobs), @jobs, @session.urgent_prompt())
     @begin_wait()
-    @handle_next_events()
+    @handle_next_events(signals)
     @save_played(save)
   }
 }
 
 // What's already waiting on a terminal was typed before the learner saw the first step.
-fn Runner.drop_earlier_keys(edit self) {
+fn Runner.drop_earlier_keys(edit self, signals: SignalQueue) {
   claim before Stdin.read(_) { Terminal.is_terminal(:input) returned true }
   claim before Runner.act(_, action) { action is :quit }
   claim every Keyboard.read(_, _) returned actions { @session.is_over or not actions.has(:quit) }
 
   if not Terminal.is_terminal(:input) { return }
-
-  // The read only wins this race if it has no need to wait.
-  while not @is_done()
-      and tasks.race(() => {}, () => Stdin.read(max_waiting_keys)) is (_, :ok(typed)) {
+  while not @is_done() and read_waiting_keys(signals) is :ok(typed) {
     if @keyboard.read(typed).has(:quit) { @act(:quit) }
   }
 }
@@ -216,7 +215,7 @@ fn Runner.is_done(self) -> Bool {
   @session.is_over or tasks.is_canceled() or not (@has_input or @session.is_busy())
 }
 
-fn Runner.handle_next_events(edit self) {
+fn Runner.handle_next_events(edit self, signals: SignalQueue) {
   // Nothing is sent in here, so every key that has been read takes effect before the next piece.
   claim Player.feed never called and Voice.work_on never called
   claim if succeeds {
@@ -230,11 +229,19 @@ fn Runner.handle_next_events(edit self) {
 
   now = Clock.monotonic()
   until_hint = @session.time_until_hint(now) else forever
-  (_, printed, typed) = tasks.race(
+  (_, printed, _, found) = tasks.race(
     () => tasks.limit_waits(until_hint, () => @voice.wait()),
     () => @player.wait(),
+    () => single_keys.restore_on_resume(signals, forever),
     () => wait_for_keys(@has_input, @keyboard),
   )
+
+  // Look once more, since a key from during a suspension may be hidden until the mode is restored.
+  typed = if @has_input and found is :timed_out | :canceled {
+    read_waiting_keys(signals)
+  } else {
+    found
+  }
 
   @player.listen(printed, edit @session.playback)
   @collect_clips()
@@ -259,6 +266,13 @@ fn wait_for_keys(has_input: Bool, keyboard: Keyboard) -> Stdin.read {
 
   _ = tasks.sleep(forever)
   :canceled
+}
+
+fn read_waiting_keys(signals: SignalQueue) -> Stdin.read {
+  single_keys.restore_on_resume(signals, 0s)
+
+  // The read starts first, and only wins if it has no need to wait.
+  tasks.race(() => {}, () => Stdin.read(max_waiting_keys)).1
 }
 
 fn Runner.collect_clips(edit self) {

@@ -33,11 +33,12 @@ test "the voice is stopped when the session ends" {
   expect runner.voice.running() == [] and Exec.signals is [:term, ..] and Exec.signals.has(:kill)
 }
 
-test "a key doesn't wait for all the guesses to be started" with Stdin = FakeStdin.new("q") {
+test "a key doesn't wait for all the guesses to be started"
+    with Stdin = FakeStdin.new("q"), Signals = sockets.FakeSignals {} {
   Exec.register("say", Script { steps: [:sleep(1h)] })
   var runner = new_runner(jobs: 4)
   runner.session.add_clip(Prompt { text: "k", speed: :normal }, [1])
-  runner.follow_learner(_ => {})
+  single_keys.with_signals(signals => runner.follow_learner(signals, _ => {}))
   expect Exec.calls.count(words => words[0] == "say") == 1
 }
 
