@@ -1260,3 +1260,14 @@ test "two sessions that begin at once with new files swapped don't mix their row
     }
   })
 }
+
+test "the start of a paste that never ends doesn't disable the keyboard" with scenarios {
+  with_punctual_tool(() => {
+    app = start_session(coffee_arguments(), has_terminal: true)
+    pause(200ms)
+    press(app, "\u{1b}[200~", 1.3s)
+    app.type_text("y")
+    expect app.wait_for_exit(1s) == 0 and saved_results() == ["coffee,said it,0,1.5"]
+    expect Speaker.runs() == []
+  })
+}
