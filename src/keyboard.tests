@@ -21,3 +21,56 @@ test "a stray Esc doesn't swallow the next key" {
   expect keyboard.read("") == [] and keyboard.read("[") == []
   expect keyboard.read("k") == [:choose(:skip)]
 }
+
+// Pieces of the sequences that a terminal can send.
+table Fragment | bytes: Str {
+  escape       | "\u{1b}"
+  control      | "\u{1b}["
+  function     | "\u{1b}O"
+  mouse        | "\u{1b}[M"
+  reply        | "\u{1b}]11;"
+  device       | "\u{1b}P1"
+  paste        | "\u{1b}[200~"
+  paste_end    | "\u{1b}[201~"
+  paste_tail   | "[200~"
+  number       | "20"
+  letter       | "x"
+}
+
+// Lets `time` pass with no input, and wakes at each deadline as the runner does.
+fn Keyboard.idle(edit self, time: Duration) -> List<Action> {
+  end = Clock.monotonic() + time
+  var found = List<Action>()
+  while @deadline is some(deadline) and deadline <= end {
+    _ = tasks.sleep(deadline - Clock.monotonic())
+    found.append(@read(""))
+  }
+
+  _ = tasks.sleep(end - Clock.monotonic())
+  found
+}
+
+test "whatever came before, every key works after a second without input" (
+  fragments: List<(Fragment, Bool)>,
+  last_byte: u8?,
+  is_suspended: Bool,
+) {
+  var keyboard = Keyboard.new()
+  for (fragment, is_late) in fragments {
+    if is_late { _ = keyboard.idle(100ms) }
+    _ = keyboard.read(fragment.bytes)
+  }
+
+  if last_byte is some(byte) { _ = keyboard.read([byte]) }
+  if is_suspended { _ = tasks.sleep(1s) } else { expect keyboard.idle(1s) == [] }
+  expect keyboard.read("yh\u{3}") == [:choose(:yes), :hush, :quit]
+}
+
+test "a paste that keeps coming is never taken for keys, however long it lasts" {
+  var keyboard = Keyboard.new()
+  for piece in ["\u{1b}", "[200~", "y", "k".repeat(1000), "q\u{1b}[2", "01~"] {
+    expect keyboard.read(piece) == [] and keyboard.idle(900ms) == []
+  }
+
+  expect keyboard.read("h") == [:hush]
+}
