@@ -27,8 +27,12 @@ use examples/espeak-voice.sh. That script is untried, and the player hasn't met 
 
 `--allowance` is the most unplayed sound that the player may hold, and so the most of an old cue that
 can follow a key. It's 200ms by default, and should be more than the player's own latency, or the
-sound stutters. If the voice can only make one cue at a time, use `--jobs 1`. `--help` has the other
-options.
+sound stutters. If the voice can only make one cue at a time, use `--jobs 1`. If it hands its work to
+a server, which finishes it even after the run is stopped, use `--guesses 0`, or the cue that the
+learner asks for may wait behind guesses. `--help` has the other options.
+
+Keys that are already waiting on a terminal when a session begins are dropped, apart from a quit. All
+piped input counts.
 
 ## An exercise
     step coffee
@@ -77,7 +81,9 @@ Sound is raw, with no header: mono, signed 16-bit and little-endian, at `--rate`
 
 - **The voice** is run as `VOICE RATE SPEED` for each cue, where SPEED is a percentage. It reads a
   line of text, writes samples and exits with 0. Its own messages could give the word away, so they
-  aren't shown on a terminal. To read them, add `2> errors.txt`.
+  aren't shown on a terminal. To read them, add `2> errors.txt`. Once it has exited, any helpers that
+  it started have 1 s to end, or the cue fails. A run that's stopped, by a choice, a limit or the
+  session's end, gets SIGTERM and 250 ms to clean up before it's killed. Its sound is never used.
 - **The player** is run once, as `PLAYER RATE`. It plays the samples that it reads without waiting
   for more. Every 10 ms or so of sound, and when it runs out, it prints a line with the number of
   samples that it has played since it started. It exits when it has played all of its input.
@@ -88,6 +94,10 @@ confirmed its last sample, and `cut short` if it confirmed only some.
 
     time,step,cue,text,speed,result,samples_played,samples
     2027-01-07T20:46:35.674321Z,coffee,1,kuh,100,heard,9921,9921
+
+If `--log` or `--results` names an ordinary file that isn't empty, its first line has to be that
+option's header, which may have a byte order mark, quoted cells or CR LF. Otherwise the program exits
+with 1, and adds nothing to either file.
 
 ## The results
 With `--results FILE`, each session adds a row to that CSV file for each visit to a step, timed or
@@ -111,10 +121,10 @@ session ends and says so.
 The numbers are those of the rules in NOTES.md. REVIEWS.md has the bugs that are known, which are all
 in parts that aren't proved.
 
-1. **Skipping.** *Proved:* each key that has been read is acted on, in order, before any more sound
-   is sent. After a choice, a hush or a quit, none of the old cue is left to send. A key that comes
-   after the session's end does nothing. *Only tested:* that keys are read at once, without Enter, and
-   are recognized, and that a signal stops the cue.
+1. **Skipping.** *Proved:* each key that's read once the session has begun is acted on, in order,
+   before any more sound is sent. After a choice, a hush or a quit, none of the old cue is left to
+   send. A key that comes after the session's end does nothing. *Only tested:* that keys are read at
+   once, without Enter, and are recognized, and that a signal stops the cue.
 2. **The allowance.** *Proved:* the sound that has been sent to the player is never more than the
    allowance ahead of what it has confirmed. The program doesn't wait while it has sound to send and
    the allowance and the player's pipe have room. *Checked on every write:* that the pipe takes a
@@ -123,8 +133,7 @@ in parts that aren't proved.
    other run of the voice is told to stop first. A guess that finishes or fails doesn't cancel the
    request, or stop a cue that's playing. Keys get a turn between the starts of any two runs. *Only
    tested:* that the stopped runs really end, how soon the cue starts, and that a request which
-   failed beside a guess is made again. *Not covered:* that the voice still works after one of its
-   runs has been stopped.
+   failed beside a guess is made again. *Not covered:* work that a voice has handed to a server.
 4. **Heard.** *Proved:* a cue is only called heard if all of it was sent and the player's count has
    reached its last sample. A count that goes backward or past what was sent is refused. *Only
    tested:* reading the player's output as lines. Nothing can check that its count is truthful.
@@ -146,6 +155,15 @@ in parts that aren't proved.
    whole lead-in, rounded down to whole samples, and the voice's unchanged sound, or the start of
    those if the cue is cut short. Every cue in the list had a whole lead-in just before it, and its
    counts leave that out. Rules 1 and 2 cover a lead-in too. *Only tested:* how soon a lead-in begins.
+10. **Stopping the voice.** *Proved:* whether the session ends or fails, the voice's runs are stopped
+    and waited for. *Only tested:* that they get SIGTERM and their 250 ms, and that no guess takes the
+    place of one that has yet to go.
+11. **Keys on a terminal.** *Proved:* of the keys that are found waiting at the start, just a quit is
+    acted on, and no piped key is dropped. *Only tested:* that all the waiting keys are found, and that
+    keys work after a suspension or a stray sequence.
+12. **The right file.** *Checked before every save:* that the file is empty or begins with its header.
+    The check itself is only tested, and another program could replace the file in the instant
+    between the two.
 
 The rows of rules 6 and 8 are proved to be made when the session ends or fails, but not if the program
 is killed, as it is by SIGKILL or a second SIGINT. How a row is written out, and that the rows reach
@@ -155,8 +173,8 @@ These are proved too:
 - No branch or choice leads outside the exercise.
 - Each choice, but no hint, counts toward the learner's habits before the next guesses are picked.
 - Unless the learner is waiting, a hint that's being prepared ahead has the voice's first job. No
-  other job is left free while a guess is untried, unless that hint is being made alone. *Only
-  tested:* that a hint is prepared ahead at all, and when it's made alone.
+  other job is left free while a guess is untried, unless that hint is being made alone or a
+  stopped run has yet to go. *Only tested:* that a hint is prepared ahead at all, and when it's made alone.
 - The code that handles the keys and the sound never writes to the screen itself.
 - The voice's output and messages never go straight to a terminal. They can still get there through
   a pipe, as with `2>&1 | tee`.
@@ -167,5 +185,5 @@ the exit codes.
 
 The proofs don't rule out a crash or a hang, and they trust the system and Stet's library to say
 truly what a pipe took and which run of the voice wrote what. The tests run the whole program on a
-simulated machine, with faults and with generated key presses, and test/real_children.py runs it on a
+simulated machine, with faults and with generated key presses, and the scripts in test/ run it on a
 real one.

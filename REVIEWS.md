@@ -1,4 +1,7 @@
 # Reviews
+Bugs 1, 3, 6 and 7 have been fixed, and 5 is now a limit of rule 3. Of the questions, those about
+keys from before a session and about adding to any existing file led to rules 11 and 12. The owner has
+settled that everything else stays as it is, which leaves bugs 2, 4 and 8.
 
 ## 2027-01-08, at 4004bbc
 I ran the built program with a real-time player that kept its input. These were all right:
