@@ -84,6 +84,7 @@ Sound is raw, with no header: mono, signed 16-bit and little-endian, at `--rate`
   aren't shown on a terminal. To read them, add `2> errors.txt`. Once it has exited, any helpers that
   it started have 1 s to end, or the cue fails. A run that's stopped, by a choice, a limit or the
   session's end, gets SIGTERM and 250 ms to clean up before it's killed. Its sound is never used.
+  That can come at any moment, so a voice should catch SIGTERM before it takes a lock.
 - **The player** is run once, as `PLAYER RATE`. It plays the samples that it reads without waiting
   for more. Every 10 ms or so of sound, and when it runs out, it prints a line with the number of
   samples that it has played since it started. It exits when it has played all of its input.

@@ -251,6 +251,10 @@ pub fn Session.voice_work(self, running: [Prompt], jobs: Size) -> List<Prompt> {
 // Returns the part of the voice's work that isn't a guess, if there is one.
 pub fn Session.urgent_prompt(self) -> Prompt? {
   claim if @awaited is not none { result == @awaited }
+  claim if @awaited is none and @hint is some(hint) {
+    prompt = hint.cue.prompt(@exercise)
+    result == prompt or @library.clips.has(prompt) or hint.preparation is :given_up
+  }
 
   @awaited else @hint_to_make()
 }

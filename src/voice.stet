@@ -173,6 +173,8 @@ pub fn Voice.wait(edit self) {
 
 // Stops every child, and waits until they've gone. Dropping the voice would kill them outright.
 pub fn Voice.stop_all(edit self) {
+  claim children.Children<Int>.stop_all called
+
   @jobs = Map()
   @children.stop_all()
 }
