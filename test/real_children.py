@@ -529,7 +529,8 @@ class RealChildren(unittest.TestCase):
         for helper, seconds in itertools.product(helpers, [0.05, 0.5, 5]):
             with self.subTest(helper=helper, seconds=seconds):
                 command = f"sh -c 'echo $$ > helper.pid; exec sleep {seconds}'"
-                self.assertGreaterEqual(self.play_first_cue(helper.format(command)), min(seconds, 1))
+                taken = self.play_first_cue(helper.format(command))
+                self.assertGreaterEqual(taken, min(seconds, 1))
                 self.assertEqual(saved(), [("a", "heard", 10000)] if seconds < 1 else [])
                 self.assertEqual("it left a process running" in read("screen"), seconds > 1)
                 self.assertFalse(is_running("helper.pid"))

@@ -12,9 +12,10 @@ from pathlib import Path
 
 FILES = {
     "exercise": "step coffee\nwait 2s\ncue kuh\ncue coffee\n",
-    "voice": "#!/bin/sh\nhead -c 2 /dev/zero\n",
+    "voice": "#!/bin/sh\necho yes > began\nhead -c 2 /dev/zero\n",
     "player": "#!/bin/sh\nif [ $(head -c 2 | wc -c) = 2 ]; then echo 1; cat > /dev/null; fi\n",
-    "prompts": '#!/bin/sh\necho $$ > pid\nexec "$PROGRAM" exercise --voice ./voice'
+    # It makes no guesses, since a shell never sees a job stop if that catches a child in vfork.
+    "prompts": '#!/bin/sh\necho $$ > pid\nexec "$PROGRAM" exercise --guesses 0 --voice ./voice'
                ' --player ./player --log cues.csv --results results.csv --rate 1000\n',
 }
 
@@ -47,8 +48,7 @@ class RealShell(unittest.TestCase):
         self.shell = shell
         self.usual_modes = self.modes()
         self.type(f"./prompts {redirection}\n")
-        wait_until(lambda: read("results.csv"))
-        time.sleep(0.1)  # Give the session time to begin.
+        wait_until(lambda: read("began"))
         self.job = os.tcgetpgrp(self.keyboard)
 
     def type(self, text):
@@ -107,6 +107,7 @@ class RealShell(unittest.TestCase):
             self.suspend()
             time.sleep(2)
             self.type("fg\nh")
+            wait_until(lambda: self.modes() != self.usual_modes)
             time.sleep(0.3)
             self.type("q")
             self.expect_end("stopped,0")
