@@ -9,7 +9,11 @@ import server/scenarios {
   write_file,
 }
 import ./samples
-import ./stand_ins { Lock, Recording, Speaker, VoiceLock }
+import ./scenes/harness {
+  Ending, Gap, Key, Presses, cues_sent, end_session, expect_start, listed_cues, pause, press, quit,
+  saved, saved_results, start_session,
+}
+import ./scenes/stand_ins { Lock, Recording, Speaker, VoiceLock }
 
 with Speaker = Recording {}, VoiceLock = Lock {}
 
@@ -17,33 +21,21 @@ fn arguments(voice: Str = "say", player: Str = "play", file: Str = "drinks") -> 
   "{file} --voice {voice} --player {player} --log cues.csv --rate 1000 --allowance 50ms"
 }
 
-fn with_tool(scene: fn()) {
+pub fn with_tool(scene: fn()) {
   files: [(Str, [u8])] = [
     ("drinks", samples.drinks),
     ("timed", samples.timed),
-    ("breakfast", samples.breakfast),
+    ("toast-first", samples.toast_first),
     ("coffee", samples.coffee),
     ("broken", "step a\ncue a\nyes b"),
   ]
   scenarios.run(main, autostart: false, files: files, other_programs: stand_ins.run, scene)
 }
 
-fn pause(time: Duration) { _ = tasks.sleep(time) }
-
-fn press(app: HostProcess, keys: Str, then_wait: Duration) {
-  app.type_text(keys)
-  pause(then_wait)
-}
-
-fn quit(app: HostProcess) {
-  app.type_text("q")
-  expect app.wait_for_exit(1s) == 0
-}
-
-// The saved rows, without their times.
-fn saved(file: Str = "cues.csv") -> List<Text> {
-  rows = csv.rows(read_file(file) else panic("the file is there"), ',')
-  rows[1..].map(row => row[1..].join(","))
+// The simulator's usual delays would make the player slower than real time.
+pub fn with_punctual_tool(scene: fn()) {
+  sim.set_max_delay(0ms)
+  with_tool(scene)
 }
 
 test "piped keys are followed, and the last cue is played to its end" with scenarios {
@@ -70,7 +62,7 @@ test "a cue that was guessed starts at once" with scenarios {
     app = start_command(arguments())
     pause(5s)
     press(app, "m", 30ms)
-    expect Speaker.runs().map(run => run.0) == ["k 100", "cof 100"]
+    expect cues_sent() == ["k 100", "cof 100"]
     quit(app)
   })
 }
@@ -112,7 +104,7 @@ test "a cue that wasn't guessed doesn't wait for the guess that's running" with 
     app = start_command("{arguments()} --jobs 1")
     pause(2.5s)
     press(app, "n", 2.1s)
-    expect Speaker.runs().map(run => run.0) == ["k 100", "a cup of 100"]
+    expect cues_sent() == ["k 100", "a cup of 100"]
   })
 }
 
@@ -121,7 +113,7 @@ test "asking for a guess that's half made doesn't start it over" with scenarios 
     app = start_command(arguments())
     pause(3s)
     press(app, "m", 1.2s)
-    expect Speaker.runs().map(run => run.0) == ["k 100", "cof 100"]
+    expect cues_sent() == ["k 100", "cof 100"]
   })
 }
 
@@ -331,18 +323,6 @@ test "on a terminal, keys work without Enter, and a hush stops the sound" with s
   })
 }
 
-type Key = r | s | m | y | n | k | h
-
-// These fall within the allowance, within a cue, while the voice works, and after all of those.
-table Gap | time: Duration {
-  brief   | 25ms
-  short   | 205ms
-  long    | 2105ms
-  longest | 3005ms
-}
-
-type Presses = List<(Gap, Key)> where it.size <= 5
-
 test "whatever is pressed, the list has just what was played, in order" (
   presses: Presses,
   last_gap: Gap,
@@ -365,17 +345,6 @@ test "whatever is pressed, the list has just what was played, in order" (
     expect app.wait_for_exit(1s) is not none and app.stderr() == ""
     expect listed_runs() == Speaker.runs() and Speaker.unplayed() == 0
     expect Speaker.most_unplayed() <= 50
-  })
-}
-
-// Each row's text and speed, and the number of its samples that were played.
-fn listed_cues() -> List<(Text, Int)> {
-  saved().map(row => {
-    [_, _, text, speed, result, played, length] =
-      row.split(',').list() else panic("a row has 7 cells")
-    expect (result == "heard") == (played == length)
-
-    ("{text} {speed}", played.to_int() else panic("it's a number"))
   })
 }
 
@@ -434,7 +403,7 @@ test "a cue that was hushed before it was ready repeats at once" with scenarios 
     press(app, "h", 1m)
     expect Speaker.runs() == []
     press(app, "r", 30ms)
-    expect Speaker.runs().map(run => run.0) == ["k 100"]
+    expect cues_sent() == ["k 100"]
   })
 }
 
@@ -504,22 +473,6 @@ test "after a quit, a cue is saved without waiting for the player to finish the 
   })
 }
 
-type Ending = quit | end_of_input | signal | no_player | no_voice | no_screen
-
-fn end_session(app: HostProcess, ending: Ending) {
-  match ending {
-    :quit => app.type_text("q")
-    :end_of_input => app.close_input()
-    :signal => app.signal(:term)
-    :no_player => {}
-    :no_voice => app.type_text("m")
-    :no_screen => {
-      app.close_output()
-      app.type_text("r")
-    }
-  }
-}
-
 test "a row that can't be saved is reported, however the session ends" with scenarios {
   ending = each(Ending.all)
   with_tool(() => {
@@ -549,33 +502,6 @@ test "a screen that's closed ends the session, and loses no cue" with scenarios 
 
 fn timed_arguments(voice: Str = "say-quickly", player: Str = "play") -> Text {
   arguments(voice, player, "timed") + " --results results.csv"
-}
-
-fn saved_results() -> List<Text> { saved("results.csv") }
-
-// The simulator's usual delays would make the player slower than real time.
-fn with_punctual_tool(scene: fn()) {
-  sim.set_max_delay(0ms)
-  with_tool(scene)
-}
-
-// Returns once the first step is entered, which is only after the files' headers have been saved.
-fn start_session(command_line: Str, has_terminal: Bool = false, waiting: Str = "") -> HostProcess {
-  app = start_command(command_line, has_terminal: has_terminal)
-  app.type_text(waiting)
-  while not app.stdout().contains("q quit") and app.exit_code() is none { pause(1ms) }
-  app
-}
-
-fn cues_sent() -> List<Text> { Speaker.runs().map(run => run.0) }
-
-// Checks that no cue starts until `time`, and that this one then starts within 20 ms.
-fn expect_start(cue: Str, time: MonotonicTime) {
-  earlier = cues_sent()
-  pause(time - 1ms - Clock.monotonic())
-  expect cues_sent() == earlier
-  pause(21ms)
-  expect cues_sent() == earlier + [cue]
 }
 
 test "each hint comes after its wait, and nothing follows the last" with scenarios {
@@ -805,7 +731,7 @@ fn lead_in_arguments(
   voice: Str = "say-quickly",
   player: Str = "play",
 ) -> Text {
-  "breakfast --voice {voice} --player {player} --log cues.csv --results results.csv {options}"
+  "toast-first --voice {voice} --player {player} --log cues.csv --results results.csv {options}"
 }
 
 test "a lead-in is only sent once its cue is ready, and isn't counted in the list" with scenarios {
@@ -978,7 +904,7 @@ test "whatever is pressed, each cue that's played follows a whole lead-in" (
 }
 
 fn breakfast_arguments(voice: Str, options: Str = "") -> Text {
-  "{arguments(voice, file: "breakfast")} --results results.csv {options}"
+  "{arguments(voice, file: "toast-first")} --results results.csv {options}"
 }
 
 test "a voice whose guess is stopped frees its lock, and makes every later cue" with scenarios {

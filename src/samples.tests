@@ -31,7 +31,7 @@ pub const timed = """
     cue toast
   """
 
-pub const breakfast = """
+pub const toast_first = """
   step toast
     cue tuh
     cue toast

@@ -3,7 +3,7 @@ import error
 import io
 import sockets
 import tasks
-import ./samples { texts }
+import ../samples { texts }
 
 pub fn run(program: Str) -> u8 {
   {

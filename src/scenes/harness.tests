@@ -1,0 +1,87 @@
+// What the scenes share: ways to start the program, to play the learner and to see what came of it.
+import csv
+import tasks
+import server/scenarios { HostProcess, read_file, start_command }
+import ./stand_ins { Speaker }
+
+// Returns once the first step is entered, which is only after the files' headers have been saved.
+pub fn start_session(
+  command_line: Str,
+  has_terminal: Bool = false,
+  waiting: Str = "",
+) -> HostProcess {
+  app = start_command(command_line, has_terminal: has_terminal)
+  app.type_text(waiting)
+  while not app.stdout().contains("q quit") and app.exit_code() is none { pause(1ms) }
+  app
+}
+
+pub fn pause(time: Duration) { _ = tasks.sleep(time) }
+
+pub fn press(app: HostProcess, keys: Str, then_wait: Duration) {
+  app.type_text(keys)
+  pause(then_wait)
+}
+
+pub fn quit(app: HostProcess) {
+  app.type_text("q")
+  expect app.wait_for_exit(1s) == 0
+}
+
+pub type Key = r | s | m | y | n | k | h
+
+// These fall within the allowance, within a cue, while the voice works, and after all of those.
+pub table Gap | time: Duration {
+  brief       | 25ms
+  short       | 205ms
+  long        | 2105ms
+  longest     | 3005ms
+}
+
+pub type Presses = List<(Gap, Key)> where it.size <= 5
+
+pub type Ending = quit | end_of_input | signal | no_player | no_voice | no_screen
+
+pub fn end_session(app: HostProcess, ending: Ending) {
+  match ending {
+    :quit => app.type_text("q")
+    :end_of_input => app.close_input()
+    :signal => app.signal(:term)
+    :no_player => {}
+    :no_voice => app.type_text("m")
+    :no_screen => {
+      app.close_output()
+      app.type_text("r")
+    }
+  }
+}
+
+pub fn cues_sent() -> List<Text> { Speaker.runs().map(run => run.0) }
+
+// Checks that no cue starts until `time`, and that this one then starts within 20 ms.
+pub fn expect_start(cue: Str, time: MonotonicTime) {
+  earlier = cues_sent()
+  pause(time - 1ms - Clock.monotonic())
+  expect cues_sent() == earlier
+  pause(21ms)
+  expect cues_sent() == earlier + [cue]
+}
+
+// The saved rows, without their times.
+pub fn saved(file: Str = "cues.csv") -> List<Text> {
+  rows = csv.rows(read_file(file) else panic("the file is there"), ',')
+  rows[1..].map(row => row[1..].join(","))
+}
+
+pub fn saved_results() -> List<Text> { saved("results.csv") }
+
+// Each row's text and speed, and the number of its samples that were played.
+pub fn listed_cues() -> List<(Text, Int)> {
+  saved().map(row => {
+    [_, _, text, speed, result, played, length] =
+      row.split(',').list() else panic("a row has 7 cells")
+    expect (result == "heard") == (played == length)
+
+    ("{text} {speed}", played.to_int() else panic("it's a number"))
+  })
+}
