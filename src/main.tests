@@ -4,22 +4,15 @@ import exec
 import sim
 import tasks
 import unix
-import server/scenarios {
-  CommandResult, HostProcess, becomes_true, read_file, read_file_bytes, run_command, start_command,
-  write_file,
-}
+import server/scenarios { CommandResult, becomes_true, read_file, read_file_bytes, write_file }
 import ./samples
 import ./scenes/harness {
-  Ending, Gap, Key, Presses, cues_sent, end_session, expect_start, listed_cues, pause, press, quit,
-  saved, saved_results, start_session,
+  Ending, Gap, Key, Presses, Setup, coffee, cues_sent, drinks, end_session, expect_start,
+  listed_cues, pause, press, quit, saved, saved_results, timed, toast_first,
 }
 import ./scenes/stand_ins { Lock, Recording, Speaker, VoiceLock }
 
 with Speaker = Recording {}, VoiceLock = Lock {}
-
-fn arguments(voice: Str = "say", player: Str = "play", file: Str = "drinks") -> Text {
-  "{file} --voice {voice} --player {player} --log cues.csv --rate 1000 --allowance 50ms"
-}
 
 pub fn with_tool(scene: fn()) {
   files: [(Str, [u8])] = [
@@ -40,7 +33,7 @@ pub fn with_punctual_tool(scene: fn()) {
 
 test "piped keys are followed, and the last cue is played to its end" with scenarios {
   with_tool(() => {
-    result = run_command(arguments(), input: "ms")
+    result = drinks.run(input: "ms")
     expect result.exit_code == 0 and Speaker.runs() == [("cof 80", 625)]
     expect result.stdout.contains("\nWhat do you drink?\nCue 2 of 3, slow (one moment)\n")
     expect Speaker.most_unplayed() == 50
@@ -50,16 +43,14 @@ test "piped keys are followed, and the last cue is played to its end" with scena
 test "an allowance that isn't a whole number of samples is rounded down" with scenarios {
   (allowance, most) = each(("50ms", 1102), ("19ms", 418), ("1500us", 33))
   with_tool(() => {
-    options = "--rate 22050 --allowance {allowance}"
-    expect run_command("drinks --voice say-long --player play --log cues.csv {options}").exit_code
-      == 0
+    expect Setup { ..drinks, voice: "say-long", rate: 22050, allowance }.run().exit_code == 0
     expect Speaker.most_unplayed() == most
   })
 }
 
 test "a cue that was guessed starts at once" with scenarios {
   with_tool(() => {
-    app = start_command(arguments())
+    app = drinks.start()
     pause(5s)
     press(app, "m", 30ms)
     expect cues_sent() == ["k 100", "cof 100"]
@@ -69,7 +60,7 @@ test "a cue that was guessed starts at once" with scenarios {
 
 test "after a skip, no more of the old cue is sent" with scenarios {
   with_tool(() => {
-    app = start_command(arguments())
+    app = drinks.start()
     pause(20s)
     press(app, "m", 200ms)
     app.type_text("k")
@@ -85,7 +76,7 @@ test "a key that arrives with a confirmation stops the cue before the room is fi
     with scenarios {
   key = each("k", "m", "h", "q")
   with_tool(() => {
-    app = start_command(arguments())
+    app = drinks.start()
     pause(2.2s)
     app.signal(:stop)
     pause(1s)
@@ -101,7 +92,7 @@ test "a key that arrives with a confirmation stops the cue before the room is fi
 
 test "a cue that wasn't guessed doesn't wait for the guess that's running" with scenarios {
   with_tool(() => {
-    app = start_command("{arguments()} --jobs 1")
+    app = Setup { ..drinks, options: "--jobs 1" }.start()
     pause(2.5s)
     press(app, "n", 2.1s)
     expect cues_sent() == ["k 100", "a cup of 100"]
@@ -110,7 +101,7 @@ test "a cue that wasn't guessed doesn't wait for the guess that's running" with 
 
 test "asking for a guess that's half made doesn't start it over" with scenarios {
   with_tool(() => {
-    app = start_command(arguments())
+    app = drinks.start()
     pause(3s)
     press(app, "m", 1.2s)
     expect cues_sent() == ["k 100", "cof 100"]
@@ -120,7 +111,7 @@ test "asking for a guess that's half made doesn't start it over" with scenarios 
 test "a voice that always fails is reported for each request, and isn't run in a loop"
     with scenarios {
   with_tool(() => {
-    app = start_command("{arguments(voice: "false")} --guesses 3")
+    app = Setup { ..drinks, voice: "false", options: "--guesses 3" }.start()
     pause(1m)
     press(app, "r", 1m)
     expect app.stdout().count("The voice failed: it exited with 1. Press r to try again.") == 2
@@ -133,7 +124,7 @@ test "a voice that always fails is reported for each request, and isn't run in a
 
 test "the screen never gives away a cue's text or a step's name" with scenarios {
   with_tool(() => {
-    expect run_command("{arguments()} --timeout 1s", input: "msy").stdout.lines() == [
+    expect Setup { ..drinks, options: "--timeout 1s" }.run(input: "msy").stdout.lines() == [
       "r repeat, s slower, m more help, y said it, n not yet, k skip, h hush, q quit",
       "",
       "What do you drink?",
@@ -153,7 +144,7 @@ test "the screen never gives away a cue's text or a step's name" with scenarios 
 
 test "a voice that runs past --timeout isn't played" with scenarios {
   with_tool(() => {
-    expect run_command("{arguments()} --timeout 1900ms").stdout.contains("it took too long")
+    expect Setup { ..drinks, options: "--timeout 1900ms" }.run().stdout.contains("it took too long")
     expect Speaker.runs() == [] and saved() == []
   })
 }
@@ -161,7 +152,7 @@ test "a voice that runs past --timeout isn't played" with scenarios {
 test "as many guesses run at once as --jobs says" with scenarios {
   jobs = each(1, 3)
   with_tool(() => {
-    _ = start_command("{arguments()} --jobs {jobs}")
+    _ = Setup { ..drinks, options: "--jobs {jobs}" }.start()
     pause(3s)
     expect Exec.calls.count(words => words[0] == "say") == 1 + jobs
   })
@@ -170,7 +161,7 @@ test "as many guesses run at once as --jobs says" with scenarios {
 test "all free jobs start promptly, whether or not a cue is playing" with scenarios {
   is_playing = each(false, true)
   with_tool(() => {
-    app = start_command("{arguments()} --jobs 8")
+    app = Setup { ..drinks, options: "--jobs 8" }.start()
     pause(1s)
 
     // The first cue has the voice to itself until it's made or hushed.
@@ -183,18 +174,18 @@ test "all free jobs start promptly, whether or not a cue is playing" with scenar
 
 test "a mistake in the exercise or the command line is reported" with scenarios {
   with_tool(() => {
-    expect run_command(arguments(file: "broken")) == CommandResult {
+    expect Setup { exercise: "broken" }.run() == CommandResult {
       exit_code: 1,
       stderr: "prompts: line 3 of the exercise: no step has this name\n",
     }
 
-    expect run_command("{arguments()} --jobs 0").exit_code == 2
+    expect Setup { ..drinks, options: "--jobs 0" }.run().exit_code == 2
   })
 }
 
 test "the list has the cues that were played, and none that were only prepared" with scenarios {
   with_tool(() => {
-    app = start_command(arguments())
+    app = drinks.start()
     pause(20s)
     press(app, "m", 200ms)
     press(app, "s", 10s)
@@ -212,7 +203,7 @@ test "the list has the cues that were played, and none that were only prepared" 
 
 test "when the player dies, only what it confirmed is listed" with scenarios {
   with_tool(() => {
-    app = start_command(arguments(player: "play-briefly"))
+    app = Setup { ..drinks, player: "play-briefly" }.start()
     pause(5s)
     app.type_text("m")
     expect app.wait_for_exit(1s) == 1 and app.stderr() == "prompts: the player ended early\n"
@@ -222,7 +213,7 @@ test "when the player dies, only what it confirmed is listed" with scenarios {
 
 test "when the voice can no longer be run, all that the player was sent is listed" with scenarios {
   with_tool(() => {
-    app = start_command(arguments())
+    app = drinks.start()
     pause(1s)
     Exec.register("say", exec.Script { runnable: false })
     pause(1.2s)
@@ -237,7 +228,7 @@ test "when the voice can no longer be run, all that the player was sent is liste
 
 test "a cue that has been played outlasts a power cut" with scenarios {
   with_tool(() => {
-    _ = start_command(arguments())
+    _ = drinks.start()
     pause(3s)
     scenarios.power_loss()
     expect saved() == ["coffee,1,k,100,heard,500,500"]
@@ -246,7 +237,7 @@ test "a cue that has been played outlasts a power cut" with scenarios {
 
 test "a cue is saved without waiting for the next one to be made" with scenarios {
   with_tool(() => {
-    app = start_command(arguments())
+    app = drinks.start()
     pause(2.2s)
     press(app, "k", 500ms)
     expect saved() == ["coffee,1,k,100,cut short,{Speaker.played()},500"]
@@ -255,7 +246,7 @@ test "a cue is saved without waiting for the next one to be made" with scenarios
 
 test "a list that stays locked for 10 s ends the session" with scenarios {
   with_tool(() => {
-    app = start_command(arguments(player: "lock-and-play"))
+    app = Setup { ..drinks, player: "lock-and-play" }.start()
 
     // The first cue ends after 2.5 s.
     expect app.wait_for_exit(12s) is none
@@ -265,20 +256,19 @@ test "a list that stays locked for 10 s ends the session" with scenarios {
 
 test "a session doesn't begin or go on if its list can't be saved" with scenarios {
   with_tool(() => {
-    app = start_command(arguments())
+    app = drinks.start()
     pause(1s)
     scenarios.main_host().set_disk_fault(:full)
     expect app.wait_for_exit(5s) == 1 and app.stderr().contains("cues.csv")
 
-    other =
-      run_command(arguments().replace("cues.csv", each("drinks", "new.csv", "missing/new.csv")))
+    other = Setup { ..drinks, log: each("drinks", "new.csv", "missing/new.csv") }.run()
     expect other.exit_code == 1 and other.stdout == "" and read_file("drinks") == samples.drinks
   })
 }
 
 test "a disk that hangs holds up neither the sound nor the keys" with scenarios {
   with_tool(() => {
-    app = start_command(arguments())
+    app = drinks.start()
     pause(1s)
     scenarios.main_host().set_disk_fault(:stalled("cues.csv"))
     pause(4s)
@@ -291,8 +281,8 @@ test "two sessions at once both add to one list" with scenarios {
   with_tool(() => {
     Exec.register("beep", exec.Script { steps: [:stdout("ab")] })
     Exec.register("confirm", exec.Script { steps: [:read_to_end, :stdout("1\n")] })
-    codes =
-      tasks.map(["", "y"], keys => run_command(arguments("beep", "confirm"), input: keys).exit_code)
+    setup = Setup { ..drinks, voice: "beep", player: "confirm" }
+    codes = tasks.map(["", "y"], keys => setup.run(input: keys).exit_code)
     expect codes == [0, 0]
     expect saved().sorted() == ["coffee,1,k,100,heard,1,1", "tea,1,t,100,heard,1,1"]
   })
@@ -300,7 +290,7 @@ test "two sessions at once both add to one list" with scenarios {
 
 test "a signal stops the cue, and what was played of it is saved" with scenarios {
   with_tool(() => {
-    app = start_command(arguments(), has_terminal: each(false, true))
+    app = drinks.start(has_terminal: each(false, true))
     pause(2.2s)
     signal: unix.SignalKind = each(:int, :term, :hup, :quit)
     app.signal(signal)
@@ -312,7 +302,7 @@ test "a signal stops the cue, and what was played of it is saved" with scenarios
 
 test "on a terminal, keys work without Enter, and a hush stops the sound" with scenarios {
   with_tool(() => {
-    app = start_command(arguments(), has_terminal: true)
+    app = drinks.start(has_terminal: true)
     pause(2.2s)
     press(app, "h", 1m)
     hushed_at = Speaker.played()
@@ -330,7 +320,7 @@ test "whatever is pressed, the list has just what was played, in order" (
 ) with scenarios {
   set_time_limit(120s)
   with_tool(() => {
-    app = start_command("{arguments()} --guesses 2")
+    app = Setup { ..drinks, options: "--guesses 2" }.start()
     pause(2s)
     for (gap, key) in presses {
       pause(gap.time)
@@ -365,7 +355,7 @@ fn listed_runs() -> List<(Text, Int)> {
 test "rows that pile up behind a disk that hangs are saved in order, even after a signal"
     with scenarios {
   with_tool(() => {
-    app = start_command(arguments())
+    app = drinks.start()
     pause(1s)
     scenarios.main_host().set_disk_fault(:stalled("cues.csv"))
     pause(4s)
@@ -386,7 +376,7 @@ test "rows that pile up behind a disk that hangs are saved in order, even after 
 test "whatever fails, the list never says more than was played" with scenarios {
   set_time_limit(120s)
   with_tool(() => {
-    result = simulate(() => run_command("{arguments()} --guesses 1"))
+    result = simulate(() => Setup { ..drinks, options: "--guesses 1" }.run())
     expect Speaker.most_unplayed() <= 50
     if result.exit_code == 0 and Speaker.played() > 0 {
       expect saved() == ["coffee,1,k,100,heard,500,500"]
@@ -398,7 +388,7 @@ test "whatever fails, the list never says more than was played" with scenarios {
 
 test "a cue that was hushed before it was ready repeats at once" with scenarios {
   with_tool(() => {
-    app = start_command(arguments())
+    app = drinks.start()
     pause(1s)
     press(app, "h", 1m)
     expect Speaker.runs() == []
@@ -409,7 +399,7 @@ test "a cue that was hushed before it was ready repeats at once" with scenarios 
 
 test "a guess that can't be run doesn't cut off the cue that was asked for" with scenarios {
   with_tool(() => {
-    app = start_command(arguments())
+    app = drinks.start()
     pause(1s)
     Exec.register("say", exec.Script { runnable: false })
     pause(5s)
@@ -421,7 +411,7 @@ test "a guess that can't be run doesn't cut off the cue that was asked for" with
 test "a cue that was asked for doesn't fail for the time that it spent behind a guess"
     with scenarios {
   with_tool(() => {
-    app = start_command("{arguments(voice: "say-in-turn")} --timeout 3s")
+    app = Setup { ..drinks, voice: "say-in-turn", options: "--timeout 3s" }.start()
     pause(3.8s)
     press(app, "y", 10s)
     expect Speaker.runs() == [("k 100", 500), ("t 100", 500)]
@@ -435,7 +425,7 @@ test "a voice that works by itself never fails the learner, whatever is being gu
   key = each("s", "m", "y", "n", "k")
   time = each(2.2s, 3.8s, 4.5s, 5.8s)
   with_tool(() => {
-    app = start_command("{arguments(voice)} --timeout 3s --jobs 3")
+    app = Setup { ..drinks, voice, options: "--timeout 3s --jobs 3" }.start()
     pause(time)
     app.type_text(key)
     app.close_input()
@@ -450,7 +440,7 @@ test "a key that has no use does nothing, wherever its bytes are split, and the 
   key = "\u{1b}{each("", "[", "OQ", "OS", "[H", "[1;2Q")}"
   at = each(1..=key.size)
   with_tool(() => {
-    app = start_command("{arguments()} --guesses 0", has_terminal: true)
+    app = Setup { ..drinks, options: "--guesses 0" }.start(has_terminal: true)
     pause(each(1s, 2.2s))  // Nothing else is going on, or else the player is confirming.
     shown = app.stdout()
     press(app, key[..at], 30ms)
@@ -463,7 +453,7 @@ test "a key that has no use does nothing, wherever its bytes are split, and the 
 test "after a quit, a cue is saved without waiting for the player to finish the next"
     with scenarios {
   with_tool(() => {
-    app = start_command(arguments().replace("50ms", "5s"))
+    app = Setup { ..drinks, allowance: "5s" }.start()
     pause(2.1s)
     for key in ["r", "r", "r", "q"] { press(app, key, 50ms) }
     pause(600ms)
@@ -476,9 +466,8 @@ test "after a quit, a cue is saved without waiting for the player to finish the 
 test "a row that can't be saved is reported, however the session ends" with scenarios {
   ending = each(Ending.all)
   with_tool(() => {
-    app = start_command(
-      arguments("say-long", if ending is :no_player { "play-briefly" } else { "play" })
-    )
+    player = if ending is :no_player { "play-briefly" } else { "play" }
+    app = Setup { ..drinks, voice: "say-long", player }.start()
     pause(1s)
     scenarios.main_host().set_disk_fault(:full)
     Exec.register("say-long", exec.Script { runnable: false })
@@ -491,7 +480,7 @@ test "a row that can't be saved is reported, however the session ends" with scen
 
 test "a screen that's closed ends the session, and loses no cue" with scenarios {
   with_tool(() => {
-    app = start_command(arguments())
+    app = drinks.start()
     pause(2.2s)
     app.close_output()
     app.type_text("m")
@@ -500,14 +489,10 @@ test "a screen that's closed ends the session, and loses no cue" with scenarios 
   })
 }
 
-fn timed_arguments(voice: Str = "say-quickly", player: Str = "play") -> Text {
-  arguments(voice, player, "timed") + " --results results.csv"
-}
-
 test "each hint comes after its wait, and nothing follows the last" with scenarios {
   options = each("--jobs 2", "--jobs 1", "--jobs 1 --guesses 0")
   with_punctual_tool(() => {
-    app = start_session("{timed_arguments()} {options}")
+    app = Setup { ..timed, options }.start_session()
     began = Clock.monotonic()
     expect_start("kuh 100", began + 2s)
     expect_start("coff 100", began + 4.5s)
@@ -527,7 +512,7 @@ test "each hint comes after its wait, and nothing follows the last" with scenari
 
 test "hints keep a slower speed, and a hush holds them until the next choice" with scenarios {
   with_punctual_tool(() => {
-    app = start_session("{timed_arguments()} --guesses 0")
+    app = Setup { ..timed, options: "--guesses 0" }.start_session()
     began = Clock.monotonic()
     pause(1.5s)
     app.type_text("s")
@@ -544,7 +529,7 @@ test "hints keep a slower speed, and a hush holds them until the next choice" wi
 
 test "a wait doesn't begin until the player has confirmed the last sample" with scenarios {
   with_punctual_tool(() => {
-    _ = start_session(timed_arguments(player: "play-and-hold-back"))
+    _ = Setup { ..timed, player: "play-and-hold-back" }.start_session()
     began = Clock.monotonic()
     expect_start("kuh 100", began + 2s)
     expect_start("coff 100", began + 7.5s)
@@ -553,7 +538,7 @@ test "a wait doesn't begin until the player has confirmed the last sample" with 
 
 test "a new visit gets a whole wait, which a key with no use doesn't lengthen" with scenarios {
   with_punctual_tool(() => {
-    app = start_session(timed_arguments())
+    app = timed.start_session()
     began = Clock.monotonic()
     pause(1.5s)
     press(app, "n", 1s)
@@ -564,7 +549,7 @@ test "a new visit gets a whole wait, which a key with no use doesn't lengthen" w
 
 test "a hint that fails is only reported once it's due, and no other follows it" with scenarios {
   with_punctual_tool(() => {
-    app = start_session(timed_arguments("say-all-but-coff"))
+    app = Setup { ..timed, voice: "say-all-but-coff" }.start_session()
     pause(4.5s)
     expect not app.stdout().contains("failed")
 
@@ -581,7 +566,7 @@ test "a hint that fails is only reported once it's due, and no other follows it"
 test "a hush or the end of input stops a hint that fell due while the program was suspended"
     with scenarios {
   with_punctual_tool(() => {
-    app = start_session(timed_arguments())
+    app = timed.start_session()
     pause(1.5s)
     app.signal(:stop)
     keys = each("h", "", "\n")
@@ -597,7 +582,7 @@ test "a hush or the end of input stops a hint that fell due while the program wa
 test "a word that's said unaided needed no help, and an untimed step has a result too"
     with scenarios {
   with_punctual_tool(() => {
-    app = start_session(timed_arguments())
+    app = timed.start_session()
     pause(1.5s)
     expect app.stdout().lines()[1..] == ["", "A hot, dark drink.", "Your turn"]
     press(app, "y", 3.5s)
@@ -609,7 +594,7 @@ test "a word that's said unaided needed no help, and an untimed step has a resul
 
 test "sound that's confirmed after the answer is help for its own visit alone" with scenarios {
   with_punctual_tool(() => {
-    app = start_session(timed_arguments())
+    app = timed.start_session()
     pause(2005ms)
     expect Speaker.played() == 0 and Speaker.unplayed() == 50
     press(app, "n", 1050ms)
@@ -622,7 +607,7 @@ test "sound that's confirmed after the answer is help for its own visit alone" w
 test "each session adds its results under one header" with scenarios {
   with_punctual_tool(() => {
     for keys in ["yy", ""] {
-      expect run_command(timed_arguments(), input: keys).exit_code == 0 and cues_sent() == []
+      expect timed.run(input: keys).exit_code == 0 and cues_sent() == []
       pause(1s)
     }
 
@@ -639,7 +624,7 @@ test "the results can't go in the exercise or the list, even one that isn't ther
   (file, what) =
     each(("timed", "exercise"), ("cues.csv", "list of cues"), ("./cues.csv", "list of cues"))
   with_tool(() => {
-    expect run_command(timed_arguments().replace("results.csv", file), input: "m")
+    expect Setup { ..timed, results: file }.run(input: "m")
       == CommandResult { exit_code: 1, stderr: "prompts: --results names the {what}\n" }
     expect cues_sent() == [] and read_file("timed") == samples.timed
     expect (read_file("cues.csv") else "") == ""
@@ -650,7 +635,7 @@ test "however the session ends, its last visit has one result" with scenarios {
   ending = each(Ending.all)
   with_punctual_tool(() => {
     player = if ending is :no_player { "play-briefly" } else { "play" }
-    app = start_session("{arguments("say-long", player)} --results results.csv")
+    app = Setup { ..drinks, voice: "say-long", player, results: "results.csv" }.start_session()
     pause(1s)
     Exec.register("say-long", exec.Script { runnable: false })
     pause(1.2s)
@@ -674,7 +659,7 @@ test "if either file stays locked, the session ends, and the other has all its r
     ("lock-results-and-play", "results.csv", "cues.csv", "toast,1,tuh,100,heard,500,500"),
   )
   with_punctual_tool(() => {
-    app = start_session(timed_arguments(player: player))
+    app = Setup { ..timed, player }.start_session()
     pause(1.5s)
     app.type_text("y")
     expect app.wait_for_exit(9.9s) is none
@@ -685,13 +670,13 @@ test "if either file stays locked, the session ends, and the other has all its r
 
 test "a full disk is reported for both files, and then no session begins" with scenarios {
   with_punctual_tool(() => {
-    app = start_session(timed_arguments())
+    app = timed.start_session()
     scenarios.main_host().set_disk_fault(:full)
     expect app.wait_for_exit(5s) == 1
     expect app.stderr().contains("cues.csv") and app.stderr().contains("results.csv")
 
     file = each("new.csv", "missing/new.csv")
-    other = run_command(timed_arguments().replace("results.csv", file))
+    other = Setup { ..timed, results: file }.run()
     expect other.exit_code == 1 and other.stdout == "" and other.stderr.contains(file)
   })
 }
@@ -699,7 +684,7 @@ test "a full disk is reported for both files, and then no session begins" with s
 test "results that pile up behind a disk that hangs hold nothing up, and outlast a signal"
     with scenarios {
   with_punctual_tool(() => {
-    app = start_session(timed_arguments())
+    app = timed.start_session()
     scenarios.main_host().set_disk_fault(:stalled("results.csv"))
     press(app, "n", 3s)
     press(app, "y", 2s)
@@ -715,7 +700,7 @@ test "results that pile up behind a disk that hangs hold nothing up, and outlast
 
 test "two sessions at once both add to one results file" with scenarios {
   with_tool(() => {
-    codes = tasks.map(["yy", "kk"], keys => run_command(timed_arguments(), input: keys).exit_code)
+    codes = tasks.map(["yy", "kk"], keys => timed.run(input: keys).exit_code)
     expect codes == [0, 0]
     expect saved_results().sorted() == [
       "coffee,said it,0,0.0",
@@ -726,17 +711,11 @@ test "two sessions at once both add to one results file" with scenarios {
   })
 }
 
-fn lead_in_arguments(
-  options: Str = "--rate 1000 --lead-in 100ms",
-  voice: Str = "say-quickly",
-  player: Str = "play",
-) -> Text {
-  "toast-first --voice {voice} --player {player} --log cues.csv --results results.csv {options}"
-}
+const lead_in = Setup { ..toast_first, allowance: none, options: "--lead-in 100ms" }
 
 test "a lead-in is only sent once its cue is ready, and isn't counted in the list" with scenarios {
   with_punctual_tool(() => {
-    app = start_session(lead_in_arguments())
+    app = lead_in.start_session()
     pause(999ms)
     expect Speaker.runs() == []
     pause(6ms)
@@ -752,7 +731,7 @@ test "a lead-in is only sent once its cue is ready, and isn't counted in the lis
 
 test "a repeat has the same lead-in at any speed" with scenarios {
   with_punctual_tool(() => {
-    app = start_session(lead_in_arguments())
+    app = lead_in.start_session()
     pause(3s)
     for key in ["r", "s"] { press(app, key, 3s) }
     quit(app)
@@ -774,7 +753,7 @@ test "a repeat has the same lead-in at any speed" with scenarios {
 
 test "a hint's lead-in begins after the whole wait" with scenarios {
   with_punctual_tool(() => {
-    app = start_session(lead_in_arguments())
+    app = lead_in.start_session()
     began = Clock.monotonic()
     pause(3s)
     app.type_text("y")
@@ -795,7 +774,7 @@ test "a hint's lead-in begins after the whole wait" with scenarios {
 
 test "a cue that's cut short counts only the voice's samples" with scenarios {
   with_punctual_tool(() => {
-    app = start_session(lead_in_arguments())
+    app = lead_in.start_session()
     pause(1205ms)
     expect Speaker.played() + Speaker.unplayed() == 400
     press(app, "h", 1s)
@@ -805,7 +784,7 @@ test "a cue that's cut short counts only the voice's samples" with scenarios {
 
 test "a cue that the voice fails on gets no lead-in" with scenarios {
   with_punctual_tool(() => {
-    app = start_session(lead_in_arguments(voice: "say-all-but-tuh"))
+    app = Setup { ..lead_in, voice: "say-all-but-tuh" }.start_session()
     pause(5s)
     quit(app)
     expect app.stdout().ends_with("The voice failed: it exited with 1. Press r to try again.\n")
@@ -814,23 +793,24 @@ test "a cue that the voice fails on gets no lead-in" with scenarios {
 }
 
 test "a lead-in is rounded down to whole samples, and there's none by default" with scenarios {
-  (options, count) = each(
-    ("--rate 22050 --lead-in 10ms", 220),
-    ("--rate 22050 --lead-in 0s", 0),
-    ("--rate 22050", 0),
-    ("--rate 1000 --lead-in 999us", 0),
-    ("--rate 1000 --lead-in 2s", 2000),
+  (rate, options, count) = each(
+    (22050, "--lead-in 10ms", 220),
+    (22050, "--lead-in 0s", 0),
+    (22050, "", 0),
+    (1000, "--lead-in 999us", 0),
+    (1000, "--lead-in 2s", 2000),
   )
   with_tool(() => {
-    expect run_command(lead_in_arguments(options)).exit_code == 0
-    lead_in: List<(Text, Int)> = if count > 0 { [("blank", count)] } else { [] }
-    expect Speaker.runs() == lead_in + [("tuh 100", 500)]
+    expect Setup { ..lead_in, rate, options }.run().exit_code == 0
+    blank: List<(Text, Int)> = if count > 0 { [("blank", count)] } else { [] }
+    expect Speaker.runs() == blank + [("tuh 100", 500)]
   })
 }
 
 test "a lead-in that's out of range or has no unit is a bad command line" with scenarios {
   with_tool(() => {
-    result = run_command(lead_in_arguments("--lead-in {each("2001ms", "100", "-1ms")}"))
+    options = "--lead-in {each("2001ms", "100", "-1ms")}"
+    result = Setup { ..lead_in, rate: none, options }.run()
     expect result.exit_code == 2 and result.stderr.contains("--lead-in") and Speaker.runs() == []
   })
 }
@@ -838,7 +818,7 @@ test "a lead-in that's out of range or has no unit is a bad command line" with s
 test "a hint that's answered in its lead-in is no help, and the next wait is all silence"
     with scenarios {
   with_punctual_tool(() => {
-    app = start_session("{timed_arguments()} --lead-in 1s")
+    app = Setup { ..timed, options: "--lead-in 1s" }.start_session()
     began = Clock.monotonic()
     pause(2505ms)
     press(app, "n", 1s)
@@ -857,7 +837,7 @@ test "a session that ends in a lead-in lists no cue, unless it's only the input 
   ending = each(Ending.all)
   with_punctual_tool(() => {
     player = if ending is :no_player { "play-briefly" } else { "play" }
-    app = start_session(lead_in_arguments("--rate 1000 --lead-in 1s", "say", player))
+    app = Setup { ..lead_in, voice: "say", player, options: "--lead-in 1s" }.start_session()
     pause(1s)
     Exec.register("say", exec.Script { runnable: false })
     pause(1.2s)
@@ -882,8 +862,8 @@ test "whatever is pressed, each cue that's played follows a whole lead-in" (
 ) with scenarios {
   set_time_limit(120s)
   with_tool(() => {
-    file = if is_timed { "timed" } else { "drinks" }
-    app = start_command("{arguments(file: file)} --guesses 2 --lead-in 120ms")
+    exercise = if is_timed { "timed" } else { "drinks" }
+    app = Setup { exercise, options: "--guesses 2 --lead-in 120ms" }.start()
     pause(2s)
     for (gap, key) in presses {
       pause(gap.time)
@@ -903,13 +883,9 @@ test "whatever is pressed, each cue that's played follows a whole lead-in" (
   })
 }
 
-fn breakfast_arguments(voice: Str, options: Str = "") -> Text {
-  "{arguments(voice, file: "toast-first")} --results results.csv {options}"
-}
-
 test "a voice whose guess is stopped frees its lock, and makes every later cue" with scenarios {
   with_punctual_tool(() => {
-    app = start_session(breakfast_arguments("say-and-unlock", "--jobs 1"))
+    app = Setup { ..toast_first, voice: "say-and-unlock", options: "--jobs 1" }.start_session()
     pause(1.6s)
     for (key, time) in [("s", 2.4s), ("r", 2s), ("m", 2.3s)] { press(app, key, time) }
     quit(app)
@@ -933,7 +909,12 @@ test "whatever is pressed, a voice that cleans up never fails the learner" (
   set_time_limit(120s)
   with_punctual_tool(() => {
     jobs = if has_one_job { 1 } else { 2 }
-    app = start_session(breakfast_arguments("say-and-unlock", "--guesses 3 --jobs {jobs}"))
+    app = Setup {
+      ..toast_first,
+      voice: "say-and-unlock",
+      options: "--guesses 3 --jobs {jobs}",
+    }.start_session()
+
     for (gap, key) in presses {
       pause(gap.time)
       if app.exit_code() is none { app.type_text(key.name) }
@@ -953,7 +934,8 @@ test "whatever stops a run of the voice, it gets to clean up" with scenarios {
   with_punctual_tool(() => {
     Exec.register("leave", exec.Script { steps: [:sleep(time + 100ms)] })
     player = if ending is :no_player { "leave" } else { "play" }
-    app = start_session("{arguments("say-and-unlock", player)} --jobs 1 --timeout {timeout}")
+    options = "--jobs 1 --timeout {timeout}"
+    app = Setup { ..drinks, voice: "say-and-unlock", player, options }.start_session()
     pause(time)
     if ending is :no_voice {
       Exec.register("say-and-unlock", exec.Script { runnable: false })
@@ -974,7 +956,7 @@ test "whatever stops a run of the voice, it gets to clean up" with scenarios {
 
 test "no guess is lost to the lock of one that's still cleaning up" with scenarios {
   with_punctual_tool(() => {
-    app = start_session("{arguments("say-and-unlock")} --jobs 1")
+    app = Setup { ..drinks, voice: "say-and-unlock", options: "--jobs 1" }.start_session()
     pause(4.3s)
     press(app, "y", 6.7s)
     press(app, "m", 10ms)
@@ -990,7 +972,7 @@ test "a request doesn't wait for a guess that ignores SIGTERM, which is killed a
       ignores_signals: true,
     })
 
-    app = start_session(breakfast_arguments("stubborn", "--jobs 1"))
+    app = Setup { ..toast_first, voice: "stubborn", options: "--jobs 1" }.start_session()
     pause(1.3s)
     earlier = Exec.signals.size
     press(app, "s", 249ms)
@@ -1012,7 +994,7 @@ test "whatever is pressed, no guess takes the place of a run that has yet to go"
   with_punctual_tool(() => {
     jobs = if has_one_job { 1 } else { 3 }
     VoiceLock.allow(jobs)
-    app = start_session("{arguments("say-and-unlock")} --jobs {jobs}")
+    app = Setup { ..drinks, voice: "say-and-unlock", options: "--jobs {jobs}" }.start_session()
     for (gap, key) in presses {
       if app.exit_code() is none { app.type_text(key.name) }
       pause(gap.time)
@@ -1030,7 +1012,7 @@ test "the coming hint doesn't wait for a stopped guess" with scenarios {
       ignores_signals: true,
     })
 
-    app = start_session(breakfast_arguments("stubborn", "--jobs 1"))
+    app = Setup { ..toast_first, voice: "stubborn", options: "--jobs 1" }.start_session()
     press(app, "h", 1s)
     press(app, "y", 20ms)
     expect Exec.calls.count(words => words[0] == "stubborn") == 2
@@ -1045,23 +1027,19 @@ test "a request doesn't inherit the failure of a guess that a limit has stopped"
       ignores_signals: true,
     })
 
-    app = start_session(breakfast_arguments("beep", "--jobs 1 --timeout 1s"))
+    app = Setup { ..toast_first, voice: "beep", options: "--jobs 1 --timeout 1s" }.start_session()
     press(app, "h", 1.1s)
     press(app, "r", 50ms)
     expect saved() == ["toast,1,tuh,100,heard,1,1"]
   })
 }
 
-fn coffee_arguments() -> Text {
-  "{arguments("say-quickly", file: "coffee")} --results results.csv"
-}
-
 test "an answer that's waiting on a terminal is dropped, but one in a pipe isn't" with scenarios {
   with_punctual_tool(() => {
-    app = start_session(coffee_arguments(), has_terminal: true, waiting: "y")
+    app = coffee.start_session(has_terminal: true, waiting: "y")
     pause(1s)
     quit(app)
-    expect run_command(coffee_arguments(), input: "y").exit_code == 0
+    expect coffee.run(input: "y").exit_code == 0
     expect saved_results() == ["coffee,stopped,0,1.0", "coffee,said it,0,0.0"]
   })
 }
@@ -1075,7 +1053,10 @@ test "whatever is waiting on a terminal, only a quit has any effect" (
   quit_key = is_ctrl_c.map(is_so => if is_so { "\u{3}" } else { "q" }) else ""
   waiting = [earlier, later].map(keys => keys.map(key => key.name).join("")).join(quit_key)
   with_punctual_tool(() => {
-    app = start_session("{coffee_arguments()} --guesses 0", has_terminal: true, waiting: waiting)
+    app = Setup { ..coffee, options: "--guesses 0" }.start_session(
+      has_terminal: true,
+      waiting: waiting,
+    )
     if quit_key == "" {
       expect_start("kuh 100", Clock.monotonic() + 2s)
       quit(app)
@@ -1088,11 +1069,11 @@ test "whatever is waiting on a terminal, only a quit has any effect" (
 
 test "files that were swapped, or another exercise, are refused and left alone" with scenarios {
   with_tool(() => {
-    expect run_command(timed_arguments(), input: "yy").exit_code == 0
+    expect timed.run(input: "yy").exit_code == 0
     names = ["cues.csv", "results.csv", "drinks"]
     earlier = names.map(name => read_file(name))
-    files = each("--log results.csv --results cues.csv", "--log drinks --results results.csv")
-    result = run_command("timed --voice say --player play --rate 1000 {files}", input: "m")
+    (log, results) = each(("results.csv", "cues.csv"), ("drinks", "results.csv"))
+    result = Setup { exercise: "timed", log, results, allowance: none }.run(input: "m")
     expect result.exit_code == 1 and result.stderr.contains("--log")
     expect Speaker.runs() == [] and names.map(name => read_file(name)) == earlier
   })
@@ -1107,7 +1088,7 @@ table SavedFile | option: Str | path: Str     | header: Str {
 fn run_with_file(file: SavedFile, contents: [u8]) -> CommandResult {
   for other in SavedFile.all { write_file(other.path, "") }
   write_file(file.path, contents)
-  run_command(timed_arguments(), input: "m")
+  timed.run(input: "m")
 }
 
 fn expect_refusal(file: SavedFile, contents: [u8]) {
@@ -1162,7 +1143,7 @@ test "a file is refused unless its header is all of its first line" with scenari
 test "a file that's replaced by another kind during a session gets no row" with scenarios {
   file = each(SavedFile.all)
   with_tool(() => {
-    app = start_session(timed_arguments())
+    app = timed.start_session()
     write_file(file.path, samples.drinks)
     app.type_text("m")
     app.close_input()
@@ -1174,10 +1155,10 @@ test "a file that's replaced by another kind during a session gets no row" with 
 test "two sessions that begin at once with new files swapped don't mix their rows" with scenarios {
   delay = Duration.from_ms(each(0..10) * 5)
   with_tool(() => {
-    _ = tasks.map([("a", "b", 0s), ("b", "a", delay)], ((list, other, time)) => {
+    _ = tasks.map([("a", "b", 0s), ("b", "a", delay)], ((log, results, time)) => {
       pause(time)
-      options = "--voice say --player play --rate 1000 --guesses 0"
-      run_command("timed {options} --log {list} --results {other}", input: "yy").exit_code
+      setup = Setup { exercise: "timed", log, results, allowance: none, options: "--guesses 0" }
+      setup.run(input: "yy").exit_code
     })
 
     for name in ["a", "b"] {
@@ -1189,7 +1170,7 @@ test "two sessions that begin at once with new files swapped don't mix their row
 
 test "the start of a paste that never ends doesn't disable the keyboard" with scenarios {
   with_punctual_tool(() => {
-    app = start_session(coffee_arguments(), has_terminal: true)
+    app = coffee.start_session(has_terminal: true)
     pause(200ms)
     press(app, "\u{1b}[200~", 1.3s)
     app.type_text("y")

@@ -1,16 +1,45 @@
 // What the scenes share: ways to start the program, to play the learner and to see what came of it.
 import csv
 import tasks
-import server/scenarios { HostProcess, read_file, start_command }
+import server/scenarios { CommandResult, HostProcess, read_file, run_command, start_command }
 import ./stand_ins { Speaker }
 
+// A command line. An option that's none is left out.
+pub data Setup {
+  exercise: Text,
+  voice: Text = "say",
+  player: Text = "play",
+  log: Text = "cues.csv",
+  results: Text? = none,
+  rate: Int? = 1000,
+  allowance: Text? = "50ms",
+  options: Text = "",
+}
+
+pub const drinks = Setup { exercise: "drinks" }
+pub const timed = Setup { exercise: "timed", voice: "say-quickly", results: "results.csv" }
+pub const toast_first = Setup { ..timed, exercise: "toast-first" }
+pub const coffee = Setup { ..timed, exercise: "coffee" }
+
+fn Setup.command_line(self) -> Text {
+  var line = "{@exercise} --voice {@voice} --player {@player} --log {@log}"
+  if @results is some(file) { line.add(" --results {file}") }
+  if @rate is some(rate) { line.add(" --rate {rate}") }
+  if @allowance is some(time) { line.add(" --allowance {time}") }
+  "{line} {@options}"
+}
+
+pub fn Setup.run(self, input: Str = "") -> CommandResult {
+  run_command(@command_line(), input: input)
+}
+
+pub fn Setup.start(self, has_terminal: Bool = false) -> HostProcess {
+  start_command(@command_line(), has_terminal: has_terminal)
+}
+
 // Returns once the first step is entered, which is only after the files' headers have been saved.
-pub fn start_session(
-  command_line: Str,
-  has_terminal: Bool = false,
-  waiting: Str = "",
-) -> HostProcess {
-  app = start_command(command_line, has_terminal: has_terminal)
+pub fn Setup.start_session(self, has_terminal: Bool = false, waiting: Str = "") -> HostProcess {
+  app = @start(has_terminal)
   app.type_text(waiting)
   while not app.stdout().contains("q quit") and app.exit_code() is none { pause(1ms) }
   app
