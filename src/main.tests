@@ -8,7 +8,8 @@ import server/scenarios { CommandResult, becomes_true, read_file, read_file_byte
 import ./samples
 import ./scenes/harness {
   Ending, Gap, Key, Presses, Setup, coffee, cues_sent, drinks, end_session, expect_start,
-  listed_cues, pause, press, quit, saved, saved_results, timed, toast_first,
+  listed_cues, pause, press, press_each, press_if_running, quit, saved, saved_results, timed,
+  toast_first,
 }
 import ./scenes/stand_ins { Lock, Recording, Speaker, VoiceLock }
 
@@ -215,7 +216,7 @@ test "when the voice can no longer be run, all that the player was sent is liste
   with_tool(() => {
     app = drinks.start()
     pause(1s)
-    Exec.register("say", exec.Script { runnable: false })
+    drinks.remove_voice()
     pause(1.2s)
     app.type_text("m")
     expect app.wait_for_exit(5s) == 1
@@ -322,11 +323,7 @@ test "whatever is pressed, the list has just what was played, in order" (
   with_tool(() => {
     app = Setup { ..drinks, options: "--guesses 2" }.start()
     pause(2s)
-    for (gap, key) in presses {
-      pause(gap.time)
-      if app.exit_code() is none { app.type_text(key.name) }
-    }
-
+    press_each(app, presses)
     pause(last_gap.time)
     if app.exit_code() is none {
       if is_signaled { app.signal(:term) } else { app.type_text("q") }
@@ -401,7 +398,7 @@ test "a guess that can't be run doesn't cut off the cue that was asked for" with
   with_tool(() => {
     app = drinks.start()
     pause(1s)
-    Exec.register("say", exec.Script { runnable: false })
+    drinks.remove_voice()
     pause(5s)
     expect saved() == ["coffee,1,k,100,heard,500,500"]
     quit(app)
@@ -466,13 +463,10 @@ test "after a quit, a cue is saved without waiting for the player to finish the 
 test "a row that can't be saved is reported, however the session ends" with scenarios {
   ending = each(Ending.all)
   with_tool(() => {
-    player = if ending is :no_player { "play-briefly" } else { "play" }
-    app = Setup { ..drinks, voice: "say-long", player }.start()
-    pause(1s)
+    setup = Setup { ..drinks, voice: "say-long" }
+    app = setup.start_for(ending)
     scenarios.main_host().set_disk_fault(:full)
-    Exec.register("say-long", exec.Script { runnable: false })
-    pause(1.2s)
-    end_session(app, ending)
+    setup.end_in_first_sound(app, ending)
     expect app.wait_for_exit(5s) == if ending is :signal { 128 + 15 } else { 1 }
     expect app.stderr().contains("cues.csv")
   })
@@ -634,21 +628,17 @@ test "the results can't go in the exercise or the list, even one that isn't ther
 test "however the session ends, its last visit has one result" with scenarios {
   ending = each(Ending.all)
   with_punctual_tool(() => {
-    player = if ending is :no_player { "play-briefly" } else { "play" }
-    app = Setup { ..drinks, voice: "say-long", player, results: "results.csv" }.start_session()
-    pause(1s)
-    Exec.register("say-long", exec.Script { runnable: false })
-    pause(1.2s)
-    end_session(app, ending)
-    (exit_code, seconds) = match ending {
-      :quit => (0, "2.2")
-      :end_of_input => (0, "3.4")
-      :signal => (128 + 15, "2.2")
-      :no_player => (1, "2.7")
-      :no_voice | :no_screen => (1, "2.2")
+    setup = Setup { ..drinks, voice: "say-long", results: "results.csv" }
+    app = setup.start_for(ending)
+    setup.end_in_first_sound(app, ending)
+    seconds = match ending {
+      :quit | :signal | :no_voice | :no_screen => "2.2"
+      :end_of_input => "3.4"
+      :no_player => "2.7"
     }
 
-    expect app.wait_for_exit(5s) == exit_code and saved_results() == ["coffee,stopped,1,{seconds}"]
+    expect app.wait_for_exit(5s) == ending.exit_code
+    expect saved_results() == ["coffee,stopped,1,{seconds}"]
   })
 }
 
@@ -836,22 +826,17 @@ test "a session that ends in a lead-in lists no cue, unless it's only the input 
     with scenarios {
   ending = each(Ending.all)
   with_punctual_tool(() => {
-    player = if ending is :no_player { "play-briefly" } else { "play" }
-    app = Setup { ..lead_in, voice: "say", player, options: "--lead-in 1s" }.start_session()
-    pause(1s)
-    Exec.register("say", exec.Script { runnable: false })
-    pause(1.2s)
-    end_session(app, ending)
-    (exit_code, help_and_seconds) = match ending {
-      :quit => (0, "0,2.2")
-      :end_of_input => (0, "1,3.3")
-      :signal => (128 + 15, "0,2.2")
-      :no_player => (1, "0,2.7")
-      :no_voice | :no_screen => (1, "0,2.2")
+    setup = Setup { ..lead_in, voice: "say", options: "--lead-in 1s" }
+    app = setup.start_for(ending)
+    setup.end_in_first_sound(app, ending)
+    help_and_seconds = match ending {
+      :quit | :signal | :no_voice | :no_screen => "0,2.2"
+      :end_of_input => "1,3.3"
+      :no_player => "0,2.7"
     }
 
     rows: List<Text> = if ending is :end_of_input { ["toast,1,tuh,100,heard,500,500"] } else { [] }
-    expect app.wait_for_exit(5s) == exit_code and saved() == rows
+    expect app.wait_for_exit(5s) == ending.exit_code and saved() == rows
     expect saved_results() == ["toast,stopped,{help_and_seconds}"]
   })
 }
@@ -865,11 +850,7 @@ test "whatever is pressed, each cue that's played follows a whole lead-in" (
     exercise = if is_timed { "timed" } else { "drinks" }
     app = Setup { exercise, options: "--guesses 2 --lead-in 120ms" }.start()
     pause(2s)
-    for (gap, key) in presses {
-      pause(gap.time)
-      if app.exit_code() is none { app.type_text(key.name) }
-    }
-
+    press_each(app, presses)
     if app.exit_code() is none { app.close_input() }
     expect app.wait_for_exit(5s) == 0 and Speaker.most_unplayed() <= 50
 
@@ -909,17 +890,9 @@ test "whatever is pressed, a voice that cleans up never fails the learner" (
   set_time_limit(120s)
   with_punctual_tool(() => {
     jobs = if has_one_job { 1 } else { 2 }
-    app = Setup {
-      ..toast_first,
-      voice: "say-and-unlock",
-      options: "--guesses 3 --jobs {jobs}",
-    }.start_session()
-
-    for (gap, key) in presses {
-      pause(gap.time)
-      if app.exit_code() is none { app.type_text(key.name) }
-    }
-
+    options = "--guesses 3 --jobs {jobs}"
+    app = Setup { ..toast_first, voice: "say-and-unlock", options }.start_session()
+    press_each(app, presses)
     if app.exit_code() is none { app.close_input() }
     expect app.wait_for_exit(5s) == 0 and not app.stdout().contains("failed")
     expect not VoiceLock.is_locked()
@@ -933,22 +906,16 @@ test "whatever stops a run of the voice, it gets to clean up" with scenarios {
   time = each(0ms, 300ms, 600ms, 1.2s)
   with_punctual_tool(() => {
     Exec.register("leave", exec.Script { steps: [:sleep(time + 100ms)] })
-    player = if ending is :no_player { "leave" } else { "play" }
-    options = "--jobs 1 --timeout {timeout}"
-    app = Setup { ..drinks, voice: "say-and-unlock", player, options }.start_session()
+    setup = Setup { ..drinks, voice: "say-and-unlock", options: "--jobs 1 --timeout {timeout}" }
+    app = setup.start_for(ending, brief_player: "leave")
     pause(time)
     if ending is :no_voice {
-      Exec.register("say-and-unlock", exec.Script { runnable: false })
+      setup.remove_voice()
       app.type_text("k")
     }
 
     end_session(app, ending)
-    expect app.wait_for_exit(5s) == match ending {
-      :quit | :end_of_input => 0
-      :signal => 128 + 15
-      :no_player | :no_voice | :no_screen => 1
-    }
-
+    expect app.wait_for_exit(5s) == ending.exit_code
     expect not VoiceLock.is_locked()
     if timeout == "500ms" { expect Speaker.runs() == [] }
   })
@@ -987,7 +954,9 @@ test "a request doesn't wait for a guess that ignores SIGTERM, which is killed a
 }
 
 test "whatever is pressed, no guess takes the place of a run that has yet to go" (
+  first_key: Key?,
   presses: Presses,
+  last_gap: Gap,
   has_one_job: Bool,
 ) with scenarios {
   set_time_limit(120s)
@@ -995,10 +964,9 @@ test "whatever is pressed, no guess takes the place of a run that has yet to go"
     jobs = if has_one_job { 1 } else { 3 }
     VoiceLock.allow(jobs)
     app = Setup { ..drinks, voice: "say-and-unlock", options: "--jobs {jobs}" }.start_session()
-    for (gap, key) in presses {
-      if app.exit_code() is none { app.type_text(key.name) }
-      pause(gap.time)
-    }
+    if first_key is some(key) { press_if_running(app, key) }
+    press_each(app, presses)
+    pause(last_gap.time)
 
     // Only the run for a cue that the learner had to wait for can have found the voice full.
     expect VoiceLock.refusals() <= app.stdout().count("(one moment)") - 1

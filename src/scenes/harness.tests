@@ -1,8 +1,11 @@
 // What the scenes share: ways to start the program, to play the learner and to see what came of it.
 import csv
+import exec
 import tasks
 import server/scenarios { CommandResult, HostProcess, read_file, run_command, start_command }
 import ./stand_ins { Speaker }
+
+with scenarios
 
 // A command line. An option that's none is left out.
 pub data Setup {
@@ -69,7 +72,43 @@ pub table Gap | time: Duration {
 
 pub type Presses = List<(Gap, Key)> where it.size <= 5
 
-pub type Ending = quit | end_of_input | signal | no_player | no_voice | no_screen
+// An earlier key may have ended the exercise.
+pub fn press_if_running(app: HostProcess, key: Key) {
+  if app.exit_code() is none { app.type_text(key.name) }
+}
+
+pub fn press_each(app: HostProcess, presses: Presses) {
+  for (gap, key) in presses {
+    pause(gap.time)
+    press_if_running(app, key)
+  }
+}
+
+pub table Ending | exit_code: Int {
+  quit           | 0
+  end_of_input   | 0
+  signal         | 128 + 15
+  no_player      | 1
+  no_voice       | 1
+  no_screen      | 1
+}
+
+// Like `start_session`, but if the session is to end for want of a player, it gets `brief_player`.
+pub fn Setup.start_for(self, ending: Ending, brief_player: Str = "play-briefly") -> HostProcess {
+  if ending is not :no_player { return @start_session() }
+  Setup { ..self, player: brief_player }.start_session()
+}
+
+// The runs that are already under way carry on.
+pub fn Setup.remove_voice(self) { Exec.register(@voice, exec.Script { runnable: false }) }
+
+// Brings the ending on 200 ms into the first sound, with a voice that needs 2 s to make it.
+pub fn Setup.end_in_first_sound(self, app: HostProcess, ending: Ending) {
+  pause(1s)
+  @remove_voice()
+  pause(1.2s)
+  end_session(app, ending)
+}
 
 pub fn end_session(app: HostProcess, ending: Ending) {
   match ending {
