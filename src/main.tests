@@ -1,10 +1,10 @@
-// These tests run the real main on a simulated machine.
+// Runs the real main on a simulated machine. The scenes for each rule are in scenes/.
 import csv
 import exec
 import sim
 import tasks
 import unix
-import server/scenarios { CommandResult, becomes_true, read_file, read_file_bytes, write_file }
+import server/scenarios { CommandResult, read_file, read_file_bytes, write_file }
 import ./samples
 import ./scenes/harness {
   Ending, Gap, Key, Presses, Setup, coffee, cues_sent, drinks, end_session, expect_start,
@@ -41,88 +41,6 @@ test "piped keys are followed, and the last cue is played to its end" with scena
   })
 }
 
-test "an allowance that isn't a whole number of samples is rounded down" with scenarios {
-  (allowance, most) = each(("50ms", 1102), ("19ms", 418), ("1500us", 33))
-  with_tool(() => {
-    expect Setup { ..drinks, voice: "say-long", rate: 22050, allowance }.run().exit_code == 0
-    expect Speaker.most_unplayed() == most
-  })
-}
-
-test "a cue that was guessed starts at once" with scenarios {
-  with_tool(() => {
-    app = drinks.start()
-    pause(5s)
-    press(app, "m", 30ms)
-    expect cues_sent() == ["k 100", "cof 100"]
-    quit(app)
-  })
-}
-
-test "after a skip, no more of the old cue is sent" with scenarios {
-  with_tool(() => {
-    app = drinks.start()
-    pause(20s)
-    press(app, "m", 200ms)
-    app.type_text("k")
-    expect becomes_true(20ms, () => app.stdout().ends_with("Cue 1 of 2\n"))
-    sent = Speaker.runs()[1].1
-    pause(2s)
-    expect sent < 300 and Speaker.runs() == [("k 100", 500), ("cof 100", sent), ("m 100", 500)]
-    expect Speaker.most_unplayed() == 50
-  })
-}
-
-test "a key that arrives with a confirmation stops the cue before the room is filled"
-    with scenarios {
-  key = each("k", "m", "h", "q")
-  with_tool(() => {
-    app = drinks.start()
-    pause(2.2s)
-    app.signal(:stop)
-    pause(1s)
-    sent = Speaker.runs()[0]
-    expect sent.1 < 300 and Speaker.unplayed() == 0
-
-    app.type_text(key)
-    app.signal(:cont)
-    pause(1s)
-    expect Speaker.runs()[0] == sent
-  })
-}
-
-test "a cue that wasn't guessed doesn't wait for the guess that's running" with scenarios {
-  with_tool(() => {
-    app = Setup { ..drinks, options: "--jobs 1" }.start()
-    pause(2.5s)
-    press(app, "n", 2.1s)
-    expect cues_sent() == ["k 100", "a cup of 100"]
-  })
-}
-
-test "asking for a guess that's half made doesn't start it over" with scenarios {
-  with_tool(() => {
-    app = drinks.start()
-    pause(3s)
-    press(app, "m", 1.2s)
-    expect cues_sent() == ["k 100", "cof 100"]
-  })
-}
-
-test "a voice that always fails is reported for each request, and isn't run in a loop"
-    with scenarios {
-  with_tool(() => {
-    app = Setup { ..drinks, voice: "false", options: "--guesses 3" }.start()
-    pause(1m)
-    press(app, "r", 1m)
-    expect app.stdout().count("The voice failed: it exited with 1. Press r to try again.") == 2
-
-    // There are two requests and three guesses, and the repeat brings one new guess in.
-    expect Exec.calls.count(words => words[0] == "false") == 2 + 3 + 1
-    quit(app)
-  })
-}
-
 test "the screen never gives away a cue's text or a step's name" with scenarios {
   with_tool(() => {
     expect Setup { ..drinks, options: "--timeout 1s" }.run(input: "msy").stdout.lines() == [
@@ -140,36 +58,6 @@ test "the screen never gives away a cue's text or a step's name" with scenarios 
       "Cue 1 of 2 (one moment)",
       "The voice failed: it took too long. Press r to try again.",
     ]
-  })
-}
-
-test "a voice that runs past --timeout isn't played" with scenarios {
-  with_tool(() => {
-    expect Setup { ..drinks, options: "--timeout 1900ms" }.run().stdout.contains("it took too long")
-    expect Speaker.runs() == [] and saved() == []
-  })
-}
-
-test "as many guesses run at once as --jobs says" with scenarios {
-  jobs = each(1, 3)
-  with_tool(() => {
-    _ = Setup { ..drinks, options: "--jobs {jobs}" }.start()
-    pause(3s)
-    expect Exec.calls.count(words => words[0] == "say") == 1 + jobs
-  })
-}
-
-test "all free jobs start promptly, whether or not a cue is playing" with scenarios {
-  is_playing = each(false, true)
-  with_tool(() => {
-    app = Setup { ..drinks, options: "--jobs 8" }.start()
-    pause(1s)
-
-    // The first cue has the voice to itself until it's made or hushed.
-    if is_playing { pause(1.1s) } else { press(app, "h", 100ms) }
-    finished = if is_playing { 1 } else { 0 }
-    expect Exec.calls.count(words => words[0] == "say") == finished + 8
-    expect Speaker.runs().size == finished
   })
 }
 
@@ -380,54 +268,6 @@ test "whatever fails, the list never says more than was played" with scenarios {
     }
 
     if Speaker.played() < 500 { expect not (read_file("cues.csv") else "").contains("heard") }
-  })
-}
-
-test "a cue that was hushed before it was ready repeats at once" with scenarios {
-  with_tool(() => {
-    app = drinks.start()
-    pause(1s)
-    press(app, "h", 1m)
-    expect Speaker.runs() == []
-    press(app, "r", 30ms)
-    expect cues_sent() == ["k 100"]
-  })
-}
-
-test "a guess that can't be run doesn't cut off the cue that was asked for" with scenarios {
-  with_tool(() => {
-    app = drinks.start()
-    pause(1s)
-    drinks.remove_voice()
-    pause(5s)
-    expect saved() == ["coffee,1,k,100,heard,500,500"]
-    quit(app)
-  })
-}
-
-test "a cue that was asked for doesn't fail for the time that it spent behind a guess"
-    with scenarios {
-  with_tool(() => {
-    app = Setup { ..drinks, voice: "say-in-turn", options: "--timeout 3s" }.start()
-    pause(3.8s)
-    press(app, "y", 10s)
-    expect Speaker.runs() == [("k 100", 500), ("t 100", 500)]
-  })
-}
-
-test "a voice that works by itself never fails the learner, whatever is being guessed"
-    with scenarios {
-  set_time_limit(120s)
-  voice = each("say-in-turn", "say-or-give-up")
-  key = each("s", "m", "y", "n", "k")
-  time = each(2.2s, 3.8s, 4.5s, 5.8s)
-  with_tool(() => {
-    app = Setup { ..drinks, voice, options: "--timeout 3s --jobs 3" }.start()
-    pause(time)
-    app.type_text(key)
-    app.close_input()
-    expect app.wait_for_exit(10s) == 0 and not app.stdout().contains("failed")
-    expect saved() is [_, requested] and requested.contains("heard")
   })
 }
 
@@ -931,28 +771,6 @@ test "no guess is lost to the lock of one that's still cleaning up" with scenari
   })
 }
 
-test "a request doesn't wait for a guess that ignores SIGTERM, which is killed after 250 ms"
-    with scenarios {
-  with_punctual_tool(() => {
-    Exec.register("stubborn", exec.Script {
-      steps: [:read_to_end, :stdout("ab"), :sleep(1s)],
-      ignores_signals: true,
-    })
-
-    app = Setup { ..toast_first, voice: "stubborn", options: "--jobs 1" }.start_session()
-    pause(1.3s)
-    earlier = Exec.signals.size
-    press(app, "s", 249ms)
-    expect Exec.signals[earlier..].has(:term) and not Exec.signals[earlier..].has(:kill)
-    pause(5ms)
-    expect Exec.signals[earlier..].has(:kill)
-    pause(745ms)
-    expect Speaker.played() == 1 and Speaker.unplayed() == 0
-    pause(20ms)
-    expect saved() == ["toast,1,tuh,100,heard,1,1", "toast,1,tuh,80,heard,1,1"]
-  })
-}
-
 test "whatever is pressed, no guess takes the place of a run that has yet to go" (
   first_key: Key?,
   presses: Presses,
@@ -984,21 +802,6 @@ test "the coming hint doesn't wait for a stopped guess" with scenarios {
     press(app, "h", 1s)
     press(app, "y", 20ms)
     expect Exec.calls.count(words => words[0] == "stubborn") == 2
-  })
-}
-
-test "a request doesn't inherit the failure of a guess that a limit has stopped" with scenarios {
-  with_punctual_tool(() => {
-    Exec.register("beep", exec.Script { steps: [:read_to_end, :stdout("ab")] })
-    Exec.register_once("beep", exec.Script {
-      steps: [:read_to_end, :sleep(1h)],
-      ignores_signals: true,
-    })
-
-    app = Setup { ..toast_first, voice: "beep", options: "--jobs 1 --timeout 1s" }.start_session()
-    press(app, "h", 1.1s)
-    press(app, "r", 50ms)
-    expect saved() == ["toast,1,tuh,100,heard,1,1"]
   })
 }
 
