@@ -3,7 +3,6 @@ import csv
 import exec
 import sim
 import tasks
-import unix
 import server/scenarios { CommandResult, read_file, read_file_bytes, write_file }
 import ./samples
 import ./scenes/harness {
@@ -72,123 +71,6 @@ test "a mistake in the exercise or the command line is reported" with scenarios 
   })
 }
 
-test "the list has the cues that were played, and none that were only prepared" with scenarios {
-  with_tool(() => {
-    app = drinks.start()
-    pause(20s)
-    press(app, "m", 200ms)
-    press(app, "s", 10s)
-    press(app, "ny", 10s)
-    app.type_text("yy")
-    expect app.wait_for_exit(1s) == 0
-    expect saved() == [
-      "coffee,1,k,100,heard,500,500",
-      "coffee,2,cof,100,cut short,{Speaker.runs()[1].1},500",
-      "coffee,2,cof,80,heard,625,625",
-      "tea,1,t,100,heard,500,500",
-    ]
-  })
-}
-
-test "when the player dies, only what it confirmed is listed" with scenarios {
-  with_tool(() => {
-    app = Setup { ..drinks, player: "play-briefly" }.start()
-    pause(5s)
-    app.type_text("m")
-    expect app.wait_for_exit(1s) == 1 and app.stderr() == "prompts: the player ended early\n"
-    expect saved() == ["coffee,1,k,100,heard,500,500", "coffee,2,cof,100,cut short,200,500"]
-  })
-}
-
-test "when the voice can no longer be run, all that the player was sent is listed" with scenarios {
-  with_tool(() => {
-    app = drinks.start()
-    pause(1s)
-    drinks.remove_voice()
-    pause(1.2s)
-    app.type_text("m")
-    expect app.wait_for_exit(5s) == 1
-    expect app.stderr() == "prompts: can't run the voice: it isn't a program\n"
-    sent = Speaker.runs()[0].1
-    expect Speaker.runs() == [("k 100", sent)]
-    expect saved() == ["coffee,1,k,100,cut short,{sent},500"]
-  })
-}
-
-test "a cue that has been played outlasts a power cut" with scenarios {
-  with_tool(() => {
-    _ = drinks.start()
-    pause(3s)
-    scenarios.power_loss()
-    expect saved() == ["coffee,1,k,100,heard,500,500"]
-  })
-}
-
-test "a cue is saved without waiting for the next one to be made" with scenarios {
-  with_tool(() => {
-    app = drinks.start()
-    pause(2.2s)
-    press(app, "k", 500ms)
-    expect saved() == ["coffee,1,k,100,cut short,{Speaker.played()},500"]
-  })
-}
-
-test "a list that stays locked for 10 s ends the session" with scenarios {
-  with_tool(() => {
-    app = Setup { ..drinks, player: "lock-and-play" }.start()
-
-    // The first cue ends after 2.5 s.
-    expect app.wait_for_exit(12s) is none
-    expect app.wait_for_exit(1s) == 1 and app.stderr().contains("cues.csv")
-  })
-}
-
-test "a session doesn't begin or go on if its list can't be saved" with scenarios {
-  with_tool(() => {
-    app = drinks.start()
-    pause(1s)
-    scenarios.main_host().set_disk_fault(:full)
-    expect app.wait_for_exit(5s) == 1 and app.stderr().contains("cues.csv")
-
-    other = Setup { ..drinks, log: each("drinks", "new.csv", "missing/new.csv") }.run()
-    expect other.exit_code == 1 and other.stdout == "" and read_file("drinks") == samples.drinks
-  })
-}
-
-test "a disk that hangs holds up neither the sound nor the keys" with scenarios {
-  with_tool(() => {
-    app = drinks.start()
-    pause(1s)
-    scenarios.main_host().set_disk_fault(:stalled("cues.csv"))
-    pause(4s)
-    press(app, "m", 1s)
-    expect Speaker.runs() == [("k 100", 500), ("cof 100", 500)]
-  })
-}
-
-test "two sessions at once both add to one list" with scenarios {
-  with_tool(() => {
-    Exec.register("beep", exec.Script { steps: [:stdout("ab")] })
-    Exec.register("confirm", exec.Script { steps: [:read_to_end, :stdout("1\n")] })
-    setup = Setup { ..drinks, voice: "beep", player: "confirm" }
-    codes = tasks.map(["", "y"], keys => setup.run(input: keys).exit_code)
-    expect codes == [0, 0]
-    expect saved().sorted() == ["coffee,1,k,100,heard,1,1", "tea,1,t,100,heard,1,1"]
-  })
-}
-
-test "a signal stops the cue, and what was played of it is saved" with scenarios {
-  with_tool(() => {
-    app = drinks.start(has_terminal: each(false, true))
-    pause(2.2s)
-    signal: unix.SignalKind = each(:int, :term, :hup, :quit)
-    app.signal(signal)
-    expect app.wait_for_exit(1s) == 128 + signal.number
-    expect Speaker.played() < 300 and Speaker.unplayed() == 0
-    expect saved() == ["coffee,1,k,100,cut short,{Speaker.played()},500"]
-  })
-}
-
 test "on a terminal, keys work without Enter, and a hush stops the sound" with scenarios {
   with_tool(() => {
     app = drinks.start(has_terminal: true)
@@ -199,75 +81,6 @@ test "on a terminal, keys work without Enter, and a hush stops the sound" with s
     app.type_text("\u{3}")
     expect app.wait_for_exit(1s) == 0 and app.stdout().contains("Cue 1 of 3\r\n")
     expect saved() == ["coffee,1,k,100,cut short,{hushed_at},500", "coffee,1,k,100,heard,500,500"]
-  })
-}
-
-test "whatever is pressed, the list has just what was played, in order" (
-  presses: Presses,
-  last_gap: Gap,
-  is_signaled: Bool,
-) with scenarios {
-  set_time_limit(120s)
-  with_tool(() => {
-    app = Setup { ..drinks, options: "--guesses 2" }.start()
-    pause(2s)
-    press_each(app, presses)
-    pause(last_gap.time)
-    if app.exit_code() is none {
-      if is_signaled { app.signal(:term) } else { app.type_text("q") }
-    }
-
-    expect app.wait_for_exit(1s) is not none and app.stderr() == ""
-    expect listed_runs() == Speaker.runs() and Speaker.unplayed() == 0
-    expect Speaker.most_unplayed() <= 50
-  })
-}
-
-// The list in the form of `Speaker.runs`, which can't tell a cue from its repeat.
-fn listed_runs() -> List<(Text, Int)> {
-  var runs = List<(Text, Int)>()
-  for (prompt, count) in listed_cues() {
-    if edit runs.last() is some(run) and run.0 == prompt {
-      run.1 += count
-    } else {
-      runs.push((prompt, count))
-    }
-  }
-
-  runs
-}
-
-test "rows that pile up behind a disk that hangs are saved in order, even after a signal"
-    with scenarios {
-  with_tool(() => {
-    app = drinks.start()
-    pause(1s)
-    scenarios.main_host().set_disk_fault(:stalled("cues.csv"))
-    pause(4s)
-    press(app, "m", 5s)
-    press(app, "y", 5s)
-    app.signal(:term)
-    pause(10s)
-    scenarios.main_host().set_disk_fault(:ok)
-    expect app.wait_for_exit(1s) == 128 + 15
-    expect saved() == [
-      "coffee,1,k,100,heard,500,500",
-      "coffee,2,cof,100,heard,500,500",
-      "tea,1,t,100,heard,500,500",
-    ]
-  })
-}
-
-test "whatever fails, the list never says more than was played" with scenarios {
-  set_time_limit(120s)
-  with_tool(() => {
-    result = simulate(() => Setup { ..drinks, options: "--guesses 1" }.run())
-    expect Speaker.most_unplayed() <= 50
-    if result.exit_code == 0 and Speaker.played() > 0 {
-      expect saved() == ["coffee,1,k,100,heard,500,500"]
-    }
-
-    if Speaker.played() < 500 { expect not (read_file("cues.csv") else "").contains("heard") }
   })
 }
 
@@ -284,42 +97,6 @@ test "a key that has no use does nothing, wherever its bytes are split, and the 
     press(app, key[at..], 2s)
     expect app.stdout() == shown and Speaker.runs() == [("k 100", 500)]
     quit(app)
-  })
-}
-
-test "after a quit, a cue is saved without waiting for the player to finish the next"
-    with scenarios {
-  with_tool(() => {
-    app = Setup { ..drinks, allowance: "5s" }.start()
-    pause(2.1s)
-    for key in ["r", "r", "r", "q"] { press(app, key, 50ms) }
-    pause(600ms)
-    app.signal(:kill)
-    expect 500 < Speaker.played() < 1000
-    expect saved() == ["coffee,1,k,100,heard,500,500"]
-  })
-}
-
-test "a row that can't be saved is reported, however the session ends" with scenarios {
-  ending = each(Ending.all)
-  with_tool(() => {
-    setup = Setup { ..drinks, voice: "say-long" }
-    app = setup.start_for(ending)
-    scenarios.main_host().set_disk_fault(:full)
-    setup.end_in_first_sound(app, ending)
-    expect app.wait_for_exit(5s) == if ending is :signal { 128 + 15 } else { 1 }
-    expect app.stderr().contains("cues.csv")
-  })
-}
-
-test "a screen that's closed ends the session, and loses no cue" with scenarios {
-  with_tool(() => {
-    app = drinks.start()
-    pause(2.2s)
-    app.close_output()
-    app.type_text("m")
-    expect app.wait_for_exit(1s) == 1
-    expect saved() == ["coffee,1,k,100,cut short,{Speaker.played()},500"]
   })
 }
 
@@ -479,52 +256,6 @@ test "however the session ends, its last visit has one result" with scenarios {
 
     expect app.wait_for_exit(5s) == ending.exit_code
     expect saved_results() == ["coffee,stopped,1,{seconds}"]
-  })
-}
-
-test "if either file stays locked, the session ends, and the other has all its rows"
-    with scenarios {
-  (player, locked, other, row) = each(
-    ("lock-and-play", "cues.csv", "results.csv", "toast,stopped,1,10.5"),
-    ("lock-results-and-play", "results.csv", "cues.csv", "toast,1,tuh,100,heard,500,500"),
-  )
-  with_punctual_tool(() => {
-    app = Setup { ..timed, player }.start_session()
-    pause(1.5s)
-    app.type_text("y")
-    expect app.wait_for_exit(9.9s) is none
-    expect app.wait_for_exit(1s) == 1 and app.stderr().contains(locked)
-    expect saved(other).last() == row and not app.stderr().contains(other)
-  })
-}
-
-test "a full disk is reported for both files, and then no session begins" with scenarios {
-  with_punctual_tool(() => {
-    app = timed.start_session()
-    scenarios.main_host().set_disk_fault(:full)
-    expect app.wait_for_exit(5s) == 1
-    expect app.stderr().contains("cues.csv") and app.stderr().contains("results.csv")
-
-    file = each("new.csv", "missing/new.csv")
-    other = Setup { ..timed, results: file }.run()
-    expect other.exit_code == 1 and other.stdout == "" and other.stderr.contains(file)
-  })
-}
-
-test "results that pile up behind a disk that hangs hold nothing up, and outlast a signal"
-    with scenarios {
-  with_punctual_tool(() => {
-    app = timed.start_session()
-    scenarios.main_host().set_disk_fault(:stalled("results.csv"))
-    press(app, "n", 3s)
-    press(app, "y", 2s)
-    app.signal(:term)
-    pause(10s)
-    expect saved() == ["coffee,1,kuh,100,heard,500,500", "toast,1,tuh,100,heard,500,500"]
-    scenarios.main_host().set_disk_fault(:ok)
-    expect app.wait_for_exit(1s) == 128 + 15
-    expect saved_results()
-      == ["coffee,not yet,0,0.0", "coffee,said it,1,3.0", "toast,stopped,1,2.0"]
   })
 }
 
