@@ -8,11 +8,12 @@ import pty
 import signal
 import socket
 import subprocess
-import tempfile
 import termios
 import time
 import unittest
 from pathlib import Path
+
+from support import FolderTest, for_each, read, wait_until
 
 EXERCISE = "step one\ncue a\ncue b\nno three\nstep two\ncue c\nstep three\ncue d\n"
 TIMED = "step one\nwait 1s\ncue a\ncue b\nno one\nstep two\ncue c\n"
@@ -48,17 +49,6 @@ while piece := os.read(0, 65536):
 """
 
 
-def wait_until(condition):
-    deadline = time.monotonic() + 30
-    while not condition():
-        assert time.monotonic() < deadline, "it didn't happen in time"
-        time.sleep(0.005)
-
-
-def read(name):
-    return Path(name).read_text() if Path(name).exists() else ""
-
-
 def is_running(pid_file):
     return Path("/proc", str(int(read(pid_file)))).exists()
 
@@ -86,15 +76,12 @@ def hang_voice(text):
     Path(f"{text}.sh").write_text(f"trap '' TERM; sleep 60 & echo $! > {text}.pid; wait")
 
 
-class RealChildren(unittest.TestCase):
+class RealChildren(FolderTest):
+    exercise = EXERCISE
+    programs = {"voice": VOICE, "player": PLAYER, "fast": FAST_PLAYER, "locking": LOCKING_VOICE}
+
     def setUp(self):
-        self.addCleanup(os.chdir, os.getcwd())
-        os.chdir(tempfile.mkdtemp(dir="."))
-        Path("exercise").write_text(EXERCISE)
-        for name, script in [("voice", VOICE), ("player", PLAYER), ("fast", FAST_PLAYER),
-                             ("locking", LOCKING_VOICE)]:
-            Path(name).write_text(script)
-            Path(name).chmod(0o755)
+        super().setUp()
         os.mkfifo("confirmations")
         self.confirmations = open("confirmations", "r+b", buffering=0)
         self.addCleanup(self.confirmations.close)
@@ -152,22 +139,19 @@ class RealChildren(unittest.TestCase):
         self.confirm(11700)
         wait_until(lambda: saved() == [("a", "cut short", 1700), ("c", "heard", 10000)])
 
-    def test_a_skip_that_arrives_with_a_confirmation(self):
-        # It comes alone, and then after as many other keys as a terminal or a pipe can hold.
-        for is_terminal, others in [(False, 0), (True, 0), (False, 300), (True, 4094),
-                                    (False, 65535)]:
-            keys, keyboard = reversed(pty.openpty()) if is_terminal else os.pipe()
-            self.start(keys=keys)
-            self.expect_received("aa" * 1600)
-            self.app.send_signal(signal.SIGSTOP)
-            os.waitpid(self.app.pid, os.WUNTRACED)
-            self.confirm(1000)
-            os.write(keyboard, b"x" * others + b"k")
-            time.sleep(0.1)  # Give the player time to pass the confirmation on.
-            self.app.send_signal(signal.SIGCONT)
-            self.expect_received("aa" * 1600 + "cc" * 1000)
-            self.doCleanups()
-            self.setUp()
+    # It comes alone, and then after as many other keys as a terminal or a pipe can hold.
+    @for_each([(False, 0), (True, 0), (False, 300), (True, 4094), (False, 65535)])
+    def test_a_skip_that_arrives_with_a_confirmation(self, is_terminal, others):
+        keys, keyboard = reversed(pty.openpty()) if is_terminal else os.pipe()
+        self.start(keys=keys)
+        self.expect_received("aa" * 1600)
+        self.app.send_signal(signal.SIGSTOP)
+        os.waitpid(self.app.pid, os.WUNTRACED)
+        self.confirm(1000)
+        os.write(keyboard, b"x" * others + b"k")
+        time.sleep(0.1)  # Give the player time to pass the confirmation on.
+        self.app.send_signal(signal.SIGCONT)
+        self.expect_received("aa" * 1600 + "cc" * 1000)
 
     def test_nothing_is_left_to_write_after_a_skip_at_a_full_pipe(self):
         Path("a.sh").write_text("bytes=4000000")
@@ -370,30 +354,26 @@ class RealChildren(unittest.TestCase):
         self.confirm(1600)
         wait_until(lambda: saved() == [("a", "cut short", 1600)])
 
-    def test_a_waiting_hush_comes_before_a_hint_that_is_overdue(self):
-        for is_terminal in [False, True]:
-            keys, keyboard = reversed(pty.openpty()) if is_terminal else os.pipe()
-            self.start_timed(keys=keys)
-            wait_until(lambda: "Your turn" in read("screen"))
-            self.app.send_signal(signal.SIGSTOP)
-            os.waitpid(self.app.pid, os.WUNTRACED)
-            os.write(keyboard, b"h")
-            time.sleep(1.2)
-            self.app.send_signal(signal.SIGCONT)
-            time.sleep(0.3)
-            self.assertNotIn("Cue", read("screen"))
-            self.expect_received("")
-            self.doCleanups()
-            self.setUp()
+    @for_each([(False,), (True,)])
+    def test_a_waiting_hush_comes_before_a_hint_that_is_overdue(self, is_terminal):
+        keys, keyboard = reversed(pty.openpty()) if is_terminal else os.pipe()
+        self.start_timed(keys=keys)
+        wait_until(lambda: "Your turn" in read("screen"))
+        self.app.send_signal(signal.SIGSTOP)
+        os.waitpid(self.app.pid, os.WUNTRACED)
+        os.write(keyboard, b"h")
+        time.sleep(1.2)
+        self.app.send_signal(signal.SIGCONT)
+        time.sleep(0.3)
+        self.assertNotIn("Cue", read("screen"))
+        self.expect_received("")
 
-    def test_the_results_cannot_reach_the_list_by_a_link(self):
-        for link, target in itertools.permutations(["results.csv", "cues.csv"]):
-            os.symlink(target, link)
-            self.start_timed()
-            self.assertEqual(self.app.wait(30), 1)
-            self.assertEqual(read("errors"), "prompts: --results names the list of cues\n")
-            self.doCleanups()
-            self.setUp()
+    @for_each(itertools.permutations(["results.csv", "cues.csv"]))
+    def test_the_results_cannot_reach_the_list_by_a_link(self, link, target):
+        os.symlink(target, link)
+        self.start_timed()
+        self.assertEqual(self.app.wait(30), 1)
+        self.assertEqual(read("errors"), "prompts: --results names the list of cues\n")
 
     def test_both_files_get_the_usual_permissions(self):
         self.addCleanup(os.umask, os.umask(0o002))
@@ -440,20 +420,18 @@ class RealChildren(unittest.TestCase):
         wait_until(lambda: saved() == [("a", "heard", 10000), ("d", "heard", 10000)])
         self.assertNotIn("failed", read("screen"))
 
-    def test_a_voice_frees_its_lock_however_the_session_ends(self):
-        for end, code in [(lambda: self.app.stdin.write(b"q"), 0),
-                          (lambda: self.confirm(1), 1),
-                          (lambda: self.app.terminate(), -signal.SIGTERM),
-                          (lambda: self.app.kill(), -signal.SIGKILL)]:
-            Path("a.sh").write_text("echo $$ > a.pid; sleep 60")
-            self.start(voice="./locking")
-            wait_until(lambda: read("a.pid"))
-            end()
-            self.assertEqual(self.app.wait(30), code)
-            wait_until(lambda: not is_running("a.pid"))
-            self.assertFalse(Path("lock").exists())
-            self.doCleanups()
-            self.setUp()
+    @for_each([(lambda test: test.app.stdin.write(b"q"), 0),
+               (lambda test: test.confirm(1), 1),
+               (lambda test: test.app.terminate(), -signal.SIGTERM),
+               (lambda test: test.app.kill(), -signal.SIGKILL)])
+    def test_a_voice_frees_its_lock_however_the_session_ends(self, end, code):
+        Path("a.sh").write_text("echo $$ > a.pid; sleep 60")
+        self.start(voice="./locking")
+        wait_until(lambda: read("a.pid"))
+        end(self)
+        self.assertEqual(self.app.wait(30), code)
+        wait_until(lambda: not is_running("a.pid"))
+        self.assertFalse(Path("lock").exists())
 
     def test_a_voice_frees_its_lock_at_either_limit(self):
         for script, limit, reason in [("sleep 60", "500ms", "it took too long"),
@@ -473,21 +451,21 @@ class RealChildren(unittest.TestCase):
         self.app.send_signal(signal.SIGCONT)
         wait_until(lambda: saved() == [("a", "heard", 10000)])
 
-    def test_only_a_quit_counts_of_all_that_is_waiting_on_a_terminal(self):
-        for waiting, is_shown in itertools.product([b"y", b"y\nh\nk", b"n" * 4000], [False, True]):
-            keyboard, terminal = pty.openpty()
-            for keys, last_row in [(waiting + b"q", ("one", "stopped", 0)),
-                                   (waiting, ("one", "stopped", 1))]:
-                os.write(keyboard, keys)
-                self.start_timed(player="./fast", keys=terminal,
-                                 screen=terminal if is_shown else None)
-                if b"q" not in keys:
-                    wait_until(saved)
-                    os.write(keyboard, b"q")
-                self.assertEqual(self.app.wait(30), 0)
-                self.assertEqual(results(), [last_row])
-                self.doCleanups()
-                self.setUp()
+    @for_each(itertools.product([b"y", b"y\nh\nk", b"n" * 4000], [False, True]))
+    def test_only_a_quit_counts_of_all_that_is_waiting_on_a_terminal(self, waiting, is_shown):
+        keyboard, terminal = pty.openpty()
+        for keys, last_row in [(waiting + b"q", ("one", "stopped", 0)),
+                               (waiting, ("one", "stopped", 1))]:
+            os.write(keyboard, keys)
+            self.start_timed(player="./fast", keys=terminal,
+                             screen=terminal if is_shown else None)
+            if b"q" not in keys:
+                wait_until(saved)
+                os.write(keyboard, b"q")
+            self.assertEqual(self.app.wait(30), 0)
+            self.assertEqual(results(), [last_row])
+            for name in ["cues.csv", "results.csv"]:
+                Path(name).unlink()
 
     def test_a_list_that_is_replaced_while_it_is_locked_gets_no_row(self):
         self.start("--rate 8000 --allowance 2s")

@@ -1,17 +1,19 @@
 #!/usr/bin/env python3
 """Runs the built program, $PROGRAM, as a job of an interactive shell."""
+import functools
 import itertools
 import os
 import pty
 import signal
-import tempfile
 import termios
 import time
 import unittest
 from pathlib import Path
 
-FILES = {
-    "exercise": "step coffee\nwait 2s\ncue kuh\ncue coffee\n",
+import support
+from support import FolderTest, for_each, read
+
+PROGRAMS = {
     "voice": "#!/bin/sh\necho yes > began\nhead -c 2 /dev/zero\n",
     "player": "#!/bin/sh\nif [ $(head -c 2 | wc -c) = 2 ]; then echo 1; cat > /dev/null; fi\n",
     # It makes no guesses, since a shell never sees a job stop if that catches a child in vfork.
@@ -19,26 +21,14 @@ FILES = {
                ' --player ./player --log cues.csv --results results.csv --rate 1000\n',
 }
 
-
-def wait_until(condition):
-    deadline = time.monotonic() + 10
-    while not condition():
-        assert time.monotonic() < deadline, "it didn't happen in time"
-        time.sleep(0.005)
+wait_until = functools.partial(support.wait_until, seconds=10)
 
 
-def read(name):
-    return Path(name).read_text() if Path(name).exists() else ""
+class RealShell(FolderTest):
+    exercise = "step coffee\nwait 2s\ncue kuh\ncue coffee\n"
+    programs = PROGRAMS
 
-
-class RealShell(unittest.TestCase):
     def start(self, redirection=""):
-        self.addCleanup(os.chdir, os.getcwd())
-        os.chdir(tempfile.mkdtemp(dir="."))
-        for name, text in FILES.items():
-            Path(name).write_text(text)
-            Path(name).chmod(0o755)
-
         # With no line editing, the shell leaves the terminal in its usual mode.
         shell, self.keyboard = pty.fork()
         if shell == 0:
@@ -70,7 +60,6 @@ class RealShell(unittest.TestCase):
         wait_until(lambda: not Path("/proc", read("pid").strip()).exists())
         self.assertIn(f",coffee,{result},", read("results.csv"))
         self.assertEqual(self.modes(), self.usual_modes)
-        self.doCleanups()
 
     def test_an_answer_after_a_suspension(self):
         self.start()
@@ -88,36 +77,38 @@ class RealShell(unittest.TestCase):
         self.type("q")
         self.expect_end("stopped,0")
 
-    def test_keys_work_after_any_suspension_wherever_the_screen_goes(self):
-        for redirection, kind, command in itertools.product(
-            ["", "> screen", "| cat"], [signal.SIGTSTP, signal.SIGSTOP], ["fg", "bg; sleep 0.1; fg"]
-        ):
-            self.start(redirection)
-            self.type("h")
-            for _ in range(2):
-                time.sleep(0.05)
-                self.suspend(kind)
-                self.resume(command)
-            self.type("y")
-            self.expect_end("said it,0")
+    @for_each(itertools.product(
+        ["", "> screen", "| cat"], [signal.SIGTSTP, signal.SIGSTOP], ["fg", "bg; sleep 0.1; fg"]
+    ))
+    def test_keys_work_after_any_suspension_wherever_the_screen_goes(
+        self, redirection, kind, command
+    ):
+        self.start(redirection)
+        self.type("h")
+        for _ in range(2):
+            time.sleep(0.05)
+            self.suspend(kind)
+            self.resume(command)
+        self.type("y")
+        self.expect_end("said it,0")
 
-    def test_a_hush_that_is_typed_along_with_fg_comes_before_an_overdue_hint(self):
-        for redirection in ["", "> screen"]:
-            self.start(redirection)
-            self.suspend()
-            time.sleep(2)
-            self.type("fg\nh")
-            wait_until(lambda: self.modes() != self.usual_modes)
-            time.sleep(0.3)
-            self.type("q")
-            self.expect_end("stopped,0")
+    @for_each([("",), ("> screen",)])
+    def test_a_hush_that_is_typed_along_with_fg_comes_before_an_overdue_hint(self, redirection):
+        self.start(redirection)
+        self.suspend()
+        time.sleep(2)
+        self.type("fg\nh")
+        wait_until(lambda: self.modes() != self.usual_modes)
+        time.sleep(0.3)
+        self.type("q")
+        self.expect_end("stopped,0")
 
-    def test_a_suspended_job_can_be_killed_without_losing_its_result(self):
-        for redirection, command in itertools.product(["", "> screen"], ["", "bg; sleep 0.1;"]):
-            self.start(redirection)
-            self.suspend()
-            self.type(f"{command} kill %1\n")
-            self.expect_end("stopped,0")
+    @for_each(itertools.product(["", "> screen"], ["", "bg; sleep 0.1;"]))
+    def test_a_suspended_job_can_be_killed_without_losing_its_result(self, redirection, command):
+        self.start(redirection)
+        self.suspend()
+        self.type(f"{command} kill %1\n")
+        self.expect_end("stopped,0")
 
 
 unittest.main()
