@@ -77,6 +77,7 @@ def hang_voice(text):
 
 
 class RealChildren(FolderTest):
+    """The helpers for the classes below, which sort the tests by the rules in NOTES.md."""
     exercise = EXERCISE
     programs = {"voice": VOICE, "player": PLAYER, "fast": FAST_PLAYER, "locking": LOCKING_VOICE}
 
@@ -126,6 +127,10 @@ class RealChildren(FolderTest):
         self.assertEqual(self.app.wait(30), 0)
         return time.monotonic() - began
 
+
+class Skipping(RealChildren):
+    """Rules 1 and 2."""
+
     def test_skip_allowance_and_last_sample(self):
         self.start()
         self.expect_received("aa" * 1600)
@@ -165,14 +170,9 @@ class RealChildren(FolderTest):
         pipe_capacity = 16 * os.sysconf("SC_PAGE_SIZE")
         self.assertLessEqual(read("received").count("a"), pipe_capacity + 2)
 
-    def test_a_request_kills_a_guess_and_all_that_it_started(self):
-        hang_voice("b")
-        hang_voice("d")
-        self.start("--jobs 1")
-        wait_until(lambda: read("b.pid"))
-        self.choose(b"n")
-        wait_until(lambda: read("d.pid") and not is_running("b.pid"))
-        self.assertTrue(is_running("d.pid"))
+
+class Guesses(RealChildren):
+    """Rule 3."""
 
     def test_all_free_jobs_start_promptly_while_nothing_plays(self):
         Path("voice").write_text("#!/bin/sh\necho $$ >> started\nexec sleep 60\n")
@@ -183,6 +183,87 @@ class RealChildren(FolderTest):
         wait_until(lambda: len(read("started").split()) == 8)
         self.assertLess(time.monotonic() - hushed, 3)
 
+    def test_a_request_kills_a_guess_and_all_that_it_started(self):
+        hang_voice("b")
+        hang_voice("d")
+        self.start("--jobs 1")
+        wait_until(lambda: read("b.pid"))
+        self.choose(b"n")
+        wait_until(lambda: read("d.pid") and not is_running("b.pid"))
+        self.assertTrue(is_running("d.pid"))
+
+    def test_a_guess_that_is_slow_to_die_does_not_fail_a_request(self):
+        # A process that's killed keeps its lock until its memory has been freed.
+        lock = "exec 9> lock; flock -n 9 || exit 1"
+        hog = "import time; model = b'x' * 300_000_000; print(1, flush=True); time.sleep(60)"
+        Path("b.sh").write_text(f'{lock}; python3 -c "{hog}" > loaded')
+        Path("d.sh").write_text(f"echo $2 >> speeds; {lock}")
+        self.start("--jobs 1", player="./fast")
+        wait_until(lambda: saved() and read("loaded"))
+        self.choose(b"n")
+        self.app.stdin.close()
+        self.assertEqual(self.app.wait(30), 0)
+        self.assertEqual(saved(), [("a", "heard", 10000), ("d", "heard", 10000)])
+        self.assertLessEqual(read("speeds").count("100"), 2)
+
+
+class TheVoice(RealChildren):
+    """Rule 5."""
+
+    def test_a_voice_that_never_stops_writing(self):
+        Path("a.sh").write_text("yes")
+        self.start()
+        wait_until(lambda: "it wrote over 300s of sound" in read("screen"))
+        self.expect_received("")
+
+    def test_a_voice_that_leaves_a_process_running(self):
+        Path("a.sh").write_text("sleep 60 &")
+        self.start()
+        wait_until(lambda: "it left a process running" in read("screen"))
+        self.expect_received("")
+
+    def test_a_cue_is_ready_once_its_helper_has_ended(self):
+        # The quickest of a few tries counts, since a busy machine can hold up any one of them.
+        seconds = min(self.play_first_cue("sleep 0.1; sleep 0.2 &") for _ in range(3))
+        self.assertEqual(saved(), [("a", "heard", 10000)])
+        self.assertTrue(0.3 <= seconds < 1.1, seconds)
+
+    def test_any_helper_has_a_second_to_end_and_no_longer(self):
+        helpers = ["{} &", "{} > /dev/null &", "(setsid {} > /dev/null 2>&1 &)"]
+        for helper, seconds in itertools.product(helpers, [0.05, 0.5, 5]):
+            with self.subTest(helper=helper, seconds=seconds):
+                command = f"sh -c 'echo $$ > helper.pid; exec sleep {seconds}'"
+                taken = self.play_first_cue(helper.format(command))
+                self.assertGreaterEqual(taken, min(seconds, 1))
+                self.assertEqual(saved(), [("a", "heard", 10000)] if seconds < 1 else [])
+                self.assertEqual("it left a process running" in read("screen"), seconds > 1)
+                self.assertFalse(is_running("helper.pid"))
+
+    def test_a_voice_that_keeps_a_log_makes_every_cue(self):
+        Path("exercise").write_text("".join(f"step {n}\ncue {n}\n" for n in range(100)))
+        Path("voice").write_text("#!/bin/bash\nexec 2> >(tee -a voice.log >&2)\n"
+                                 "sleep 0.01; head -c 100 /dev/zero\n")
+        self.start("--guesses 0", player="./fast")
+        for count in range(1, 101):
+            wait_until(lambda: len(saved()) == count or "failed" in read("screen"))
+            self.assertNotIn("failed", read("screen"))
+            self.app.stdin.write(b"y")
+        self.assertEqual(saved(), [(str(n), "heard", 50) for n in range(100)])
+
+    def test_a_suspension_does_not_time_out_a_voice_that_finished(self):
+        Path("a.sh").write_text("echo $$ > a.pid; until [ -e go ]; do sleep 0.01; done")
+        self.start("--timeout 2s", player="./fast")
+        wait_until(lambda: read("a.pid"))
+        self.app.send_signal(signal.SIGSTOP)
+        Path("go").touch()
+        time.sleep(2.2)
+        self.app.send_signal(signal.SIGCONT)
+        wait_until(lambda: saved() == [("a", "heard", 10000)])
+
+
+class TheList(RealChildren):
+    """Rules 4 and 6."""
+
     def test_sigterm_waits_for_the_last_confirmation(self):
         self.start()
         self.expect_received("aa" * 1600)
@@ -192,38 +273,6 @@ class RealChildren(FolderTest):
         self.assertEqual(self.app.wait(30), -signal.SIGTERM)
         self.assertEqual(saved(), [("a", "cut short", 1600)])
         self.assertEqual(read("errors"), "")
-
-    def test_no_child_outlives_a_kill(self):
-        hang_voice("a")
-        self.start()
-        wait_until(lambda: read("a.pid") and read("player.pid"))
-        self.app.kill()
-        wait_until(lambda: not is_running("a.pid") and not is_running("player.pid"))
-
-    def test_a_locked_list_does_not_hold_up_the_sound(self):
-        self.start("--rate 8000 --allowance 2s")
-        self.expect_received("aa" * 10000)
-        with open("cues.csv") as log:
-            fcntl.flock(log, fcntl.LOCK_EX)
-            self.confirm(10000)
-            time.sleep(0.1)
-            self.choose(b"m")
-            self.expect_received("aa" * 10000 + "bb" * 10000)
-            self.assertEqual(saved(), [])
-        wait_until(lambda: saved() == [("a", "heard", 10000)])
-
-    def test_a_terminal_needs_no_enter_and_is_restored_wherever_the_output_goes(self):
-        keyboard, terminal = pty.openpty()
-        modes = termios.tcgetattr(terminal)
-        for screen, errors in itertools.product([terminal, subprocess.PIPE, None], repeat=2):
-            Path("cues.csv").unlink(missing_ok=True)
-            self.start(player="./fast", keys=terminal, screen=screen, errors=errors)
-            wait_until(saved)
-            os.write(keyboard, b"m")
-            wait_until(lambda: len(saved()) == 2)
-            os.write(keyboard, b"\x03")
-            self.assertEqual(self.app.wait(30), 0)
-            self.assertEqual(termios.tcgetattr(terminal), modes)
 
     def test_a_terminal_that_is_closed_loses_no_cue(self):
         keys, other_end = pty.openpty()
@@ -257,81 +306,21 @@ class RealChildren(FolderTest):
         self.assertEqual(read("errors"), "prompts: the player ended early\n")
         self.assertEqual(saved(), [("a", "cut short", 1600)])
 
-    def test_missing_programs(self):
-        for role in ["voice", "player"]:
-            self.start(**{role: "./missing"})
-            self.assertEqual(self.app.wait(30), 1)
-            self.assertIn(f"prompts: can't run the {role}: ", read("errors"))
+    def test_a_locked_list_does_not_hold_up_the_sound(self):
+        self.start("--rate 8000 --allowance 2s")
+        self.expect_received("aa" * 10000)
+        with open("cues.csv") as log:
+            fcntl.flock(log, fcntl.LOCK_EX)
+            self.confirm(10000)
+            time.sleep(0.1)
+            self.choose(b"m")
+            self.expect_received("aa" * 10000 + "bb" * 10000)
+            self.assertEqual(saved(), [])
+        wait_until(lambda: saved() == [("a", "heard", 10000)])
 
-    def test_a_voice_that_never_stops_writing(self):
-        Path("a.sh").write_text("yes")
-        self.start()
-        wait_until(lambda: "it wrote over 300s of sound" in read("screen"))
-        self.expect_received("")
 
-    def test_a_voice_that_leaves_a_process_running(self):
-        Path("a.sh").write_text("sleep 60 &")
-        self.start()
-        wait_until(lambda: "it left a process running" in read("screen"))
-        self.expect_received("")
-
-    def test_the_longest_cue_with_the_largest_allowance(self):
-        samples = 300 * 48000
-        Path("a.sh").write_text(f"bytes={2 * samples}")
-        self.start("--rate 48000 --allowance 10s", player="./fast")
-        self.app.stdin.close()
-        self.assertEqual(self.app.wait(60), 0)
-        self.assertEqual(saved(), [("a", "heard", samples)])
-
-    def test_a_skip_needs_no_enter_when_the_screen_is_a_file(self):
-        keyboard, terminal = pty.openpty()
-        self.start(keys=terminal)
-        self.expect_received("aa" * 1600)
-        os.write(keyboard, b"k")
-        time.sleep(0.5)
-        self.confirm(1000)
-        self.expect_received("aa" * 1600 + "cc" * 1000)
-
-    def test_a_failed_guess_does_not_show_the_answer(self):
-        Path("b.sh").write_text('echo "cannot say $text" >&2; echo $$ > b.pid; exit 1')
-        keyboard, terminal = pty.openpty()
-        self.start(player="./fast", keys=terminal, screen=terminal, errors=terminal)
-        wait_until(lambda: read("b.pid"))
-        os.write(keyboard, b"q")
-        self.assertEqual(self.app.wait(30), 0)
-        self.assertNotIn(b"cannot say", all_shown(keyboard, terminal))
-
-    def test_the_messages_of_a_voice_can_go_to_a_file(self):
-        Path("a.sh").write_text('echo "cannot say $text" >&2; exit 1')
-        self.start("--guesses 0")
-        wait_until(lambda: read("errors") == "cannot say a\n")
-
-    def test_a_guess_that_is_slow_to_die_does_not_fail_a_request(self):
-        # A process that's killed keeps its lock until its memory has been freed.
-        lock = "exec 9> lock; flock -n 9 || exit 1"
-        hog = "import time; model = b'x' * 300_000_000; print(1, flush=True); time.sleep(60)"
-        Path("b.sh").write_text(f'{lock}; python3 -c "{hog}" > loaded')
-        Path("d.sh").write_text(f"echo $2 >> speeds; {lock}")
-        self.start("--jobs 1", player="./fast")
-        wait_until(lambda: saved() and read("loaded"))
-        self.choose(b"n")
-        self.app.stdin.close()
-        self.assertEqual(self.app.wait(30), 0)
-        self.assertEqual(saved(), [("a", "heard", 10000), ("d", "heard", 10000)])
-        self.assertLessEqual(read("speeds").count("100"), 2)
-
-    def test_a_frozen_screen_holds_up_neither_the_sound_nor_the_list(self):
-        keyboard, terminal = pty.openpty()
-        self.start(player="./fast", keys=terminal, screen=terminal)
-        wait_until(saved)
-        termios.tcflow(terminal, termios.TCOOFF)  # This is what Scroll Lock does on a console.
-        for rows, key in [(2, b"m"), (3, b"k")]:
-            os.write(keyboard, key)
-            wait_until(lambda: len(saved()) == rows)
-        os.write(keyboard, b"q")
-        termios.tcflow(terminal, termios.TCOON)
-        self.assertEqual(self.app.wait(30), 0)
-        self.assertRegex(all_shown(keyboard, terminal), b"(?s)Cue 1 of 2.*Cue 2 of 2.*Cue 1 of 1")
+class Hints(RealChildren):
+    """Rule 7."""
 
     def test_a_wait_begins_at_the_last_confirmation(self):
         self.start_timed("--allowance 10s")
@@ -342,17 +331,6 @@ class RealChildren(FolderTest):
         self.confirm(10000)
         wait_until(lambda: "b" in read("received"))
         self.assertGreaterEqual(time.monotonic() - confirmed, 1)
-
-    def test_help_that_is_confirmed_after_the_answer(self):
-        self.start_timed()
-        self.expect_received("aa" * 1600)
-        self.choose(b"ny")
-        time.sleep(0.2)
-        self.assertEqual(results(), [])
-        self.confirm(1)
-        wait_until(lambda: results() == [("one", "not yet", 1), ("one", "said it", 0)])
-        self.confirm(1600)
-        wait_until(lambda: saved() == [("a", "cut short", 1600)])
 
     @for_each([(False,), (True,)])
     def test_a_waiting_hush_comes_before_a_hint_that_is_overdue(self, is_terminal):
@@ -368,25 +346,24 @@ class RealChildren(FolderTest):
         self.assertNotIn("Cue", read("screen"))
         self.expect_received("")
 
-    @for_each(itertools.permutations(["results.csv", "cues.csv"]))
-    def test_the_results_cannot_reach_the_list_by_a_link(self, link, target):
-        os.symlink(target, link)
+
+class Results(RealChildren):
+    """Rule 8."""
+
+    def test_help_that_is_confirmed_after_the_answer(self):
         self.start_timed()
-        self.assertEqual(self.app.wait(30), 1)
-        self.assertEqual(read("errors"), "prompts: --results names the list of cues\n")
+        self.expect_received("aa" * 1600)
+        self.choose(b"ny")
+        time.sleep(0.2)
+        self.assertEqual(results(), [])
+        self.confirm(1)
+        wait_until(lambda: results() == [("one", "not yet", 1), ("one", "said it", 0)])
+        self.confirm(1600)
+        wait_until(lambda: saved() == [("a", "cut short", 1600)])
 
-    def test_both_files_get_the_usual_permissions(self):
-        self.addCleanup(os.umask, os.umask(0o002))
-        self.start_timed(player="./fast", keys=subprocess.DEVNULL)
-        self.assertEqual(self.app.wait(30), 0)
-        for name in ["cues.csv", "results.csv"]:
-            self.assertEqual(Path(name).stat().st_mode & 0o777, 0o664)
 
-    def test_as_many_answers_as_a_pipe_holds(self):
-        self.start_timed(player="./fast")
-        self.app.communicate(b"n" * 65536, timeout=60)
-        self.assertEqual(self.app.returncode, 0)
-        self.assertTrue(results() == [("one", "not yet", 0)] * 65536 + [("one", "stopped", 0)])
+class LeadIn(RealChildren):
+    """Rule 9."""
 
     def test_a_skip_in_a_lead_in_and_the_first_sample_after_one(self):
         self.start("--rate 8000 --lead-in 250ms --results results.csv")
@@ -404,13 +381,9 @@ class RealChildren(FolderTest):
         self.assertEqual(saved(), [("c", "cut short", 1)])
         self.assertEqual(results(), [("one", "skipped", 0), ("two", "stopped", 1)])
 
-    def test_as_many_repeats_as_a_pipe_holds_with_the_longest_lead_in(self):
-        self.start("--rate 768000 --lead-in 2s", player="./fast")
-        wait_until(saved)
-        self.app.stdin.write(b"r" * 65536)
-        self.app.stdin.close()
-        self.assertEqual(self.app.wait(60), 0)
-        self.assertEqual(saved(), [("a", "heard", 10000)] * 2)
+
+class StoppedRuns(RealChildren):
+    """Rule 10."""
 
     def test_a_stopped_guess_frees_its_lock_for_the_request(self):
         Path("b.sh").write_text("echo $$ > b.pid; sleep 60")
@@ -441,15 +414,38 @@ class RealChildren(FolderTest):
             wait_until(lambda: reason in read("screen"))
             wait_until(lambda: not Path("lock").exists())
 
-    def test_a_suspension_does_not_time_out_a_voice_that_finished(self):
-        Path("a.sh").write_text("echo $$ > a.pid; until [ -e go ]; do sleep 0.01; done")
-        self.start("--timeout 2s", player="./fast")
-        wait_until(lambda: read("a.pid"))
-        self.app.send_signal(signal.SIGSTOP)
-        Path("go").touch()
-        time.sleep(2.2)
-        self.app.send_signal(signal.SIGCONT)
-        wait_until(lambda: saved() == [("a", "heard", 10000)])
+    def test_no_child_outlives_a_kill(self):
+        hang_voice("a")
+        self.start()
+        wait_until(lambda: read("a.pid") and read("player.pid"))
+        self.app.kill()
+        wait_until(lambda: not is_running("a.pid") and not is_running("player.pid"))
+
+
+class Keys(RealChildren):
+    """Rule 11."""
+
+    def test_a_terminal_needs_no_enter_and_is_restored_wherever_the_output_goes(self):
+        keyboard, terminal = pty.openpty()
+        modes = termios.tcgetattr(terminal)
+        for screen, errors in itertools.product([terminal, subprocess.PIPE, None], repeat=2):
+            Path("cues.csv").unlink(missing_ok=True)
+            self.start(player="./fast", keys=terminal, screen=screen, errors=errors)
+            wait_until(saved)
+            os.write(keyboard, b"m")
+            wait_until(lambda: len(saved()) == 2)
+            os.write(keyboard, b"\x03")
+            self.assertEqual(self.app.wait(30), 0)
+            self.assertEqual(termios.tcgetattr(terminal), modes)
+
+    def test_a_skip_needs_no_enter_when_the_screen_is_a_file(self):
+        keyboard, terminal = pty.openpty()
+        self.start(keys=terminal)
+        self.expect_received("aa" * 1600)
+        os.write(keyboard, b"k")
+        time.sleep(0.5)
+        self.confirm(1000)
+        self.expect_received("aa" * 1600 + "cc" * 1000)
 
     @for_each(itertools.product([b"y", b"y\nh\nk", b"n" * 4000], [False, True]))
     def test_only_a_quit_counts_of_all_that_is_waiting_on_a_terminal(self, waiting, is_shown):
@@ -466,6 +462,17 @@ class RealChildren(FolderTest):
             self.assertEqual(results(), [last_row])
             for name in ["cues.csv", "results.csv"]:
                 Path(name).unlink()
+
+
+class TheRightFile(RealChildren):
+    """Rule 12."""
+
+    @for_each(itertools.permutations(["results.csv", "cues.csv"]))
+    def test_the_results_cannot_reach_the_list_by_a_link(self, link, target):
+        os.symlink(target, link)
+        self.start_timed()
+        self.assertEqual(self.app.wait(30), 1)
+        self.assertEqual(read("errors"), "prompts: --results names the list of cues\n")
 
     def test_a_list_that_is_replaced_while_it_is_locked_gets_no_row(self):
         self.start("--rate 8000 --allowance 2s")
@@ -485,33 +492,71 @@ class RealChildren(FolderTest):
         self.assertEqual(ended.returncode, 0)
         self.assertIn(b",one,1,a,100,heard,10000,10000\n", ended.stderr)
 
-    def test_a_cue_is_ready_once_its_helper_has_ended(self):
-        # The quickest of a few tries counts, since a busy machine can hold up any one of them.
-        seconds = min(self.play_first_cue("sleep 0.1; sleep 0.2 &") for _ in range(3))
-        self.assertEqual(saved(), [("a", "heard", 10000)])
-        self.assertTrue(0.3 <= seconds < 1.1, seconds)
+    def test_both_files_get_the_usual_permissions(self):
+        self.addCleanup(os.umask, os.umask(0o002))
+        self.start_timed(player="./fast", keys=subprocess.DEVNULL)
+        self.assertEqual(self.app.wait(30), 0)
+        for name in ["cues.csv", "results.csv"]:
+            self.assertEqual(Path(name).stat().st_mode & 0o777, 0o664)
 
-    def test_a_voice_that_keeps_a_log_makes_every_cue(self):
-        Path("exercise").write_text("".join(f"step {n}\ncue {n}\n" for n in range(100)))
-        Path("voice").write_text("#!/bin/bash\nexec 2> >(tee -a voice.log >&2)\n"
-                                 "sleep 0.01; head -c 100 /dev/zero\n")
-        self.start("--guesses 0", player="./fast")
-        for count in range(1, 101):
-            wait_until(lambda: len(saved()) == count or "failed" in read("screen"))
-            self.assertNotIn("failed", read("screen"))
-            self.app.stdin.write(b"y")
-        self.assertEqual(saved(), [(str(n), "heard", 50) for n in range(100)])
 
-    def test_any_helper_has_a_second_to_end_and_no_longer(self):
-        helpers = ["{} &", "{} > /dev/null &", "(setsid {} > /dev/null 2>&1 &)"]
-        for helper, seconds in itertools.product(helpers, [0.05, 0.5, 5]):
-            with self.subTest(helper=helper, seconds=seconds):
-                command = f"sh -c 'echo $$ > helper.pid; exec sleep {seconds}'"
-                taken = self.play_first_cue(helper.format(command))
-                self.assertGreaterEqual(taken, min(seconds, 1))
-                self.assertEqual(saved(), [("a", "heard", 10000)] if seconds < 1 else [])
-                self.assertEqual("it left a process running" in read("screen"), seconds > 1)
-                self.assertFalse(is_running("helper.pid"))
+class Messages(RealChildren):
+    def test_missing_programs(self):
+        for role in ["voice", "player"]:
+            self.start(**{role: "./missing"})
+            self.assertEqual(self.app.wait(30), 1)
+            self.assertIn(f"prompts: can't run the {role}: ", read("errors"))
+
+    def test_a_failed_guess_does_not_show_the_answer(self):
+        Path("b.sh").write_text('echo "cannot say $text" >&2; echo $$ > b.pid; exit 1')
+        keyboard, terminal = pty.openpty()
+        self.start(player="./fast", keys=terminal, screen=terminal, errors=terminal)
+        wait_until(lambda: read("b.pid"))
+        os.write(keyboard, b"q")
+        self.assertEqual(self.app.wait(30), 0)
+        self.assertNotIn(b"cannot say", all_shown(keyboard, terminal))
+
+    def test_the_messages_of_a_voice_can_go_to_a_file(self):
+        Path("a.sh").write_text('echo "cannot say $text" >&2; exit 1')
+        self.start("--guesses 0")
+        wait_until(lambda: read("errors") == "cannot say a\n")
+
+    def test_a_frozen_screen_holds_up_neither_the_sound_nor_the_list(self):
+        keyboard, terminal = pty.openpty()
+        self.start(player="./fast", keys=terminal, screen=terminal)
+        wait_until(saved)
+        termios.tcflow(terminal, termios.TCOOFF)  # This is what Scroll Lock does on a console.
+        for rows, key in [(2, b"m"), (3, b"k")]:
+            os.write(keyboard, key)
+            wait_until(lambda: len(saved()) == rows)
+        os.write(keyboard, b"q")
+        termios.tcflow(terminal, termios.TCOON)
+        self.assertEqual(self.app.wait(30), 0)
+        self.assertRegex(all_shown(keyboard, terminal), b"(?s)Cue 1 of 2.*Cue 2 of 2.*Cue 1 of 1")
+
+
+class LargestInputs(RealChildren):
+    def test_the_longest_cue_with_the_largest_allowance(self):
+        samples = 300 * 48000
+        Path("a.sh").write_text(f"bytes={2 * samples}")
+        self.start("--rate 48000 --allowance 10s", player="./fast")
+        self.app.stdin.close()
+        self.assertEqual(self.app.wait(60), 0)
+        self.assertEqual(saved(), [("a", "heard", samples)])
+
+    def test_as_many_answers_as_a_pipe_holds(self):
+        self.start_timed(player="./fast")
+        self.app.communicate(b"n" * 65536, timeout=60)
+        self.assertEqual(self.app.returncode, 0)
+        self.assertTrue(results() == [("one", "not yet", 0)] * 65536 + [("one", "stopped", 0)])
+
+    def test_as_many_repeats_as_a_pipe_holds_with_the_longest_lead_in(self):
+        self.start("--rate 768000 --lead-in 2s", player="./fast")
+        wait_until(saved)
+        self.app.stdin.write(b"r" * 65536)
+        self.app.stdin.close()
+        self.assertEqual(self.app.wait(60), 0)
+        self.assertEqual(saved(), [("a", "heard", 10000)] * 2)
 
 
 unittest.main()
