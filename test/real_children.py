@@ -118,12 +118,12 @@ class RealChildren(FolderTest):
         time.sleep(0.1)  # Give any excess time to arrive.
         self.assertTrue(read("received") == expected)
 
-    def play_first_cue(self, script):
+    def play_first_cue(self, script, options=""):
         """Runs a session of one cue, whose voice also runs `script`. Returns the time it took."""
         Path("cues.csv").unlink(missing_ok=True)
         Path("a.sh").write_text(script)
         began = time.monotonic()
-        self.start("--guesses 0", player="./fast", keys=subprocess.DEVNULL)
+        self.start(f"--guesses 0 {options}", player="./fast", keys=subprocess.DEVNULL)
         self.assertEqual(self.app.wait(30), 0)
         return time.monotonic() - began
 
@@ -216,6 +216,20 @@ class TheVoice(RealChildren):
         wait_until(lambda: "it wrote over 300s of sound" in read("screen"))
         self.expect_received("")
 
+    def test_a_voice_that_is_killed_after_writing_all_of_its_sound(self):
+        Path("exercise").write_text("step coffee\nwait 2s\ncue kuh\ncue coffee\n")
+        Path("kuh.sh").write_text("echo run >> runs; sleep 1; head -c 1000 /dev/zero; kill -9 $$")
+        keyboard, terminal = pty.openpty()
+        began = time.monotonic()
+        self.start("--rate 1000 --guesses 0 --results results.csv", keys=terminal)
+        message = "The voice failed: it was killed by signal 9. Press r to try again."
+        wait_until(lambda: message in read("screen"))
+        self.assertGreaterEqual(time.monotonic() - began, 3)
+        os.write(keyboard, b"q")
+        self.assertEqual(self.app.wait(30), 0)
+        self.assertEqual((read("runs"), read("received")), ("run\nrun\n", ""))
+        self.assertEqual(results(), [("coffee", "stopped", 0)])
+
     def test_a_voice_that_leaves_a_process_running(self):
         Path("a.sh").write_text("sleep 60 &")
         self.start()
@@ -238,6 +252,14 @@ class TheVoice(RealChildren):
                 self.assertEqual(saved(), [("a", "heard", 10000)] if seconds < 1 else [])
                 self.assertEqual("it left a process running" in read("screen"), seconds > 1)
                 self.assertFalse(is_running("helper.pid"))
+
+    def test_the_timeout_covers_a_helper_too(self):
+        script = "sleep 1; sleep 0.8 &"
+        self.assertGreaterEqual(self.play_first_cue(script), 1.8)
+        self.assertEqual(saved(), [("a", "heard", 10000)])
+        self.assertGreaterEqual(self.play_first_cue(script, "--timeout 1500ms"), 1.5)
+        self.assertIn("it took too long", read("screen"))
+        self.assertEqual(saved(), [])
 
     def test_a_voice_that_keeps_a_log_makes_every_cue(self):
         Path("exercise").write_text("".join(f"step {n}\ncue {n}\n" for n in range(100)))

@@ -1,7 +1,9 @@
 // Rule 7: a hint comes after its whole wait, unless the learner has called it off.
 import server/scenarios
 import ../main { with_punctual_tool }
-import ./harness { Setup, cues_sent, expect_start, pause, press, saved, saved_results, timed }
+import ./harness {
+  Setup, coffee, cues_sent, expect_start, pause, press, saved, saved_results, timed,
+}
 import ./stand_ins { Lock, Recording, Speaker, VoiceLock }
 
 with Speaker = Recording {}, VoiceLock = Lock {}
@@ -93,5 +95,23 @@ test "a hush or the end of input stops a hint that fell due while the program wa
     app.signal(:cont)
     pause(1m)
     expect cues_sent() == [] and app.stdout().ends_with("Your turn\n")
+  })
+}
+
+test "after a hush in the learner's turn, more help is the first cue, and hints follow it"
+    with scenarios {
+  with_punctual_tool(() => {
+    app = Setup { ..coffee, allowance: none }.start_session(has_terminal: true)
+    began = Clock.monotonic()
+    pause(1s)
+    press(app, "h", 4s)
+    expect cues_sent() == []
+    press(app, "m", 20ms)
+    expect cues_sent() == ["kuh 100"]
+    expect_start("coffee 100", began + 7.5s)
+    pause(began + 9s - Clock.monotonic())
+    app.type_text("\u{4}")
+    expect app.wait_for_exit(1s) == 0 and saved_results() == ["coffee,stopped,2,9.0"]
+    expect saved() == ["coffee,1,kuh,100,heard,500,500", "coffee,2,coffee,100,heard,500,500"]
   })
 }

@@ -70,6 +70,18 @@ test "a hint's lead-in begins after the whole wait" with scenarios {
   })
 }
 
+test "more help during a hint's lead-in gives the cue after it" with scenarios {
+  with_punctual_tool(() => {
+    setup = Setup { ..lead_in, exercise: "coffee", options: "--lead-in 2s" }
+    app = setup.start_session(has_terminal: true)
+    pause(3s)
+    press(app, "m", 3s)
+    quit(app)
+    expect saved() == ["coffee,2,coffee,100,heard,500,500"]
+    expect saved_results() == ["coffee,stopped,2,6.0"]
+  })
+}
+
 test "a cue that's cut short counts only the voice's samples" with scenarios {
   with_punctual_tool(() => {
     app = lead_in.start_session()
