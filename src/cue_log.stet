@@ -6,13 +6,13 @@ import ./playback { Played }
 pub const header = "time,step,cue,text,speed,result,samples_played,samples\n"
 
 pub fn row(played: Played, exercise: Exercise, now: Moment) -> Text {
-  cue = played.cue
+  position = played.position
   csv_file.row([
     "{now}",
-    exercise.steps[cue.step].name,
-    "{cue.cue + 1}",
-    cue.prompt(exercise).text,
-    "{cue.speed.percent}",
+    exercise.steps[position.step].name,
+    "{position.cue_number()}",
+    position.prompt(exercise).text,
+    "{position.speed.percent}",
     if played.is_heard() { "heard" } else { "cut short" },
     "{played.confirmed}",
     "{played.length}",

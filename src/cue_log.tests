@@ -5,7 +5,7 @@ test "a row keeps its columns whatever the text, and is only heard at the last s
   exercise = parse("step tea, hot\ncue t\ncue say \"tea\", please")
   (confirmed, result) = each((9, "cut short"), (10, "heard"))
   played = Played {
-    cue: Position { cue: 1, speed: :slow },
+    position: Position { cue: 1, speed: :slow },
     visit: 0,
     start: 5,
     confirmed,

@@ -56,7 +56,7 @@ pub Mistake is Shown {
   fn text(self) -> LogLine { "line {@line} of the exercise: {@problem.message}" }
 }
 
-type Answer = yes | no | skip
+type BranchKind = yes | no | skip
 data Branch { line: Int, to: Text }
 
 // A step as it's written, before the names in its branches have been looked up.
@@ -66,7 +66,7 @@ data Draft {
   shown: List<Text> = [],
   cues: List<Text> = [],
   wait: Wait? = none,
-  branches: Map<Answer, Branch> = Map(),
+  branches: Map<BranchKind, Branch> = Map(),
 }
 
 pub fn parse(text: Str) -> Exercise {
@@ -127,9 +127,9 @@ fn add_line(edit drafts: List<Draft>, line: Int, content: Str) {
       draft.wait = Wait.of(length) else fail Problem.bad_wait
     }
     else => {
-      answer = Answer.from_name(keyword) else fail Problem.unknown_keyword
-      if draft.branches.has(answer) { fail Problem.repeated_branch }
-      draft.branches[answer] = Branch { line, to: value }
+      kind = BranchKind.from_name(keyword) else fail Problem.unknown_keyword
+      if draft.branches.has(kind) { fail Problem.repeated_branch }
+      draft.branches[kind] = Branch { line, to: value }
     }
   }
 }
@@ -150,8 +150,8 @@ fn targets_by_name(drafts: [Draft]) -> Map<Text, Target> {
   targets
 }
 
-// Returns none if the step has no branch for this answer.
-fn Draft.target(self, answer: Answer, targets: Map<Text, Target>) -> Target? {
-  branch = try @branches.get(answer)
+// Returns none if the step has no branch of this kind.
+fn Draft.target(self, kind: BranchKind, targets: Map<Text, Target>) -> Target? {
+  branch = try @branches.get(kind)
   targets.get(branch.to) else fail Mistake { line: branch.line, problem: :unknown_step }
 }

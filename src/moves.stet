@@ -14,7 +14,7 @@ table slower_than(speed: Speed) -> Speed {
   :slow or :slowest => :slowest
 }
 
-// A place in an exercise.
+// A place in an exercise. `step` and `cue` are indexes.
 pub data Position {
   step: Size = 0,
   cue: Size = 0,
@@ -29,6 +29,9 @@ pub data Prompt { text: Text, speed: Speed }
 pub fn Position.entering(step: Size, exercise: Exercise) -> Position {
   Position { step, is_unaided: exercise.steps[step].wait is not none }
 }
+
+// People count a step's cues from 1.
+pub fn Position.cue_number(self) -> Int { @cue + 1 }
 
 pub spec fn Position.is_in(self, exercise: Exercise) -> Bool {
   @step < exercise.steps.size and @cue < exercise.steps[@step].cues.size
@@ -64,7 +67,7 @@ pub fn Position.after(self, choice: Choice, exercise: Exercise) -> Position? {
   match choice {
     :repeat => Position { ..self, is_unaided: false }
     :slower => Position { ..self, is_unaided: false, speed: slower_than(@speed) }
-    :more => @next_cue(exercise) else self
+    :more => @at_next_cue(exercise) else self
     :yes => start_of(step.after_yes, exercise)
     :no => start_of(step.after_no, exercise)
     :skip => start_of(step.after_skip, exercise)
@@ -72,7 +75,7 @@ pub fn Position.after(self, choice: Choice, exercise: Exercise) -> Position? {
 }
 
 // Returns none after the step's last cue.
-pub fn Position.next_cue(self, exercise: Exercise) -> Position? {
+pub fn Position.at_next_cue(self, exercise: Exercise) -> Position? {
   // It's the smallest hint that the learner hasn't had, on the same word and at the same speed.
   claim if result is some(next) {
     next.step == @step

@@ -22,13 +22,13 @@ const blank_piece: List<Sample> = List.filled(piece_size, Sample(0))
 
 // The cue that's being sent. Its clip begins at `start` in the stream, which is still to come
 // during its lead-in. `visit` says which visit to a step it was played for.
-data Sending { cue: Position, visit: Size, clip: Clip, start: Size }
+data Sending { position: Position, visit: Size, clip: Clip, start: Size }
 
 // A cue that's no longer being sent. If it was stopped, `start..end` is less than its `length`.
-data Span { cue: Position, visit: Size, start: Size, end: Size, length: Size }
+data Span { position: Position, visit: Size, start: Size, end: Size, length: Size }
 
 // The last word on a cue: the player confirmed `confirmed` of its `length` samples.
-pub data Played { cue: Position, visit: Size, start: Size, confirmed: Size, length: Size }
+pub data Played { position: Position, visit: Size, start: Size, confirmed: Size, length: Size }
 
 pub fn Played.is_heard(self) -> Bool { @confirmed == @length }
 
@@ -97,7 +97,7 @@ spec fn Playback.has_lead_in_before(self, start: Int) -> Bool {
 pub spec fn Playback.reported(self) -> Int { @start_of(0) }
 
 spec fn Sending.span_until(self, end: Size) -> Span {
-  Span { cue: @cue, visit: @visit, start: @start, end, length: @clip.size }
+  Span { position: @position, visit: @visit, start: @start, end, length: @clip.size }
 }
 
 // Whether these reports have each sample in `from..to` once, and in order, and no others. All that
@@ -122,7 +122,7 @@ pub spec fn Playback.unsent(self) -> [Sample] {
 }
 
 // The cue that those samples will be listed as.
-pub spec fn Playback.current_cue(self) -> Position? { @sending?.cue }
+pub spec fn Playback.current_position(self) -> Position? { @sending?.position }
 pub spec fn Playback.current_visit(self) -> Size? { @sending?.visit }
 
 pub fn Playback.new(allowance: Size, lead_in: Size = 0) -> Playback {
@@ -135,11 +135,11 @@ pub fn Playback.unplayed(self) -> Int { @sent - @confirmed }
 pub fn Playback.is_sending(self) -> Bool { @sending is not none }
 
 // Replaces the cue that's being sent, if there is one.
-pub fn Playback.start(edit self, cue: Position, visit: Size, take clip: Clip) {
+pub fn Playback.start(edit self, position: Position, visit: Size, take clip: Clip) {
   claim @unsent() == @with_lead_in(old clip)
 
   @stop()
-  @sending = Sending { cue, visit, clip, start: @sent + @lead_in }
+  @sending = Sending { position, visit, clip, start: @sent + @lead_in }
 }
 
 // Drops the rest of the cue and of its lead-in. What the player already has will still be played.
@@ -153,9 +153,9 @@ pub fn Playback.stop(edit self) {
     @unconfirmed == old @unconfirmed
   }
 
-  Sending { cue, visit, clip, start } = @sending.take() else return
+  Sending { position, visit, clip, start } = @sending.take() else return
   if start < @sent {
-    @unconfirmed.push(Span { cue, visit, start, end: @sent, length: clip.size })
+    @unconfirmed.push(Span { position, visit, start, end: @sent, length: clip.size })
   }
 }
 
@@ -271,7 +271,7 @@ fn Span.played(self, confirmed: Size) -> Played {
   claim if @end - @start < @length { not result.is_heard() }
 
   Played {
-    cue: @cue,
+    position: @position,
     visit: @visit,
     start: @start,
     confirmed: min(confirmed, @end) - @start,
@@ -280,7 +280,7 @@ fn Span.played(self, confirmed: Size) -> Played {
 }
 
 spec fn Span.is_reported_as(self, played: Played, confirmed: Int) -> Bool {
-  played.cue == @cue
+  played.position == @position
     and played.visit == @visit
     and played.start == @start
     and played.length == @length

@@ -1,4 +1,4 @@
-fn cue(step: Size) -> Position { Position { step } }
+fn at_step(step: Size) -> Position { Position { step } }
 
 fn Playback.send_all(edit self) -> List<Sample> {
   var samples = List<Sample>()
@@ -12,7 +12,7 @@ fn Playback.send_all(edit self) -> List<Sample> {
 
 test "sound goes out in small pieces, up to the allowance" {
   var playback = Playback.new(600)
-  playback.start(cue(0), 0, List.filled(1000, Sample(7)))
+  playback.start(at_step(0), 0, List.filled(1000, Sample(7)))
   expect playback.next_piece().size == 256
   expect playback.send_all().size == 600
   playback.confirm(10)
@@ -21,7 +21,7 @@ test "sound goes out in small pieces, up to the allowance" {
 
 test "a cue is heard at its last sample, and not one sooner" {
   var playback = Playback.new(9)
-  playback.start(cue(0), 0, [1, 2, 3])
+  playback.start(at_step(0), 0, [1, 2, 3])
   expect playback.send_all() == [1, 2, 3]
   playback.confirm(2)
   expect playback.take_played() == []
@@ -32,20 +32,20 @@ test "a cue is heard at its last sample, and not one sooner" {
 
 test "the next cue's samples don't make a skipped one heard" {
   var playback = Playback.new(2)
-  playback.start(cue(0), 0, [1, 2, 3])
+  playback.start(at_step(0), 0, [1, 2, 3])
   expect playback.send_all() == [1, 2]
-  playback.start(cue(1), 0, [4, 5, 6])
+  playback.start(at_step(1), 0, [4, 5, 6])
   expect playback.send_all() == []
   playback.confirm(1)
   expect playback.send_all() == [4]
   playback.confirm(3)
   expect playback.take_played()
-    == [Played { cue: cue(0), visit: 0, start: 0, confirmed: 2, length: 3 }]
+    == [Played { position: at_step(0), visit: 0, start: 0, confirmed: 2, length: 3 }]
 }
 
 test "a count can't go backward, or past what was sent" {
   var playback = Playback.new(9)
-  playback.start(cue(0), 0, [1, 2, 3])
+  playback.start(at_step(0), 0, [1, 2, 3])
   _ = playback.send_all()
   playback.confirm(2)
   expect playback.confirm(each(-1, 1, 4)) fails ImpossibleCount { confirmed: 2, sent: 3, .. }
@@ -53,7 +53,7 @@ test "a count can't go backward, or past what was sent" {
 
 test "a long lead-in goes out in small pieces too, up to the allowance" {
   var playback = Playback.new(600, lead_in: 700)
-  playback.start(cue(0), 0, [1, 2, 3])
+  playback.start(at_step(0), 0, [1, 2, 3])
   expect playback.next_piece().size == 256
   expect playback.send_all() == List.filled(600, Sample(0))
   playback.confirm(102)
@@ -62,9 +62,9 @@ test "a long lead-in goes out in small pieces too, up to the allowance" {
 
 test "a cue that's stopped in its lead-in is forgotten, and the next gets a whole one" {
   var playback = Playback.new(each(2, 3), lead_in: 3)
-  playback.start(cue(0), 0, [1])
+  playback.start(at_step(0), 0, [1])
   playback.confirm(playback.send_all().size)
-  playback.start(cue(1), 0, [2])
+  playback.start(at_step(1), 0, [2])
   expect playback.outstanding() == []
 
   first_part = playback.send_all()
@@ -74,7 +74,7 @@ test "a cue that's stopped in its lead-in is forgotten, and the next gets a whol
 
 test "only the voice's samples are counted, even if they're blank too" {
   var playback = Playback.new(9, lead_in: 2)
-  playback.start(cue(0), 0, [0, 0, 0])
+  playback.start(at_step(0), 0, [0, 0, 0])
   expect playback.send_all() == [0, 0, 0, 0, 0]
   count = each(0..=5)
   playback.confirm(count)
@@ -98,7 +98,7 @@ test "the list matches what came out of the speaker" (
     match action {
       :start(length) => {
         clip = List.filled_by(length, at => Sample(lengths.size * 10 + at + 1))
-        playback.start(cue(lengths.size), 0, clip)
+        playback.start(at_step(lengths.size), 0, clip)
         unsent = List.filled(lead_in, Sample(0)) + clip
         lengths.push(length)
       }
@@ -132,6 +132,6 @@ test "the list matches what came out of the speaker" (
     }
   }
 
-  expect listed.map(played => (Int(played.cue.step), Int(played.confirmed), played.is_heard()))
+  expect listed.map(played => (Int(played.position.step), Int(played.confirmed), played.is_heard()))
     == expected
 }

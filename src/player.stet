@@ -70,7 +70,7 @@ pub fn Player.feed(edit self, edit playback: Playback) {
   claim if succeeds { @is_blocked or playback.next_piece().is_empty() }
   claim if succeeds and @is_blocked { last try_send_piece returned false }
   claim if playback.is_sending() {
-    playback.current_cue() == (old playback).current_cue()
+    playback.current_position() == (old playback).current_position()
       and playback.current_visit() == (old playback).current_visit()
   }
 
@@ -128,7 +128,7 @@ pub fn Player.wait(self) -> List<u8> {
 
 // Passes the player's confirmations on, and fails if it has ended or stalled.
 pub fn Player.listen(edit self, take bytes: List<u8>, edit playback: Playback) {
-  claim playback.current_cue() == (old playback).current_cue()
+  claim playback.current_position() == (old playback).current_position()
   claim playback.current_visit() == (old playback).current_visit()
   claim playback.sent == old playback.sent and playback.confirmed >= old playback.confirmed
 

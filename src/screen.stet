@@ -37,7 +37,7 @@ pub fn show_cue(session: Session) {
 
   speed = if position.speed is :normal { "" } else { ", {position.speed.name}" }
   wait = if session.awaited is none { "" } else { " (one moment)" }
-  show([""] + step.shown + ["Cue {position.cue + 1} of {step.cues.size}{speed}{wait}"])
+  show([""] + step.shown + ["Cue {position.cue_number()} of {step.cues.size}{speed}{wait}"])
 }
 
 pub fn show_failure(reason: LogLine) { show(["The voice failed: {reason}. Press r to try again."]) }

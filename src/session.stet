@@ -9,7 +9,7 @@ import ./visits { Answer, Result, Visit, Visits, answer_for }
 
 // The cue that will play by itself, after `wait` of silence.
 data Hint {
-  cue: Position,
+  position: Position,
   wait: Duration,
   silent_since: MonotonicTime? = none,
   preparation: Preparation = :beside_guesses,
@@ -41,7 +41,7 @@ pub type Session {
   // The only hint that's ever coming is the next cue of this step, after this step's wait.
   claim if @hint is some(hint) {
     not @is_over
-      and @position.next_cue(@exercise) == hint.cue
+      and @position.at_next_cue(@exercise) == hint.position
       and @exercise.steps[@position.step].wait == hint.wait
   }
   claim every method except [choose, end, take_results] { identical(@visits, old @visits) }
@@ -67,10 +67,10 @@ spec fn Session.has_switched_to(self, prompt: Prompt) -> Bool {
 // Whether the cue that's being sent, if any, is the one that the learner asked for last, and counts
 // toward the current visit.
 pub spec fn Session.sends_only_latest(self) -> Bool {
-  cue = @playback.current_cue() else return true
-  cue == @position
+  sending = @playback.current_position() else return true
+  sending == @position
     and @playback.current_visit() == @visits.current
-    and not cue.is_unaided
+    and not sending.is_unaided
     and @awaited is none
     and not @is_over
 }
@@ -81,7 +81,7 @@ pub spec fn Session.is_hint_coming(self) -> Bool { @hint is not none }
 pub spec fn Session.waits_only_in_silence(self) -> Bool {
   @hint?.silent_since is none
     or (@awaited is none
-      and @playback.current_cue() is none
+      and @playback.current_position() is none
       and @playback.confirmed == @playback.sent)
 }
 
@@ -181,7 +181,10 @@ fn Session.request(edit self, position: Position) {
 }
 
 fn hint_after(position: Position, exercise: Exercise) -> Hint? {
-  Hint { cue: try position.next_cue(exercise), wait: try exercise.steps[position.step].wait }
+  Hint {
+    position: try position.at_next_cue(exercise),
+    wait: try exercise.steps[position.step].wait,
+  }
 }
 
 // Starts the wait for the coming hint, if all has gone silent and it isn't running yet.
@@ -205,7 +208,7 @@ pub fn Session.give_due_hint(edit self, now: MonotonicTime) -> Bool {
   claim result
     == (old @hint is some(hint) and hint.silent_since is some(since) and now - since >= hint.wait)
   claim if result {
-    (old @position).next_cue(@exercise) == @position
+    (old @position).at_next_cue(@exercise) == @position
       and @has_switched_to(@position.prompt(@exercise))
       and @hint?.silent_since is none
   } else {
@@ -219,7 +222,7 @@ pub fn Session.give_due_hint(edit self, now: MonotonicTime) -> Bool {
   hint = @hint else return false
   remaining = @time_until_hint(now) else return false
   if remaining > 0s { return false }
-  @request(hint.cue)
+  @request(hint.position)
   true
 }
 
@@ -233,7 +236,7 @@ pub fn Session.voice_work(self, running: [Prompt], jobs: Size) -> List<Prompt> {
 
   // Otherwise the coming hint is first, and the guesses have every other job.
   claim if @awaited is none and jobs > 0 and @hint is some(hint) {
-    prompt = hint.cue.prompt(@exercise)
+    prompt = hint.position.prompt(@exercise)
     result.first() == prompt or @library.clips.has(prompt) or hint.preparation is :given_up
   }
 
@@ -252,14 +255,14 @@ pub fn Session.voice_work(self, running: [Prompt], jobs: Size) -> List<Prompt> {
 pub fn Session.urgent_prompt(self) -> Prompt? {
   claim if @awaited is not none { result == @awaited }
   claim if @awaited is none and @hint is some(hint) {
-    prompt = hint.cue.prompt(@exercise)
+    prompt = hint.position.prompt(@exercise)
     result == prompt or @library.clips.has(prompt) or hint.preparation is :given_up
   }
 
   @awaited else @hint_to_make()
 }
 
-fn Session.hint_prompt(self) -> Prompt? { (try @hint).cue.prompt(@exercise) }
+fn Session.hint_prompt(self) -> Prompt? { (try @hint).position.prompt(@exercise) }
 
 fn Session.hint_to_make(self) -> Prompt? {
   prompt = try @hint_prompt()

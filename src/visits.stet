@@ -37,7 +37,7 @@ pub type Visits {
 
 spec fn has_cue(cues: [Played], visit: Int, number: Int) -> Bool {
   any played in cues {
-    played.visit == visit and played.confirmed > 0 and played.cue.cue + 1 == number
+    played.visit == visit and played.confirmed > 0 and played.position.cue + 1 == number
   }
 }
 
@@ -52,7 +52,9 @@ pub fn Visits.leave(edit self, step: Size, answer: Answer, now: MonotonicTime) {
 
 fn Visits.help(self, visit: Int) -> Int { @help_by_visit.get(visit) else 0 }
 
-fn Visits.is_raised_by(self, played: Played) -> Bool { played.cue.cue >= @help(played.visit) }
+fn Visits.is_raised_by(self, played: Played) -> Bool {
+  played.position.cue_number() > @help(played.visit)
+}
 
 // Counts these cues toward their visits' help. It does no harm to count one again.
 pub fn Visits.credit(edit self, cues: [Played]) {
@@ -60,7 +62,7 @@ pub fn Visits.credit(edit self, cues: [Played]) {
 
   for played in cues {
     if played.confirmed > 0 and @is_raised_by(played) {
-      @help_by_visit[played.visit] = played.cue.cue + 1
+      @help_by_visit[played.visit] = played.position.cue_number()
     }
 
     @credited = proof_only(@credited + [played])
@@ -78,10 +80,10 @@ pub fn Visits.take_settled(edit self, outstanding: [Played]) -> List<Result> {
     visit = old @settled + at
     (each.help == 0 or has_cue(@credited, visit, each.help))
       and every played in @credited {
-        if played.visit == visit and played.confirmed > 0 { played.cue.cue + 1 <= each.help }
+        if played.visit == visit and played.confirmed > 0 { played.position.cue + 1 <= each.help }
       }
       and every played in outstanding {
-        if played.visit == visit { played.cue.cue + 1 <= each.help }
+        if played.visit == visit { played.position.cue + 1 <= each.help }
       }
   }
 
