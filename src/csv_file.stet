@@ -2,8 +2,6 @@
 import cores
 import csv
 import io
-import queue
-import tasks
 
 // How long another program may keep the file locked.
 const lock_wait = 10s
@@ -23,8 +21,12 @@ pub Unsaved is Shown {
   fn text(self) -> LogLine { @reason }
 }
 
-// `option` is the one that named the file.
-pub data CsvFile { option: LogLine, path: Path, header: Text }
+// Messages refer to the file by the `option` that named it, or by its `title`.
+pub data CsvFile { option: LogLine, title: LogLine, path: Path, header: Text }
+
+pub fn CsvFile.create_if_missing(self) {
+  if io.stat(@path) is none { _ = io.open_to_write(@path) }
+}
 
 // Fails if this is an ordinary file that begins with anything but its header.
 pub fn CsvFile.check_header(self) {
@@ -51,8 +53,13 @@ fn begins_with_header(start: [u8], header: Str) -> Bool {
   (csv.rows(line, ',') == csv.rows(header, ',')) catch _ { false }
 }
 
-// Finds out now if the file can't be saved, and not after the learner has begun.
-pub fn CsvFile.prepare(self) { @append("") }
+// A file that has its header doesn't get another.
+pub fn CsvFile.save_header(self) { @append("") }
+
+// Other tasks carry on meanwhile, even if the disk hangs.
+pub fn CsvFile.save(self, rows: [Text]) {
+  cores.without_blocking(() => @append(rows.join(""))) catch e { fail Unsaved { reason: "{e}" } }
+}
 
 fn CsvFile.append(self, rows: Str) {
   // It's checked each time, since another session or program may have put something else there.
@@ -60,35 +67,4 @@ fn CsvFile.append(self, rows: Str) {
 
   @check_header()
   io.append_lines(@path, rows, @header, lock_wait)
-}
-
-// Runs `work`, and saves each row that it passes to its argument. Another task does the saving, so
-// that a slow disk holds up neither the sound nor the keys. If a save fails, `work` is canceled.
-// If both fail, this fails as the save did, since nothing else would show that a row is missing.
-pub fn CsvFile.with_writer<E>(self, work: fn(fn(Text)) fails E) {
-  (failure, _) = queue.Queue<Text>.new(Size.largest()).with_handle(
-    rows => tasks.all(
-      () => {
-        work(row => if not queue.try_put(rows, row) {
-          panic("the queue is open, and has no limit")
-        }) catch e {
-          queue.close(rows)
-          return some(e)
-        }
-
-        queue.close(rows)
-        none
-      },
-      // The last rows come after a signal or a failure, so only the queue's closing ends this.
-      () => tasks.uncanceled(forever, () => {
-        // Each save syncs the disk, and piped answers can come far faster than that.
-        while queue.pop_many(rows, Size.largest()) is :ok(waiting) {
-          cores.without_blocking(() => @append(waiting.join(""))) catch e {
-            fail Unsaved { reason: "{e}" }
-          }
-        }
-      }),
-    )
-  )
-  if take failure is some(e) { fail e }
 }

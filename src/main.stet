@@ -1,16 +1,14 @@
 // prompts EXERCISE --voice PROGRAM --player PROGRAM --log FILE
 import cli
-import error
 import io
 import sockets
 import terminal
-import ./csv_file { CsvFile, Unsaved }
-import ./cue_log
+import ./csv_file { CsvFile }
 import ./exercise
 import ./playback { Playback }
 import ./player { Player }
-import ./results
-import ./runner { Row, Runner }
+import ./records { Records }
+import ./runner { Runner }
 import ./screen
 import ./session { Session }
 import ./single_keys
@@ -76,53 +74,6 @@ type Rate = Int where 1000 <= it <= 768_000
 type Jobs = Int where 1 <= it <= 256
 type Timeout = Duration where it > 0s
 
-// Returns the list of cues and the results, and adds nothing to either, in case the other is wrong.
-fn checked_files(options: Options) -> (CsvFile, CsvFile?) {
-  if io.is_same_file(options.exercise.path(), options.log.path()) {
-    fail error.other("--log names the exercise")
-  }
-
-  list = CsvFile { option: "--log", path: options.log.path(), header: cue_log.header }
-  list.check_header()
-  path = options.results?.path() else return (list, none)
-
-  // Only files that exist can be compared. It gets no header yet, which might be the wrong one.
-  if io.stat(path) is none { _ = io.open_to_write(path) }
-  if io.is_same_file(path, options.exercise.path()) {
-    fail error.other("--results names the exercise")
-  }
-
-  if io.is_same_file(path, options.log.path()) {
-    fail error.other("--results names the list of cues")
-  }
-
-  results_file = CsvFile { option: "--results", path, header: results.header }
-  results_file.check_header()
-  (list, results_file)
-}
-
-// Runs `work`, and saves each of its rows in the right file. If one file is slow or fails, the
-// other still gets all of its rows.
-fn with_files<E>(list: CsvFile, results_file: CsvFile?, work: fn(fn(Row)) fails E) {
-  file = results_file
-    else return list.with_writer(save_cue => work(row => if row is :cue(text) { save_cue(text) }))
-
-  var lost_result: Unsaved? = none
-  list.with_writer(save_cue => {
-    file.with_writer(save_result => work(row => match row {
-      :cue(text) => save_cue(text)
-      :result(text) => save_result(text)
-    })) catch Unsaved(lost) {
-      lost_result = lost
-    }
-  }) catch Unsaved(lost_cue) {
-    // A full disk fails both, and the therapist has to know that each is missing a row.
-    fail lost_result.map(lost => Unsaved { reason: "{lost_cue}, and {lost}" }) else lost_cue
-  }
-
-  if lost_result is some(lost) { fail lost }
-}
-
 fn practice(options: Options, signals: sockets.SignalQueue) {
   // The session's allowance is the most samples that play in no longer than was asked for, at the
   // rate that the player and the voice are given.
@@ -140,13 +91,13 @@ fn practice(options: Options, signals: sockets.SignalQueue) {
 
   Options { allowance, lead_in, rate, .. } = options
   steps = exercise.parse(io.read_text(options.exercise.path()))
-  (list, results_file) = checked_files(options)
+  records = Records.new(options.log.path(), options.results?.path())
+  records.create_and_check(options.exercise.path())
 
   _single_keys = single_keys.begin()
   started_player =
     Player.start(player.Options { program: options.player.setting(), rate, allowance })
-  list.prepare()
-  if results_file is some(file) { file.prepare() }
+  records.save_headers()
 
   allowance_samples = allowance.micros() * rate / 1_000_000
   lead_in_samples = lead_in.micros() * rate / 1_000_000
@@ -161,7 +112,7 @@ fn practice(options: Options, signals: sockets.SignalQueue) {
     options.jobs,
   )
   with screen.Unshown = screen.new_queue() {
-    with_files(list, results_file, save => screen.with_screen(() => runner.run(signals, save)))
+    records.with_writers(save => screen.with_screen(() => runner.run(signals, save)))
   }
 }
 

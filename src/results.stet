@@ -1,15 +1,19 @@
 // The saved results, which are a CSV file with a row for each visit to a step.
-import ./csv_file
+import ./csv_file { CsvFile }
 import ./exercise { Exercise }
 import ./visits { Answer, Result }
 
-pub const header = "session,step,answer,help,seconds\n"
+const header = "session,step,answer,help,seconds\n"
 
 table describe(answer: Answer) -> Str {
   :said_it => "said it"
   :not_yet => "not yet"
   :skipped => "skipped"
   :stopped => "stopped"
+}
+
+pub fn file(path: Path) -> CsvFile {
+  CsvFile { option: "--results", title: "the results", path, header }
 }
 
 pub fn row(settled: Result, exercise: Exercise, session_began: Moment) -> Text {

@@ -6,6 +6,7 @@ import ./cue_log
 import ./keyboard { Action, Keyboard }
 import ./playback { ImpossibleCount, Playback, Played }
 import ./player { Player }
+import ./records { Row }
 import ./results
 import ./screen
 import ./session { Session }
@@ -14,9 +15,6 @@ import ./voice { Voice }
 
 // This many bytes fill a pipe. Reading fewer could leave a skip waiting while more sound is sent.
 const max_waiting_keys = 65536
-
-// A row for the list of cues, or for the results.
-pub type Row = cue(Text) | result(Text)
 
 pub type Runner {
   session: Session,
