@@ -15,8 +15,10 @@ const start_gap = 5ms
 // The time that a child has to clean up, between its SIGTERM and its SIGKILL.
 const stop_grace = 250ms
 
-// The time that a child's helpers have to end once it has exited. Its job lasts until they have.
+// The time that a child's helpers have to end once it has exited. Its run lasts until they have.
 const helper_time = 1s
+
+const took_too_long: LogLine = "it took too long"
 
 pub data Options { program: Setting, rate: Int, time_limit: Duration }
 
@@ -33,28 +35,38 @@ pub CannotRun is Shown {
   fn text(self) -> LogLine { "can't run the voice: {@reason}" }
 }
 
-data Job { prompt: Prompt, deadline: MonotonicTime, output: List<u8> = [] }
+// A child, from its start until it has gone.
+data Run {
+  prompt: Prompt,
+  deadline: MonotonicTime,
+  output: List<u8> = [],
+  // An abandoned run has been told to stop, and nothing more comes of it.
+  is_abandoned: Bool = false,
+}
 
 pub type Voice {
   options: Options,
-  // Children are known by number, since one that was stopped may still be exiting when its prompt
-  // is started again. It has no job, so what it writes is dropped.
+  // Children are known by number, since one that was abandoned may still be exiting when its prompt
+  // is started again.
   children: children.Children<Int>,
-  jobs: Map<Int, Job> = Map(),
+  // The oldest is first, so their deadlines are in order.
+  runs: Map<Int, Run> = Map(),
   next_number: Int = 0,
-  // This includes those that were stopped, until they've gone.
-  child_count: Int = 0,
   // The newest child, if all the others had gone when it was started.
   lone_child: Int? = none,
   // The prompt that has just been crowded out. If it's wanted again, it's run with no other child.
   retry: Prompt? = none,
   has_more_to_start: Bool = false,
 }
-  claim every number, _ in @jobs { number < @next_number }
-  // A number never passes to another prompt, even once its child has gone.
+  claim every number, _ in @runs { number < @next_number }
+  // A number never passes to another prompt, even once its child has gone, and a run that has been
+  // abandoned stays so.
   claim every method {
-    @next_number >= old @next_number and every number, job in @jobs {
-      number >= old @next_number or (old @jobs).get(number)?.prompt == job.prompt
+    @next_number >= old @next_number and every number, run in @runs {
+      number >= old @next_number
+        or ((old @runs).get(number) is some(earlier)
+          and run.prompt == earlier.prompt
+          and (run.is_abandoned or not earlier.is_abandoned))
     }
   }
 
@@ -63,10 +75,12 @@ pub fn Voice.new(options: Options) -> Voice {
   Voice { options, children: children.Children<Int>.new(0) }
 }
 
-pub fn Voice.running(self) -> List<Prompt> { @jobs.map((_, job) => job.prompt) }
+pub fn Voice.running(self) -> List<Prompt> {
+  @runs.filter_map((_, run) => if run.is_abandoned { none } else { run.prompt })
+}
 
 spec fn Voice.is_working_on(self, prompt: Prompt) -> Bool {
-  any _, job in @jobs { job.prompt == prompt }
+  any _, run in @runs { run.prompt == prompt and not run.is_abandoned }
 }
 
 // Makes `prompts` all that's being worked on. The other children are stopped before any is started.
@@ -78,19 +92,19 @@ pub fn Voice.work_on(
   jobs: Size = Size.largest(),
   urgent: Prompt? = none,
 ) {
-  claim every _, job in @jobs { prompts.has(job.prompt) }
+  claim every _, run in @runs { run.is_abandoned or prompts.has(run.prompt) }
   claim if @has_more_to_start {
     prompts.size > 1 and Voice.start called
   } else {
     every prompt in prompts {
-      @is_working_on(prompt) or @retry == prompt or (urgent != prompt and @child_count >= jobs)
+      @is_working_on(prompt) or @retry == prompt or (urgent != prompt and @runs.size >= jobs)
     }
   }
 
-  claim before Voice.start(_, prompt) { urgent == prompt or old @child_count < jobs }
+  claim before Voice.start(_, prompt) { urgent == prompt or old @runs.size < jobs }
   claim if @retry is some(prompt) { old @retry == prompt and prompts == [prompt] }
-  claim every number, job in old @jobs {
-    prompts.has(job.prompt) or children.Children<Int>.stop(_, number) called
+  claim every number, run in old @runs {
+    run.is_abandoned or prompts.has(run.prompt) or children.Children<Int>.stop(_, number) called
   }
 
   claim before children.Children.stop(_, _) { Voice.start never called }
@@ -98,31 +112,34 @@ pub fn Voice.work_on(
   // Nothing else is attended to during a start, which takes a millisecond or so.
   claim Voice.start.calls.size <= 1
 
-  for number, job in @jobs {
-    if not prompts.has(job.prompt) { @children.stop(number) }
+  for number, edit run in @runs {
+    if run.is_abandoned or prompts.has(run.prompt) { continue }
+    @children.stop(number)
+    run.abandon()
   }
 
-  @jobs.retain((_, job) => prompts.has(job.prompt))
-
   @has_more_to_start = false
-  if @retry is some(prompt) and prompts == [prompt] and not @children.is_empty() { return }
+  if @retry is some(prompt) and prompts == [prompt] and not @runs.is_empty() { return }
   @retry = none
 
   running = @running()
-  has_room = @child_count < jobs
+  has_room = @runs.size < jobs
   missing = prompts.filter(prompt => not running.has(prompt) and (has_room or urgent == prompt))
   if missing.first() is some(prompt) { @start(prompt) }
   @has_more_to_start = missing.size > 1
 }
 
 fn Voice.start(edit self, prompt: Prompt) {
-  // The new job has the number of the child that's sent its text.
+  // The new run has the number of the child that's sent its text.
   claim @next_number == old @next_number + 1
   claim every number: Int {
     if number == old @next_number {
-      @jobs.get(number) is some(job) and job.prompt == prompt and job.output.is_empty()
+      @runs.get(number) is some(run)
+        and run.prompt == prompt
+        and run.output.is_empty()
+        and not run.is_abandoned
     } else {
-      @jobs.get(number) == (old @jobs).get(number)
+      @runs.get(number) == (old @runs).get(number)
     }
   }
 
@@ -150,15 +167,14 @@ fn Voice.start(edit self, prompt: Prompt) {
 
   number = @next_number
   @next_number += 1
-  @child_count += 1
-  @lone_child = if @children.is_empty() { number } else { none }
+  @lone_child = if @runs.is_empty() { number } else { none }
   command: Command = "{@options.program} {@options.rate} {prompt.speed.percent}"
   stop = exec.StopOptions { grace: stop_grace }
-  if not @children.add(number, exec.start(command, options), @options.time_limit, stop) {
+  if not @children.add(number, exec.start(command, options), stop: stop) {
     panic("a child's number is only used once")
   }
 
-  @jobs[number] = Job { prompt, deadline: Clock.monotonic() + @options.time_limit }
+  @runs[number] = Run { prompt, deadline: Clock.monotonic() + @options.time_limit }
 
   // If the child didn't start, its `exited` event will say why.
   _ = @children.send(number, "{prompt.text}\n")
@@ -166,61 +182,66 @@ fn Voice.start(edit self, prompt: Prompt) {
 }
 
 // Waits until a child has news, or `work_on` has more to do. A cancel loses nothing.
-// A child that has outstayed its time limit or its grace is only dealt with in here.
+// Meanwhile, it stops each child that reaches its deadline, and kills any that outstays its grace.
 pub fn Voice.wait(edit self) {
-  tasks.limit_waits(if @has_more_to_start { start_gap } else { forever }, () => @children.wait())
+  tasks.limit_waits(
+    if @has_more_to_start { start_gap } else { forever },
+    () => loop {
+      now = Clock.monotonic()
+      for number in @late_runs(now) { @children.stop(number) }
+      deadline = @next_deadline(now) else return @children.wait()
+      tasks.limit_waits(deadline - now, () => @children.wait())
+      if Clock.monotonic() < deadline { return }
+    },
+  )
+}
+
+fn Voice.next_deadline(self, now: MonotonicTime) -> MonotonicTime? {
+  @runs.filter_map((_, run) => if run.deadline > now { run.deadline } else { none }).min()
+}
+
+// A child that has ended isn't late, since it may have done so while this program was suspended.
+fn Voice.late_runs(self, now: MonotonicTime) -> List<Int> {
+  @runs.filter_map((number, run) => {
+    if run.is_abandoned or now < run.deadline { return none }
+    if Exec.has_ended(try @children.child(number)) { none } else { number }
+  })
 }
 
 // Stops every child, and waits until they've gone. Dropping the voice would kill them outright.
 pub fn Voice.stop_all(edit self) {
   claim children.Children<Int>.stop_all called
 
-  @jobs = Map()
+  @runs = Map()
   @children.stop_all()
 }
 
 pub fn Voice.next_outcome(edit self) -> Outcome? {
   claim if result is some(outcome) {
-    last Voice.handle returned some(found) and identical(found, outcome)
+    (last Voice.handle returned some(found) and identical(found, outcome))
+      or (last Voice.give_up returned late and identical(late, outcome))
   }
 
-  while @next_event() is some(event) {
+  while @children.next() is some(event) {
     if take @handle(event) is some(outcome) { return outcome }
   }
 
-  none
-}
-
-fn Voice.next_event(edit self) -> children.Event<Int>? {
-  if take @children.next() is some(event) {
-    if event is :exited(_, _) { @child_count -= 1 }
-    return event
-  }
-
-  // A job that's past a limit ends without waiting out its child's grace. Otherwise a request for
-  // its prompt would take it over, and fail with it.
-  now = Clock.monotonic()
-  for number, job in @jobs {
-    child = @children.child(number) else continue
-    if job.is_too_long(@options.rate) or (now >= job.deadline and not Exec.has_ended(child)) {
-      @children.stop(number)
-      return :exited(number, exec.RunResult { status: :timed_out })
-    }
-  }
-
-  none
+  // A late run fails without waiting out its grace. Otherwise a request for its prompt would take
+  // it over, and fail with it.
+  @give_up(try @late_runs(Clock.monotonic()).first(), took_too_long)
 }
 
 fn Voice.handle(edit self, event: children.Event<Int>) -> Outcome? {
-  // A job collects all that its own child writes, and nothing from any other.
-  claim every number, job in @jobs {
-    (old @jobs).get(number) is some(earlier)
-      and job.output
-        == if event is :output(writer, bytes) and writer == number {
-          earlier.output + bytes
-        } else {
-          earlier.output
-        }
+  // A run collects all that its own child writes, and nothing from any other.
+  claim every number, run in @runs {
+    run.is_abandoned
+      or ((old @runs).get(number) is some(earlier)
+        and run.output
+          == if event is :output(writer, bytes) and writer == number {
+            earlier.output + bytes
+          } else {
+            earlier.output
+          })
   }
 
   // A clip is all that one child wrote before it exited with 0, and has that child's prompt.
@@ -228,41 +249,64 @@ fn Voice.handle(edit self, event: children.Event<Int>) -> Outcome? {
     event is :exited(number, ending)
       and ending.status is :exited(0)
       and ending.complete
-      and (old @jobs).get(number) is some(job)
-      and prompt == job.prompt
-      and is_raw_sound(job.output, clip)
+      and (old @runs).get(number) is some(run)
+      and not run.is_abandoned
+      and prompt == run.prompt
+      and is_raw_sound(run.output, clip)
+  }
+
+  // No run is refused for its length unless it has written over five minutes of sound.
+  claim if result is not none and event is :output(number, bytes) {
+    (old @runs).get(number) is some(run) and run.output.size + bytes.size > 2 * 300 * @options.rate
   }
 
   match event {
     :output(number, bytes) => {
-      edit job = try @jobs.get(number)
-      job.output.extend(bytes)
-      none
+      edit run = @runs.get(number) else panic("every child has a run")
+      if run.is_abandoned { return none }
+      run.output.extend(bytes)
+      if run.output.size / 2 <= max_clip_seconds * @options.rate { return none }
+      @give_up(number, "it wrote over {max_clip_seconds}s of sound")
     }
     :exited(number, ending) => {
-      job = try @jobs.swap_remove(number)
-      outcome = job.outcome(ending, @options.rate)
-      if outcome is not :failed(_, _) or @lone_child == number { return outcome }
-      @retry = job.prompt
-      :crowded_out(job.prompt)
+      run = @runs.swap_remove(number) else panic("every child has a run")
+      if run.is_abandoned { return none }
+      outcome = run.outcome(ending)
+      if outcome is :failed(prompt, reason) { @failure(number, prompt, reason) } else { outcome }
     }
     :error(_, _) | :writable(_) => none
   }
 }
 
-fn Job.is_too_long(self, rate: Int) -> Bool { @output.size / 2 > max_clip_seconds * rate }
+// Fails a run that has passed a limit.
+fn Voice.give_up(edit self, number: Int, reason: LogLine) -> Outcome {
+  edit run = @runs.get(number) else panic("every child has a run")
+  @children.stop(number)
+  run.abandon()
+  @failure(number, run.prompt, reason)
+}
 
-fn Job.outcome(self, ending: exec.RunResult, rate: Int) -> Outcome {
+// A child is only blamed if it had the voice to itself.
+fn Voice.failure(edit self, number: Int, prompt: Prompt, reason: LogLine) -> Outcome {
+  claim result is :failed(failed, _) | :crowded_out(failed) and failed == prompt
+
+  if @lone_child == number { return :failed(prompt, reason) }
+  @retry = prompt
+  :crowded_out(prompt)
+}
+
+fn Run.abandon(edit self) {
+  @is_abandoned = true
+  @output = []
+}
+
+fn Run.outcome(self, ending: exec.RunResult) -> Outcome {
   // A voice that did nothing wrong isn't refused.
   claim if ending.status is :exited(0)
       and ending.complete
       and @output.size % 2 == 0
-      and 0 < @output.size <= 2 * 300 * rate {
+      and @output.size > 0 {
     result is :made(_, _)
-  }
-
-  if @is_too_long(rate) {
-    return :failed(@prompt, "it wrote over {max_clip_seconds}s of sound")
   }
 
   reason: LogLine = match ending.status {
@@ -272,9 +316,10 @@ fn Job.outcome(self, ending: exec.RunResult, rate: Int) -> Outcome {
     :exited(0) => return :made(@prompt, decode(@output))
     :exited(code) => "it exited with {code}"
     :killed(signal) => "it was killed by signal {signal}"
-    :timed_out => "it took too long"
+    // Only a late run is stopped without being abandoned.
+    :canceled | :timed_out => took_too_long
     :needs_terminal => "it needed the terminal"
-    :too_large | :canceled => "it was stopped"
+    :too_large => "it was stopped"
     :not_runnable => return :cannot_run(@prompt, CannotRun { reason: "it isn't a program" })
     :failed(e) if e is :missing | :denied =>
       return :cannot_run(@prompt, CannotRun { reason: "{e}" })

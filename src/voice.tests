@@ -1,4 +1,5 @@
 import exec { FakeExec, FakeStreams, Script, Scripts }
+import sim
 
 with Exec, Scripts = FakeExec.new(), Net = FakeStreams.new()
 
@@ -46,7 +47,24 @@ test "a voice that goes wrong makes no clip" {
   expect outcome_of(Script { runnable: false }) fails CannotRun { .. }
 }
 
-test "work that's still wanted carries on, and the rest is killed" {
+test "a late child gets SIGTERM at its deadline, and fails even if it then exits with 0" {
+  sim.set_max_delay(0ms)
+  Exec.register("say", Script { steps: [:stdout("ab"), :sleep(30.1s)], ignores_signals: true })
+  var voice = new_voice()
+  voice.work_on([prompt("a")])
+  (outcome, _) = tasks.all(
+    () => voice.describe_next(),
+    () => {
+      _ = tasks.sleep(30s - 1ms)
+      expect Exec.signals == []
+      _ = tasks.sleep(5ms)
+      expect Exec.signals.has(:term) and not Exec.signals.has(:kill)
+    },
+  )
+  expect outcome == "a: it took too long"
+}
+
+test "work that's still wanted carries on, and the rest is stopped" {
   Exec.register("say", Script { steps: [:sleep(1s), :stdout("\u{1}\u{2}")], ignores_signals: true })
   var voice = new_voice()
   for _ in 0..2 { voice.work_on([prompt("a"), prompt("b")]) }
@@ -55,7 +73,7 @@ test "work that's still wanted carries on, and the rest is killed" {
   expect voice.describe_next() == "b: [513]" and voice.running() == []
 }
 
-test "a killed child isn't mistaken for a later one with the same prompt" {
+test "a stopped child isn't mistaken for a later one with the same prompt" {
   Exec.register("say", Script { steps: [:stdout("\u{1}"), :sleep(1s), :stdout("\u{2}")] })
   var voice = new_voice()
   voice.work_on([prompt("a")])
