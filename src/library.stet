@@ -1,4 +1,4 @@
-// Keeps the clips that the voice has made, and decides which it should be making.
+// Keeps the clips that the voice has made, and the prompts that it has failed on.
 import ./moves { Prompt }
 import ./playback { Clip }
 
@@ -34,46 +34,6 @@ pub fn Library.add(edit self, prompt: Prompt, take clip: Clip, wanted: [Prompt])
 }
 
 pub fn Library.add_failure(edit self, prompt: Prompt) { @failed.add(prompt) }
-
-// Returns all that the voice should be working on now. Any other work is to be stopped.
-//
-// `guesses` has the likeliest first, and `running` is what the voice is working on already.
-// `hint` goes ahead of them all.
-pub fn Library.assign(
-  self,
-  awaited: Prompt?,
-  guesses: [Prompt],
-  running: [Prompt],
-  jobs: Size,
-  hint: Prompt? = none,
-) -> List<Prompt> {
-  claim if awaited is some(prompt) { result == [prompt] } else { result.size <= jobs }
-  claim if awaited is none and hint is not none and jobs > 0 { result.first() == hint }
-
-  // The other jobs go to guesses that have yet to be made, and none is left idle if one remains.
-  claim if awaited is none {
-    every prompt in result {
-      hint == prompt or (guesses.has(prompt) and @is_untried(prompt))
-    }
-  }
-
-  claim if awaited is none and result.size < jobs {
-    every guess in guesses { result.has(guess) or not @is_untried(guess) }
-  }
-
-  // Even with a job to spare, a guess would compete for the processor, or for the voice's own
-  // server. Pausing it wouldn't do either, since it may hold a lock that the awaited one needs.
-  if awaited is some(prompt) { return [prompt] }
-
-  // A guess that's under way keeps its job, or every change in the order would waste its work.
-  needed =
-    guesses.filter(guess => hint != guess and not @clips.has(guess) and not @failed.has(guess))
-  var assigned = needed.filter(guess => running.has(guess))
-  assigned.append(needed.filter(guess => not running.has(guess)))
-  if hint is some(prompt) { assigned.insert(0, prompt) }
-  assigned.truncate(jobs)
-  assigned
-}
 
 pub spec fn Library.is_untried(self, prompt: Prompt) -> Bool {
   not @clips.has(prompt) and not @failed.has(prompt)

@@ -10,7 +10,7 @@ import ./player { Player }
 import ./records { Records }
 import ./runner { Runner }
 import ./screen
-import ./session { Session }
+import ./session { Jobs, Session }
 import ./single_keys
 import ./voice { Voice }
 
@@ -71,7 +71,6 @@ Options is cli.Cli {
 type Allowance = Duration where 1ms <= it <= 10s
 type LeadIn = Duration where 0s <= it <= 2s
 type Rate = Int where 1000 <= it <= 768_000
-type Jobs = Int where 1 <= it <= 256
 type Timeout = Duration where it > 0s
 
 fn practice(options: Options, signals: sockets.SignalQueue) {
@@ -86,6 +85,7 @@ fn practice(options: Options, signals: sockets.SignalQueue) {
     samples * 1_000_000 <= options.lead_in.micros() * options.rate < (samples + 1) * 1_000_000
   }
 
+  claim before Session.new(jobs: given) { given == options.jobs }
   claim before Player.start(given) { given.rate == options.rate }
   claim before Voice.new(given) { given.rate == options.rate }
 
@@ -102,14 +102,20 @@ fn practice(options: Options, signals: sockets.SignalQueue) {
   allowance_samples = allowance.micros() * rate / 1_000_000
   lead_in_samples = lead_in.micros() * rate / 1_000_000
   var runner = Runner.new(
-    Session.new(steps, allowance_samples, options.guesses, Clock.monotonic(), lead_in_samples),
+    Session.new(
+      steps,
+      allowance_samples,
+      options.guesses,
+      options.jobs,
+      Clock.monotonic(),
+      lead_in_samples,
+    ),
     Voice.new(voice.Options {
       program: options.voice.setting(),
       rate,
       time_limit: options.timeout,
     }),
     started_player,
-    options.jobs,
   )
   with screen.Unshown = screen.new_queue() {
     records.with_writers(save => screen.with_screen(() => runner.run(signals, save)))

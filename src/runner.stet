@@ -20,7 +20,6 @@ pub type Runner {
   session: Session,
   voice: Voice,
   player: Player,
-  jobs: Size,
   began: Moment,
   keyboard: Keyboard = Keyboard.new(),
   has_input: Bool = true,
@@ -29,15 +28,10 @@ pub type Runner {
   claim @session.sends_only_latest()
   claim @session.waits_only_in_silence()
 
-pub fn Runner.new(
-  take session: Session,
-  take voice: Voice,
-  take player: Player,
-  jobs: Size,
-) -> Runner {
+pub fn Runner.new(take session: Session, take voice: Voice, take player: Player) -> Runner {
   proved require session.sends_only_latest() and session.waits_only_in_silence()
 
-  Runner { session, voice, player, jobs, began: Clock.now() }
+  Runner { session, voice, player, began: Clock.now() }
 }
 
 // Runs the session until it's over, or the task is canceled. However it ends, `save` has by then
@@ -89,16 +83,19 @@ fn Runner.follow_learner(edit self, signals: SignalQueue, save: fn(Row)) {
   }
 
   // The keys get a turn between one start and the next.
-  claim before Voice.work_on(_, _, _, _) {
+  claim before Voice.work_on(_, _) {
     Voice.work_on.calls.size == Runner.handle_next_events.calls.size
   }
 
-  claim before Voice.work_on(_, prompts, jobs, urgent) {
-    last Session.voice_work returned work
-      and prompts == work
-      and jobs == old @jobs
-      and last Session.urgent_prompt returned prompt
-      and urgent == prompt
+  claim before Voice.work_on(_, prompts) {
+    last Session.voice_work returned work and prompts == work
+  }
+
+  claim before Session.voice_work(_, running, run_count) {
+    last Voice.running returned prompts
+      and running == prompts
+      and last Voice.run_count returned count
+      and run_count == count
   }
 
   claim before Runner.handle_next_events(_, _) { Runner.drop_earlier_keys.calls.size == 1 }
@@ -108,7 +105,7 @@ fn Runner.follow_learner(edit self, signals: SignalQueue, save: fn(Row)) {
   screen.show_cue(@session)
   while not @is_done() {
     @player.feed(edit @session.playback)
-    @voice.work_on(@session.voice_work(@voice.running(), @jobs), @jobs, @session.urgent_prompt())
+    @voice.work_on(@session.voice_work(@voice.running(), @voice.run_count()))
     @begin_wait()
     @handle_next_events(signals)
     @save_played(save)

@@ -7,13 +7,18 @@ import ./samples
 
 with Exec, Scripts = FakeExec.new(), Net = FakeStreams.new(), screen.Unshown = screen.new_queue()
 
-fn new_runner(jobs: Size = 2) -> Runner {
+fn new_runner(jobs: session.Jobs = 2) -> Runner {
   Exec.register("play", Script { steps: [:read_to_end, :sleep(3s), :stdout("2\n")] })
   Runner.new(
-    Session.new(parse(samples.drinks), allowance: 2, max_guesses: 4, now: Clock.monotonic()),
+    Session.new(
+      parse(samples.drinks),
+      allowance: 2,
+      max_guesses: 4,
+      jobs: jobs,
+      now: Clock.monotonic(),
+    ),
     Voice.new(voice.Options { program: "say", rate: 1000, time_limit: 30s }),
     Player.start(player.Options { program: "play", rate: 1000, allowance: 2ms }),
-    jobs,
   )
 }
 
@@ -27,7 +32,7 @@ test "a key that's read along with a quit asks for no cue" {
 test "the voice is stopped when the session ends" {
   Exec.register("say", Script { steps: [:read_to_end, :sleep(1h)], ignores_signals: true })
   var runner = new_runner()
-  runner.voice.work_on(runner.session.voice_work([], 2))
+  runner.voice.work_on(runner.session.voice_work([], 0))
   tasks.limit_waits(1s, () => runner.voice.wait())
   runner.finish(_ => {})
   expect runner.voice.running() == [] and Exec.signals is [:term, ..] and Exec.signals.has(:kill)

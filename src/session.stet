@@ -1,5 +1,7 @@
 // The state of one practice session. It uses no ports: the runner tells it what has happened, and
 // asks it what the voice and the player should be given.
+part voice_work
+
 import ./exercise { Exercise }
 import ./forecast { Habits }
 import ./library { Library }
@@ -12,11 +14,11 @@ data Hint {
   position: Position,
   wait: Duration,
   silent_since: MonotonicTime? = none,
-  preparation: Preparation = :beside_guesses,
+  // Whether the voice has failed to make it ahead of time. It's then left until it falls due.
+  has_failed: Bool = false,
 }
 
-// How a hint's clip is made ahead of time, if it isn't ready.
-type Preparation = beside_guesses | alone | given_up
+pub type Jobs = Int where 1 <= it <= 256
 
 pub type Session {
   pub readonly exercise: Exercise,
@@ -31,8 +33,11 @@ pub type Session {
   habits: Habits = Habits.new(),
   guesses: List<Prompt> = [],
   max_guesses: Size,
+  jobs: Jobs,
+  retry: Retry = Retry {},
 }
   claim @position.is_in(@exercise)
+  claim every method { @jobs == old @jobs }
   // The only prompt that's ever awaited is the one that the learner asked for last.
   claim if @awaited is some(prompt) {
     not @is_over and not @position.is_unaided and prompt == @position.prompt(@exercise)
@@ -96,12 +101,14 @@ pub fn Session.new(
   take exercise: Exercise,
   allowance: Size,
   max_guesses: Size,
+  jobs: Jobs,
   now: MonotonicTime,
   lead_in: Size = 0,
 ) -> Session {
   claim result.playback.allowance == allowance and result.playback.lead_in == lead_in
   claim result.position == Position.entering(0, result.exercise) and result.library.clips.is_empty()
   claim result.has_switched_to(result.position.prompt(result.exercise))
+  claim result.jobs == jobs
   claim result.visits.current == 0 and result.hint?.silent_since is none
 
   var session = Session {
@@ -109,6 +116,7 @@ pub fn Session.new(
     playback: Playback.new(allowance, lead_in),
     visits: Visits.new(now),
     max_guesses,
+    jobs,
   }
 
   session.request(Position.entering(0, session.exercise))
@@ -169,6 +177,7 @@ fn Session.request(edit self, position: Position) {
 
   @position = position
   @hint = hint_after(position, @exercise)
+  @retry.is_hint_alone = false
   @guesses = @habits.likely_prompts(position, @exercise)
   @guesses.truncate(@max_guesses)
   if position.is_unaided { return }
@@ -229,49 +238,6 @@ pub fn Session.give_due_hint(edit self, now: MonotonicTime) -> Bool {
 // Whether some of the cue that the learner asked for has yet to be sent.
 pub fn Session.is_busy(self) -> Bool { @awaited is not none or @playback.is_sending() }
 
-// Returns all that the voice should be working on, given what it's working on now.
-pub fn Session.voice_work(self, running: [Prompt], jobs: Size) -> List<Prompt> {
-  // No guess is worked on while the learner waits.
-  claim if @awaited is some(prompt) { result == [prompt] }
-
-  // Otherwise the coming hint is first, and the guesses have every other job.
-  claim if @awaited is none and jobs > 0 and @hint is some(hint) {
-    prompt = hint.position.prompt(@exercise)
-    result.first() == prompt or @library.clips.has(prompt) or hint.preparation is :given_up
-  }
-
-  claim if @awaited is none
-      and (@hint?.preparation != :alone or @hint_to_make() is none)
-      and result.size < jobs {
-    every guess in @guesses { result.has(guess) or not @library.is_untried(guess) }
-  }
-
-  hint = @hint_to_make()
-  only_job = if @hint?.preparation == :alone { @awaited else hint } else { @awaited }
-  @library.assign(only_job, @wanted(), running, jobs, hint)
-}
-
-// Returns the part of the voice's work that isn't a guess, if there is one.
-pub fn Session.urgent_prompt(self) -> Prompt? {
-  claim if @awaited is not none { result == @awaited }
-  claim if @awaited is none and @hint is some(hint) {
-    prompt = hint.position.prompt(@exercise)
-    result == prompt or @library.clips.has(prompt) or hint.preparation is :given_up
-  }
-
-  @awaited else @hint_to_make()
-}
-
-fn Session.hint_prompt(self) -> Prompt? { (try @hint).position.prompt(@exercise) }
-
-fn Session.hint_to_make(self) -> Prompt? {
-  prompt = try @hint_prompt()
-  if @library.clips.has(prompt) or @hint?.preparation == :given_up { none } else { prompt }
-}
-
-// The prompts to have ready. The current one is needed for a repeat, even if it was hushed.
-fn Session.wanted(self) -> List<Prompt> { [@position.prompt(@exercise)] + @guesses }
-
 pub fn Session.add_clip(edit self, prompt: Prompt, take clip: Clip) {
   // A clip is kept under the prompt that it was made for, and under no other.
   claim @library.has_only_added(old @library, prompt, old clip)
@@ -306,23 +272,11 @@ pub fn Session.add_failure(edit self, prompt: Prompt) -> Bool {
   claim identical(@playback, old @playback)
 
   @library.add_failure(prompt)
-  if @hint_prompt() == prompt and edit @hint is some(hint) { hint.preparation = :given_up }
+  if @hint_prompt() == prompt and edit @hint is some(hint) { hint.has_failed = true }
   if @awaited != prompt { return false }
   @awaited = none
   @hint = none
   true
-}
-
-// Records a failure that another run of the voice may have caused. Only a guess is blamed for it.
-pub fn Session.add_crowding(edit self, prompt: Prompt) {
-  claim @awaited == old @awaited and identical(@playback, old @playback)
-
-  if @awaited == prompt { return }
-  if @hint_prompt() == prompt and edit @hint is some(hint) {
-    hint.preparation = :alone
-  } else {
-    @library.add_failure(prompt)
-  }
 }
 
 // Returns each result whose help is now settled. `taken` has the cues that have been taken from the

@@ -6,7 +6,7 @@ const began = MonotonicTime.distant_past()
 fn prompt(text: Str) -> Prompt { Prompt { text, speed: :normal } }
 
 fn drinks() -> Session {
-  Session.new(parse(samples.drinks), allowance: 2, max_guesses: 4, now: began)
+  Session.new(parse(samples.drinks), allowance: 2, max_guesses: 4, jobs: 2, now: began)
 }
 
 // Sends one piece, and has the player confirm it.
@@ -17,12 +17,18 @@ fn Session.play_piece(edit self) -> List<u16> {
   piece
 }
 
+// The work for a voice that's idle.
+fn Session.work_for(edit self, jobs: Jobs) -> List<Prompt> {
+  @jobs = jobs
+  @voice_work([], 0)
+}
+
 test "the first cue is made alone, and then the guesses" {
   var session = drinks()
-  expect session.voice_work([], 2) == [prompt("k")]
+  expect session.work_for(jobs: 2) == [prompt("k")]
   session.add_clip(prompt("k"), [1, 2, 3])
   expect session.play_piece() == [1, 2]
-  expect session.voice_work([], 2) == [prompt("cof"), prompt("t")]
+  expect session.work_for(jobs: 2) == [prompt("cof"), prompt("t")]
 }
 
 test "a guess is silent until it's asked for, and then plays at once" {
@@ -54,7 +60,7 @@ test "a guess that failed is tried again when it's asked for" {
   var session = drinks()
   expect not session.add_failure(prompt("cof"))
   session.choose(:more, began)
-  expect session.voice_work([], 2) == [prompt("cof")]
+  expect session.work_for(jobs: 2) == [prompt("cof")]
   expect session.add_failure(prompt("cof")) and not session.is_busy()
 }
 
@@ -67,7 +73,7 @@ test "skipping the last step stops its cue and ends the session" {
 }
 
 fn timed(max_guesses: Size = 4) -> Session {
-  Session.new(parse(samples.timed), allowance: 2, max_guesses: max_guesses, now: began)
+  Session.new(parse(samples.timed), allowance: 2, max_guesses: max_guesses, jobs: 2, now: began)
 }
 
 test "entering a timed step plays nothing, even if its cue is ready" {
@@ -113,22 +119,6 @@ test "after a hush or a failure, hints only come back with the next choice" {
   expect session.give_due_hint(began + 1h + 2s) and session.awaited == prompt("coff")
 }
 
-test "the coming hint is tried beside the guesses, then alone, and then not until it's due" {
-  var session = timed()
-  session.add_clip(prompt("kuh"), [1])
-  session.add_crowding(prompt("coff"))  // It's only a guess so far.
-  session.choose(:repeat, began)
-  expect session.voice_work([], 2) is [first, _] and first == prompt("coff")
-  session.add_crowding(prompt("coff"))
-  expect session.voice_work([], 2) == [prompt("coff")]
-  expect not session.add_failure(prompt("coff"))
-  expect not session.voice_work([], 9).has(prompt("coff"))
-
-  _ = session.play_piece()
-  session.begin_wait(began)
-  expect session.give_due_hint(began + 2s) and session.voice_work([], 2) == [prompt("coff")]
-}
-
 // Each choice at the hub leads to a different prompt, and every other step leads back to it.
 const hub = """
   step hub
@@ -152,11 +142,11 @@ const hub = """
   """
 
 fn first_guess_at_hub(choices: [Choice]) -> List<Prompt> {
-  var session = Session.new(parse(hub), allowance: 2, max_guesses: 4, now: began)
+  var session = Session.new(parse(hub), allowance: 2, max_guesses: 4, jobs: 2, now: began)
   session.add_clip(prompt("first"), [1])
   for choice in choices { session.choose(choice, began) }
   expect session.position == Position {}
-  session.voice_work([], 1)
+  session.work_for(jobs: 1)
 }
 
 test "whichever choice the learner has been making is prepared for first" {
@@ -184,7 +174,7 @@ fn sound_of(prompt: Prompt) -> Clip {
 test "all that's played is the cue that was asked for last, from its start" (events: List<Event>) {
   var session = drinks(), due: List<u16> = sound_of(prompt("k"))
   for event in events {
-    work = session.voice_work([], 3)
+    work = session.work_for(jobs: 3)
     match event {
       :choose(choice) => {
         session.choose(choice, began)
@@ -212,12 +202,12 @@ test "once the voice has nothing left to do, no choice has to wait" (
   events: List<Event>,
   last_choice: Choice,
 ) {
-  var session = Session.new(parse(hub), allowance: 2, max_guesses: 99, now: began)
+  var session = Session.new(parse(hub), allowance: 2, max_guesses: 99, jobs: 2, now: began)
   for event in events {
     match event {
       :choose(choice) => session.choose(choice, began)
       :hush => session.hush()
-      :make(job) => if session.voice_work([], 3).get(job) is some(made) {
+      :make(job) => if session.work_for(jobs: 3).get(job) is some(made) {
         session.add_clip(made, [1])
       }
       :play => _ = session.play_piece()
@@ -227,7 +217,7 @@ test "once the voice has nothing left to do, no choice has to wait" (
     if session.is_over { return }
   }
 
-  while session.voice_work([], 1) is [next] { session.add_clip(next, [1]) }
+  while session.work_for(jobs: 1) is [next] { session.add_clip(next, [1]) }
   session.choose(last_choice, began)
   expect session.awaited is none
 }
@@ -271,7 +261,7 @@ type Turn = choose(Choice) | send | confirm_one
 // confirmed.
 test "each visit's help is the highest cue that came out of the speaker" (turns: List<Turn>) {
   text = "step a\nwait 1s\ncue a\ncue b\ncue c\nno a\nstep b\ncue a\ncue b\nyes a\nno b"
-  var session = Session.new(parse(text), allowance: 5, max_guesses: 0, now: began)
+  var session = Session.new(parse(text), allowance: 5, max_guesses: 0, jobs: 2, now: began)
   var visit = 0, stream = List<(Int, Int)>(), helps = List<Int>()
   for turn in turns {
     match turn {

@@ -54,8 +54,6 @@ pub type Voice {
   next_number: Int = 0,
   // The newest child, if all the others had gone when it was started.
   lone_child: Int? = none,
-  // The prompt that has just been crowded out. If it's wanted again, it's run with no other child.
-  retry: Prompt? = none,
   has_more_to_start: Bool = false,
 }
   claim every number, _ in @runs { number < @next_number }
@@ -79,30 +77,27 @@ pub fn Voice.running(self) -> List<Prompt> {
   @runs.filter_map((_, run) => if run.is_abandoned { none } else { run.prompt })
 }
 
+// This includes the runs that were stopped, until they've gone.
+pub fn Voice.run_count(self) -> Size { @runs.size }
+
 spec fn Voice.is_working_on(self, prompt: Prompt) -> Bool {
   any _, run in @runs { run.prompt == prompt and not run.is_abandoned }
 }
 
 // Makes `prompts` all that's being worked on. The other children are stopped before any is started.
 // If several are missing, this starts only the first, so call it again after each `wait`.
-// Only the `urgent` one is started while there are `jobs` children, counting the stopped ones.
-pub fn Voice.work_on(
-  edit self,
-  prompts: [Prompt],
-  jobs: Size = Size.largest(),
-  urgent: Prompt? = none,
-) {
+pub fn Voice.work_on(edit self, prompts: [Prompt]) {
   claim every _, run in @runs { run.is_abandoned or prompts.has(run.prompt) }
   claim if @has_more_to_start {
     prompts.size > 1 and Voice.start called
   } else {
-    every prompt in prompts {
-      @is_working_on(prompt) or @retry == prompt or (urgent != prompt and @runs.size >= jobs)
-    }
+    every prompt in prompts { @is_working_on(prompt) }
   }
 
-  claim before Voice.start(_, prompt) { urgent == prompt or old @runs.size < jobs }
-  claim if @retry is some(prompt) { old @retry == prompt and prompts == [prompt] }
+  claim before Voice.start(_, prompt) {
+    prompts.has(prompt) and not (old self).is_working_on(prompt)
+  }
+
   claim every number, run in old @runs {
     run.is_abandoned or prompts.has(run.prompt) or children.Children<Int>.stop(_, number) called
   }
@@ -118,13 +113,8 @@ pub fn Voice.work_on(
     run.abandon()
   }
 
-  @has_more_to_start = false
-  if @retry is some(prompt) and prompts == [prompt] and not @runs.is_empty() { return }
-  @retry = none
-
   running = @running()
-  has_room = @runs.size < jobs
-  missing = prompts.filter(prompt => not running.has(prompt) and (has_room or urgent == prompt))
+  missing = prompts.filter(prompt => not running.has(prompt))
   if missing.first() is some(prompt) { @start(prompt) }
   @has_more_to_start = missing.size > 1
 }
@@ -287,12 +277,10 @@ fn Voice.give_up(edit self, number: Int, reason: LogLine) -> Outcome {
 }
 
 // A child is only blamed if it had the voice to itself.
-fn Voice.failure(edit self, number: Int, prompt: Prompt, reason: LogLine) -> Outcome {
+fn Voice.failure(self, number: Int, prompt: Prompt, reason: LogLine) -> Outcome {
   claim result is :failed(failed, _) | :crowded_out(failed) and failed == prompt
 
-  if @lone_child == number { return :failed(prompt, reason) }
-  @retry = prompt
-  :crowded_out(prompt)
+  if @lone_child == number { :failed(prompt, reason) } else { :crowded_out(prompt) }
 }
 
 fn Run.abandon(edit self) {
