@@ -20,21 +20,21 @@ claim never uses Session.choose except [Runner.act]
 claim never uses Session.add_clip except [Runner.collect_clips]
 claim never uses Session.add_failure except [Runner.collect_clips]
 claim never uses Session.add_crowding except [Runner.collect_clips]
-claim never uses Session.hush except [Runner.act, Runner.finish, Runner.save_remaining]
+claim never uses Session.hush except [Runner.act, Runner.shut_down]
 claim never uses Session.begin_wait except [Runner.begin_wait]
 claim never uses Session.give_due_hint except [Runner.give_due_hint]
 claim never uses Session.request except [Session.new, Session.choose, Session.give_due_hint]
 claim never uses Voice.start except [Voice.work_on]
-claim never uses Voice.work_on except [Runner.follow_learner, Runner.finish]
+claim never uses Voice.work_on except [Runner.follow_learner, Runner.shut_down]
 claim never uses Playback.new except [Session.new]
 claim never uses Playback.start except [Session.request, Session.add_clip]
 claim never uses player.try_send_piece except [Player.feed]
-claim never uses Net.write except [player.try_send_piece, Voice.wait, Voice.stop_all]
+claim never uses Net.write except [player.try_send_piece, Voice.wait, Voice.wait_for_exit]
 claim never uses Playback.advance except [player.try_send_piece]
 claim never uses player.confirm_line except [Player.listen]
 claim never uses Playback.confirm except [player.confirm_line]
 claim never uses Playback.take_played except [Runner.save_played]
-claim never uses Playback.take_remaining except [Runner.save_remaining]
+claim never uses Playback.take_remaining except [Runner.save_last_rows]
 claim never uses Session.take_results except [Runner.save_rows]
 claim never uses io.append_lines except [CsvFile.append]
 

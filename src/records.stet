@@ -5,6 +5,7 @@ import queue
 import tasks
 import ./csv_file { CsvFile, Unsaved }
 import ./cue_log
+import ./failures { failure_of }
 import ./results
 
 pub type Row = cue(Text) | result(Text)
@@ -68,11 +69,6 @@ pub fn Records.with_writers<E>(self, work: fn(fn(Row)) fails E) {
     [lost] => fail lost
     [first, second, ..] => fail Unsaved { reason: "{first}, and {second}" }
   }
-}
-
-fn failure_of<E>(work: fn() fails E) -> E? {
-  work() catch e { return some(e) }
-  none
 }
 
 fn new_queue() -> queue.Queue<Text> { queue.Queue<Text>.new(Size.largest()) }

@@ -3,6 +3,7 @@ import error
 import sockets { SignalQueue }
 import tasks
 import ./cue_log
+import ./failures { failure_of }
 import ./keyboard { Action, Keyboard }
 import ./playback { ImpossibleCount, Playback, Played }
 import ./player { Player }
@@ -37,42 +38,28 @@ pub fn Runner.new(take session: Session, take voice: Voice, take player: Player)
 // Runs the session until it's over, or the task is canceled. However it ends, `save` has by then
 // been given a row for each cue that was played, and for each visit.
 pub fn Runner.run(edit self, signals: SignalQueue, save: fn(Row)) {
-  claim Runner.save_remaining called
-  claim before Playback.confirm(_, _) { Runner.save_remaining never called }
+  claim Runner.save_last_rows called
+  claim before Playback.confirm(_, _) { Runner.save_last_rows never called }
 
   // However the session ends, no run of the voice is left to be killed without its grace.
-  claim after Voice.start returned _ { Voice.stop_all called }
+  claim after Voice.start returned _ { Voice.wait_for_exit called }
 
   // Nothing is printed from here, since a frozen screen would hold up the sound and the keys.
   claim never uses Console
   claim never uses Stdout
 
-  @play_session(signals, save) catch e {
-    @save_remaining(save)
-    @voice.stop_all()
-    fail e
-  }
-
-  @save_remaining(save)
-}
-
-fn Runner.play_session(edit self, signals: SignalQueue, save: fn(Row)) {
   // The cues that the player has finished with are saved before it's waited for again.
   claim before Player.wait(_) {
     after Player.listen returned _ { Runner.save_played called }
   }
 
   @follow_learner(signals, save) catch e {
-    // A player that isn't at fault goes on playing what it has, which belongs in the list too. If
-    // it then fails as well, the first failure is the one to report.
-    if e is not player.Fault(_) | ImpossibleCount(_) {
-      @finish(save) catch _ {}
-    }
-
+    // If this fails as well, the first failure is the one to report.
+    @shut_down(has_player_failed: e is player.Fault(_) | ImpossibleCount(_), save) catch _ {}
     fail e
   }
 
-  @finish(save)
+  @shut_down(has_player_failed: false, save)
 }
 
 fn Runner.follow_learner(edit self, signals: SignalQueue, save: fn(Row)) {
@@ -138,10 +125,20 @@ fn Runner.give_due_hint(edit self, now: MonotonicTime) {
   if @session.give_due_hint(now) { screen.show_cue(@session) }
 }
 
-// Stops the cue and the voice, and waits for the player to confirm what it already has.
-fn Runner.finish(edit self, save: fn(Row)) {
+// Every session ends here, whatever ended it. Unless the player is at fault, it goes on playing
+// what it has, which belongs in the list too.
+fn Runner.shut_down(edit self, has_player_failed: Bool, save: fn(Row)) {
   @session.end(Clock.monotonic())
   @voice.work_on([])
+  failure = failure_of(() => if not has_player_failed { @drain_player(save) })
+  @save_last_rows(save)
+  @voice.wait_for_exit()
+  if take failure is some(e) { fail e }
+  if not has_player_failed { @player.wait_for_exit() }
+}
+
+// Waits for the player to confirm all that it has been sent, and saves each cue as it ends.
+fn Runner.drain_player(edit self, save: fn(Row)) {
   @player.end_input()
   @save_played(save)
 
@@ -153,9 +150,6 @@ fn Runner.finish(edit self, save: fn(Row)) {
     @collect_clips()
     @save_played(save)
   }
-
-  @voice.stop_all()
-  @player.wait_for_exit()
 }
 
 fn Runner.save_played(edit self, save: fn(Row)) {
@@ -166,13 +160,14 @@ fn Runner.save_played(edit self, save: fn(Row)) {
   @save_rows(played, save)
 }
 
-fn Runner.save_remaining(edit self, save: fn(Row)) {
+// Saves all that is left, once the player will confirm nothing more.
+fn Runner.save_last_rows(edit self, save: fn(Row)) {
+  proved require @session.is_over
+
   claim after Playback.take_remaining(_) returned cues { Runner.save_rows(_, cues) called }
   claim Runner.save_rows.calls.size == 1
   claim @session.is_over and @session.visits.unsettled.is_empty()
 
-  // If the player failed, nothing has ended the last visit yet.
-  @session.end(Clock.monotonic())
   remaining = @session.playback.take_remaining()
   @save_rows(remaining, save)
 }

@@ -34,7 +34,7 @@ test "the voice is stopped when the session ends" {
   var runner = new_runner()
   runner.voice.work_on(runner.session.voice_work([], 0))
   tasks.limit_waits(1s, () => runner.voice.wait())
-  runner.finish(_ => {})
+  runner.shut_down(has_player_failed: false, _ => {})
   expect runner.voice.running() == [] and Exec.signals is [:term, ..] and Exec.signals.has(:kill)
 }
 
@@ -52,6 +52,6 @@ test "after a cancel, the last confirmation is waited for, and not polled for" {
   var runner = new_runner()
   runner.session.add_clip(Prompt { text: "k", speed: :normal }, [1, 2, 3])
   runner.player.feed(edit runner.session.playback)
-  tasks.limit_waits(0s, () => runner.finish(_ => {}))
+  tasks.limit_waits(0s, () => runner.shut_down(has_player_failed: false, _ => {}))
   expect runner.session.playback.confirmed == 2
 }

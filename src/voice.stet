@@ -198,8 +198,9 @@ fn Voice.late_runs(self, now: MonotonicTime) -> List<Int> {
   })
 }
 
-// Stops every child, and waits until they've gone. Dropping the voice would kill them outright.
-pub fn Voice.stop_all(edit self) {
+// Waits until every child has gone, after `work_on([])`. Dropping the voice would kill them
+// outright.
+pub fn Voice.wait_for_exit(edit self) {
   claim children.Children<Int>.stop_all called
 
   @runs = Map()
