@@ -4,7 +4,7 @@ import sockets { SignalQueue }
 import tasks
 import ./cue_log
 import ./failures { failure_of }
-import ./keyboard { Action, Keyboard }
+import ./key_parser { Action, KeyParser }
 import ./playback { ImpossibleCount, Playback, Played }
 import ./player { Player }
 import ./records { Row }
@@ -22,7 +22,7 @@ pub type Runner {
   voice: Voice,
   player: Player,
   began: Moment,
-  keyboard: Keyboard = Keyboard.new(),
+  keyboard: KeyParser = KeyParser.new(),
   has_input: Bool = true,
 }
   // These are here and not on Session, whose playback the runner lends to the player.
@@ -103,7 +103,7 @@ fn Runner.follow_learner(edit self, signals: SignalQueue, save: fn(Row)) {
 fn Runner.drop_earlier_keys(edit self, signals: SignalQueue) {
   claim before Stdin.read(_) { Terminal.is_terminal(:input) returned true }
   claim before Runner.act(_, action) { action is :quit }
-  claim every Keyboard.read(_, _) returned actions { @session.is_over or not actions.has(:quit) }
+  claim every KeyParser.read(_, _) returned actions { @session.is_over or not actions.has(:quit) }
 
   if not Terminal.is_terminal(:input) { return }
   while not @is_done() and read_waiting_keys(signals) is :ok(typed) {
@@ -209,7 +209,15 @@ fn Runner.handle_next_events(edit self, signals: SignalQueue) {
   // Nothing is sent in here, so every key that has been read takes effect before the next piece.
   claim Player.feed never called and Voice.work_on never called
   claim if succeeds {
-    after Stdin.read(_) returned :ok(bytes) { Runner.follow_keys(_, bytes) called }
+    after Stdin.read(_) returned :ok(bytes) { KeyParser.read(_, bytes) called }
+  }
+
+  claim if succeeds {
+    after KeyParser.read(_, _) returned actions { Runner.follow_keys(_, actions) called }
+  }
+
+  claim if succeeds {
+    after KeyParser.expire(_) returned actions { Runner.follow_keys(_, actions) called }
   }
 
   // A hint is never judged by a time that's still to come.
@@ -236,20 +244,20 @@ fn Runner.handle_next_events(edit self, signals: SignalQueue) {
   @player.listen(printed, edit @session.playback)
   @collect_clips()
   match typed {
-    :ok(bytes) => @follow_keys(bytes)
+    :ok(bytes) => @follow_keys(@keyboard.read(bytes))
     :closed => @has_input = false
     // A hint is only given if no key was found after it fell due, so that it can't overtake a hush
     // or the end of input. One that fell due during the race is given on the next turn.
     :timed_out | :canceled => {
-      @follow_keys([])
+      @follow_keys(@keyboard.expire())
       @give_due_hint(now)
     }
     :failed(_) | :malformed => fail error.other("can't read the keyboard")
   }
 }
 
-fn wait_for_keys(has_input: Bool, keyboard: Keyboard) -> Stdin.read {
-  until_due = keyboard.deadline.map(deadline => deadline - Clock.monotonic()) else forever
+fn wait_for_keys(has_input: Bool, keyboard: KeyParser) -> Stdin.read {
+  until_due = keyboard.time_left() else forever
   if has_input {
     return tasks.limit_waits(until_due, () => Stdin.read(max_waiting_keys))
   }
@@ -300,14 +308,12 @@ fn Runner.collect_clips(edit self) {
   }
 }
 
-fn Runner.follow_keys(edit self, typed: [u8]) {
+fn Runner.follow_keys(edit self, actions: [Action]) {
   // Each key is acted on once, and in order.
-  claim last Keyboard.read(_, typed) returned actions and Runner.act.calls.size == actions.size
-  claim before Runner.act(_, action) {
-    last Keyboard.read returned actions and actions.get(Runner.act.calls.size) == action
-  }
+  claim Runner.act.calls.size == actions.size
+  claim before Runner.act(_, action) { actions.get(Runner.act.calls.size) == action }
 
-  for action in @keyboard.read(typed) { @act(action) }
+  for action in actions { @act(action) }
 }
 
 fn Runner.act(edit self, action: Action) {

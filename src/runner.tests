@@ -2,7 +2,7 @@ import exec { FakeExec, FakeStreams, Script, Scripts }
 import system { FakeStdin }
 import tasks
 import ./exercise { parse }
-import ./moves { Position, Prompt }
+import ./moves { Choice, Position, Prompt }
 import ./samples
 
 with Exec, Scripts = FakeExec.new(), Net = FakeStreams.new(), screen.Unshown = screen.new_queue()
@@ -24,7 +24,7 @@ fn new_runner(jobs: session.Jobs = 2) -> Runner {
 
 test "a key that's read along with a quit asks for no cue" {
   var runner = new_runner()
-  runner.follow_keys("q{each("r", "s", "m", "y", "n", "k")}")
+  runner.follow_keys([:quit, :choose(each(Choice.all))])
   expect runner.session.is_over and not runner.session.is_busy()
   expect runner.session.position == Position {}
 }

@@ -2,7 +2,7 @@
 import io
 import queue
 import tasks
-import ./keyboard
+import ./key_parser
 import ./session { Session }
 
 // If the screen falls further behind than this many messages, the oldest are dropped.
@@ -28,7 +28,7 @@ pub fn with_screen<E>(work: fn() fails E | io.Error) {
   )
 }
 
-pub fn show_help() { show([keyboard.help]) }
+pub fn show_help() { show([key_parser.help]) }
 
 pub fn show_cue(session: Session) {
   position = session.position

@@ -1,8 +1,8 @@
 import tasks
 
 fn actions(typed: Str) -> List<Action> {
-  var keyboard = Keyboard.new()
-  keyboard.read(typed)
+  var parser = KeyParser.new()
+  parser.read(typed)
 }
 
 test "each choice has a key, with or without Caps Lock" {
@@ -15,11 +15,11 @@ test "other keys do nothing, even if their sequences have letters" {
 }
 
 test "a stray Esc doesn't swallow the next key" {
-  var keyboard = Keyboard.new()
-  expect keyboard.read("\u{1b}") == []
+  var parser = KeyParser.new()
+  expect parser.read("\u{1b}") == []
   _ = tasks.sleep(50ms)
-  expect keyboard.read("") == [] and keyboard.read("[") == []
-  expect keyboard.read("k") == [:choose(:skip)]
+  expect parser.expire() == [] and parser.read("[") == []
+  expect parser.read("k") == [:choose(:skip)]
 }
 
 // Pieces of the sequences that a terminal can send.
@@ -38,12 +38,12 @@ table Fragment | bytes: Str {
 }
 
 // Lets `time` pass with no input, and wakes at each deadline as the runner does.
-fn Keyboard.idle(edit self, time: Duration) -> List<Action> {
+fn KeyParser.idle(edit self, time: Duration) -> List<Action> {
   end = Clock.monotonic() + time
   var found = List<Action>()
-  while @deadline is some(deadline) and deadline <= end {
-    _ = tasks.sleep(deadline - Clock.monotonic())
-    found.append(@read(""))
+  while @time_left() is some(left) and Clock.monotonic() + left <= end {
+    _ = tasks.sleep(left)
+    found.append(@expire())
   }
 
   _ = tasks.sleep(end - Clock.monotonic())
@@ -55,22 +55,22 @@ test "whatever came before, every key works after a second without input" (
   last_byte: u8?,
   is_suspended: Bool,
 ) {
-  var keyboard = Keyboard.new()
+  var parser = KeyParser.new()
   for (fragment, is_late) in fragments {
-    if is_late { _ = keyboard.idle(100ms) }
-    _ = keyboard.read(fragment.bytes)
+    if is_late { _ = parser.idle(100ms) }
+    _ = parser.read(fragment.bytes)
   }
 
-  if last_byte is some(byte) { _ = keyboard.read([byte]) }
-  if is_suspended { _ = tasks.sleep(1s) } else { expect keyboard.idle(1s) == [] }
-  expect keyboard.read("yh\u{3}") == [:choose(:yes), :hush, :quit]
+  if last_byte is some(byte) { _ = parser.read([byte]) }
+  if is_suspended { _ = tasks.sleep(1s) } else { expect parser.idle(1s) == [] }
+  expect parser.read("yh\u{3}") == [:choose(:yes), :hush, :quit]
 }
 
 test "a paste that keeps coming is never taken for keys, however long it lasts" {
-  var keyboard = Keyboard.new()
+  var parser = KeyParser.new()
   for piece in ["\u{1b}", "[200~", "y", "k".repeat(1000), "q\u{1b}[2", "01~"] {
-    expect keyboard.read(piece) == [] and keyboard.idle(900ms) == []
+    expect parser.read(piece) == [] and parser.idle(900ms) == []
   }
 
-  expect keyboard.read("h") == [:hush]
+  expect parser.read("h") == [:hush]
 }
