@@ -2,16 +2,15 @@
 import cli
 import io
 import sockets
-import terminal
 import ./csv_file { CsvFile }
 import ./exercise
+import ./keyboard { Keyboard }
 import ./playback { Playback }
 import ./player { Player }
 import ./records { Records }
 import ./runner { Runner }
 import ./screen
 import ./session { Jobs, Session }
-import ./single_keys
 import ./voice { Voice }
 
 // There's no way around the functions whose claims cover the keys, clips, sound, hints and files.
@@ -94,7 +93,7 @@ fn practice(options: Options, signals: sockets.SignalQueue) {
   records = Records.new(options.log.path(), options.results?.path())
   records.create_and_check(options.exercise.path())
 
-  _single_keys = single_keys.begin()
+  keys = Keyboard.open(signals)
   started_player =
     Player.start(player.Options { program: options.player.setting(), rate, allowance })
   records.save_headers()
@@ -116,26 +115,22 @@ fn practice(options: Options, signals: sockets.SignalQueue) {
       time_limit: options.timeout,
     }),
     started_player,
+    keys,
   )
   with screen.Unshown = screen.new_queue() {
-    records.with_writers(save => screen.with_screen(() => runner.run(signals, save)))
+    records.with_writers(save => screen.with_screen(() => runner.run(save)))
   }
 }
 
-fn run(options: Options) -> u8 {
-  single_keys.with_signals(signals => practice(options, signals)) catch e {
-    return io.report(1, "prompts: {e}")
-  }
-
+fn run(options: Options, signals: sockets.SignalQueue) -> u8 {
+  practice(options, signals) catch e { return io.report(1, "prompts: {e}") }
   0
 }
 
 fn main() -> u8 {
   options = cli.read<Options>("prompts") catch e { return cli.report(e) }
-  (exit_code, received) = if Terminal.is_terminal(:input) and Terminal.is_terminal(:output) {
-    terminal.in_place(grace, _ => run(options)) catch e { return io.report(1, "prompts: {e}") }
-  } else {
-    sockets.until_signal([:int, :term, :hup, :quit], grace, () => run(options))
+  (exit_code, received) = keyboard.with_terminal(grace, signals => run(options, signals)) catch e {
+    return io.report(1, "prompts: {e}")
   }
 
   if received is some(signal) { Signals.exit_with_signal(signal) }

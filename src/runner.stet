@@ -1,43 +1,42 @@
 // The event loop. It waits for the learner, the player, the voice and the next hint at once.
-import error
-import sockets { SignalQueue }
 import tasks
 import ./cue_log
 import ./failures { failure_of }
 import ./key_parser { Action, KeyParser }
+import ./keyboard { Keyboard }
 import ./playback { ImpossibleCount, Playback, Played }
 import ./player { Player }
 import ./records { Row }
 import ./results
 import ./screen
 import ./session { Session }
-import ./single_keys
 import ./voice { Voice }
-
-// This many bytes fill a pipe. Reading fewer could leave a skip waiting while more sound is sent.
-const max_waiting_keys = 65536
 
 pub type Runner {
   session: Session,
   voice: Voice,
   player: Player,
+  keyboard: Keyboard,
   began: Moment,
-  keyboard: KeyParser = KeyParser.new(),
-  has_input: Bool = true,
 }
   // These are here and not on Session, whose playback the runner lends to the player.
   claim @session.sends_only_latest()
   claim @session.waits_only_in_silence()
 
-pub fn Runner.new(take session: Session, take voice: Voice, take player: Player) -> Runner {
+pub fn Runner.new(
+  take session: Session,
+  take voice: Voice,
+  take player: Player,
+  take keyboard: Keyboard,
+) -> Runner {
   proved require session.sends_only_latest() and session.waits_only_in_silence()
 
-  Runner { session, voice, player, began: Clock.now() }
+  Runner { session, voice, player, keyboard, began: Clock.now() }
 }
 
 // Runs the session until it's over, or the task is canceled. However it ends, `save` has by then
 // been given a row for each cue that was played, and for each visit.
-pub fn Runner.run(edit self, signals: SignalQueue, save: fn(Row)) {
+pub fn Runner.run(edit self, save: fn(Row)) {
   claim Runner.save_last_rows called
   claim before Playback.confirm(_, _) { Runner.save_last_rows never called }
 
@@ -53,7 +52,7 @@ pub fn Runner.run(edit self, signals: SignalQueue, save: fn(Row)) {
     after Player.listen returned _ { Runner.save_played called }
   }
 
-  @follow_learner(signals, save) catch e {
+  @follow_learner(save) catch e {
     // If this fails as well, the first failure is the one to report.
     @shut_down(has_player_failed: e is player.Fault(_) | ImpossibleCount(_), save) catch _ {}
     fail e
@@ -62,9 +61,9 @@ pub fn Runner.run(edit self, signals: SignalQueue, save: fn(Row)) {
   @shut_down(has_player_failed: false, save)
 }
 
-fn Runner.follow_learner(edit self, signals: SignalQueue, save: fn(Row)) {
+fn Runner.follow_learner(edit self, save: fn(Row)) {
   // Before each wait, the player has been fed, and the voice has been given the session's work.
-  claim before Runner.handle_next_events(_, _) {
+  claim before Runner.handle_next_events(_) {
     Player.feed.calls.size > Runner.handle_next_events.calls.size
       and Voice.work_on.calls.size > Runner.handle_next_events.calls.size
   }
@@ -85,30 +84,27 @@ fn Runner.follow_learner(edit self, signals: SignalQueue, save: fn(Row)) {
       and run_count == count
   }
 
-  claim before Runner.handle_next_events(_, _) { Runner.drop_earlier_keys.calls.size == 1 }
+  claim before Runner.handle_next_events(_) { Runner.drop_earlier_keys.calls.size == 1 }
 
-  @drop_earlier_keys(signals)
+  @drop_earlier_keys()
   screen.show_help()
   screen.show_cue(@session)
   while not @is_done() {
     @player.feed(edit @session.playback)
     @voice.work_on(@session.voice_work(@voice.running(), @voice.run_count()))
     @begin_wait()
-    @handle_next_events(signals)
+    @handle_next_events()
     @save_played(save)
   }
 }
 
 // What's already waiting on a terminal was typed before the learner saw the first step.
-fn Runner.drop_earlier_keys(edit self, signals: SignalQueue) {
+fn Runner.drop_earlier_keys(edit self) {
   claim before Stdin.read(_) { Terminal.is_terminal(:input) returned true }
   claim before Runner.act(_, action) { action is :quit }
   claim every KeyParser.read(_, _) returned actions { @session.is_over or not actions.has(:quit) }
 
-  if not Terminal.is_terminal(:input) { return }
-  while not @is_done() and read_waiting_keys(signals) is :ok(typed) {
-    if @keyboard.read(typed).has(:quit) { @act(:quit) }
-  }
+  if @keyboard.drop_waiting_keys() { @act(:quit) }
 }
 
 fn Runner.begin_wait(edit self) {
@@ -119,9 +115,9 @@ fn Runner.begin_wait(edit self) {
 }
 
 fn Runner.give_due_hint(edit self, now: MonotonicTime) {
-  claim if not old @has_input { Session.give_due_hint never called }
+  claim if not old @keyboard.has_input { Session.give_due_hint never called }
 
-  if not @has_input or tasks.is_canceled() { return }
+  if not @keyboard.has_input or tasks.is_canceled() { return }
   if @session.give_due_hint(now) { screen.show_cue(@session) }
 }
 
@@ -202,10 +198,10 @@ fn Runner.save_rows(edit self, cues: [Played], save: fn(Row)) {
 
 // When the input ends, the last cue that it asked for is still played.
 fn Runner.is_done(self) -> Bool {
-  @session.is_over or tasks.is_canceled() or not (@has_input or @session.is_busy())
+  @session.is_over or tasks.is_canceled() or not (@keyboard.has_input or @session.is_busy())
 }
 
-fn Runner.handle_next_events(edit self, signals: SignalQueue) {
+fn Runner.handle_next_events(edit self) {
   // Nothing is sent in here, so every key that has been read takes effect before the next piece.
   claim Player.feed never called and Voice.work_on never called
   claim if succeeds {
@@ -227,50 +223,26 @@ fn Runner.handle_next_events(edit self, signals: SignalQueue) {
 
   now = Clock.monotonic()
   until_hint = @session.time_until_hint(now) else forever
-  (_, printed, _, found) = tasks.race(
+  (_, printed, found) = tasks.race(
     () => tasks.limit_waits(until_hint, () => @voice.wait()),
     () => @player.wait(),
-    () => single_keys.restore_on_resume(signals, forever),
-    () => wait_for_keys(@has_input, @keyboard),
+    () => @keyboard.wait(),
   )
 
-  // Look once more, since a key from during a suspension may be hidden until the mode is restored.
-  typed = if @has_input and found is :timed_out | :canceled {
-    read_waiting_keys(signals)
-  } else {
-    found
-  }
-
+  input = @keyboard.listen(found)
   @player.listen(printed, edit @session.playback)
   @collect_clips()
-  match typed {
-    :ok(bytes) => @follow_keys(@keyboard.read(bytes))
-    :closed => @has_input = false
+  match input {
+    :typed(actions) => @follow_keys(actions)
     // A hint is only given if no key was found after it fell due, so that it can't overtake a hush
     // or the end of input. One that fell due during the race is given on the next turn.
-    :timed_out | :canceled => {
-      @follow_keys(@keyboard.expire())
+    :idle(actions) => {
+      @follow_keys(actions)
       @give_due_hint(now)
     }
-    :failed(_) | :malformed => fail error.other("can't read the keyboard")
+    :ended => {}
+    :unreadable => fail keyboard.Unreadable {}
   }
-}
-
-fn wait_for_keys(has_input: Bool, keyboard: KeyParser) -> Stdin.read {
-  until_due = keyboard.time_left() else forever
-  if has_input {
-    return tasks.limit_waits(until_due, () => Stdin.read(max_waiting_keys))
-  }
-
-  _ = tasks.sleep(forever)
-  :canceled
-}
-
-fn read_waiting_keys(signals: SignalQueue) -> Stdin.read {
-  single_keys.restore_on_resume(signals, 0s)
-
-  // The read starts first, and only wins if it has no need to wait.
-  tasks.race(() => {}, () => Stdin.read(max_waiting_keys)).1
 }
 
 fn Runner.collect_clips(edit self) {
