@@ -57,9 +57,6 @@ pub fn Keyboard.open(signals: SignalQueue) -> Keyboard {
 
 // Drops what's already waiting on a terminal, and returns whether that had a quit.
 pub fn Keyboard.drop_waiting_keys(edit self) -> Bool {
-  claim before Stdin.read(_) { Terminal.is_terminal(:input) returned true }
-  claim every KeyParser.read(_, _) returned actions { result or not actions.has(:quit) }
-
   if not Terminal.is_terminal(:input) { return false }
   while not tasks.is_canceled() and @read_waiting() is :ok(bytes) {
     if @parser.read(bytes).has(:quit) { return true }

@@ -271,6 +271,9 @@ fn Voice.handle(edit self, event: children.Event<Int>) -> Outcome? {
 
 // Fails a run that has passed a limit.
 fn Voice.give_up(edit self, number: Int, reason: LogLine) -> Outcome {
+  claim result is :failed(prompt, _) | :crowded_out(prompt)
+    and (old @runs).get(number)?.prompt == prompt
+
   edit run = @runs.get(number) else panic("every child has a run")
   @children.stop(number)
   run.abandon()
@@ -279,8 +282,6 @@ fn Voice.give_up(edit self, number: Int, reason: LogLine) -> Outcome {
 
 // A child is only blamed if it had the voice to itself.
 fn Voice.failure(self, number: Int, prompt: Prompt, reason: LogLine) -> Outcome {
-  claim result is :failed(failed, _) | :crowded_out(failed) and failed == prompt
-
   if @lone_child == number { :failed(prompt, reason) } else { :crowded_out(prompt) }
 }
 

@@ -38,7 +38,7 @@ pub fn Session.voice_work(edit self, running: [Prompt], run_count: Size) -> List
         and (running.has(prompt) or run_count < @jobs))
   }
 
-  // No job is left free while a guess could use it.
+  // No job is left free while a guess could use it. A retry that is waiting keeps its job.
   claim if @awaited is none and not (@retry.is_hint_alone and @hint_to_make() is not none) {
     every guess in @wanted() {
       result.has(guess)
@@ -55,15 +55,21 @@ pub fn Session.voice_work(edit self, running: [Prompt], run_count: Size) -> List
   // server. Pausing it wouldn't do either, since it may hold a lock that the urgent prompt needs.
   urgent = @awaited else @hint_to_make()
   is_alone = @awaited is not none or (urgent is not none and @retry.is_hint_alone)
-  var work = if is_alone { List<Prompt>() } else { @guesses_to_make(running, except: urgent) }
+  guesses = if is_alone { List<Prompt>() } else { @untried_guesses(except: urgent) }
+
+  // A guess that's under way keeps its job, or every change in the order would waste its work.
+  var work = guesses.filter(guess => running.has(guess))
   if urgent is some(prompt) { work.insert(0, prompt) }
+  first_new_guess = work.size
+  work.append(guesses.filter(guess => not running.has(guess)))
   work.truncate(@jobs)
 
   if @retry.prompt is some(prompt) and work == [prompt] and run_count > 0 { return [] }
   @retry.prompt = none
 
-  // Only a guess waits for a stopped run's place.
-  work.filter(prompt => urgent == prompt or running.has(prompt) or run_count < @jobs)
+  // Only a new guess waits for a stopped run's place.
+  if run_count >= @jobs { work.truncate(first_new_guess) }
+  work
 }
 
 fn Session.hint_prompt(self) -> Prompt? { (try @hint).position.prompt(@exercise) }
@@ -76,13 +82,14 @@ fn Session.hint_to_make(self) -> Prompt? {
 // The prompts to have ready. The current one is needed for a repeat, even if it was hushed.
 fn Session.wanted(self) -> List<Prompt> { [@position.prompt(@exercise)] + @guesses }
 
-// Those that are under way come first, or every change in the order would waste their work.
-fn Session.guesses_to_make(self, running: [Prompt], except: Prompt?) -> List<Prompt> {
-  needed = @wanted().filter(guess => {
+fn Session.untried_guesses(self, except: Prompt?) -> List<Prompt> {
+  claim every guess: Prompt {
+    result.has(guess) == (@wanted().has(guess) and except != guess and @library.is_untried(guess))
+  }
+
+  @wanted().filter(guess => {
     except != guess and not @library.clips.has(guess) and not @library.failed.has(guess)
   })
-
-  needed.filter(guess => running.has(guess)) + needed.filter(guess => not running.has(guess))
 }
 
 // Records a failure that another run of the voice may have caused. Only a guess is blamed for it.
