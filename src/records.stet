@@ -50,7 +50,7 @@ pub fn Records.with_writers<E>(self, work: fn(fn(Row)) fails E) {
         () => {
           failed = failure_of(() => work(row => match row {
             :cue(text) => add_row(cue_rows, text)
-            :result(text) => add_row(result_rows, text)
+            :result(text) => if @results is not none { add_row(result_rows, text) }
           }))
 
           queue.close(cue_rows)
@@ -85,7 +85,7 @@ fn save_rows(
   tasks.uncanceled(forever, () => {
     // Each save syncs the disk, and piped answers can come far faster than that.
     while queue.pop_many(rows, Size.largest()) is :ok(waiting) {
-      if file is some(wanted) { wanted.save(waiting) }
+      (file else panic("no row is queued unless it has a file")).save(waiting)
     }
   })
 }
