@@ -1,19 +1,42 @@
 # Practice Prompts Without the Wait
 
-Plays the spoken cues of a therapist's branching exercise, from a first sound to the whole word. The
-voice is slow, so the cues that the learner's recent choices make likely are prepared in the
-background. The player is fed a little at a time, so repeating, slowing and skipping act promptly.
-A step can let the learner try first and hint after each silence, and the help that each word needed
-can be saved.
+This Linux program helps someone who is relearning speech after a stroke to practice finding words.
+A therapist writes an exercise, in which each word has spoken cues that range from its first sound to
+the whole word. The learner reads a clue on the screen, tries to say the word, and presses single keys
+to get more help or to move on. Afterward, the therapist can see which cues were played, and how much
+help each word needed.
 
-## Running it
-Build it with `stet build`. This try-out needs Python and ALSA's library, but no sound card:
+The cues are made by a *voice*, which is any program that turns text into sound, and are played by a
+*player*, which is another. A voice is slow, and long silences break concentration, so this program
+*guesses* which cues will be needed next, from the learner's recent choices, and has them made in the
+background. It feeds the player a little at a time, so repeating, slowing and skipping act promptly.
 
+## Running a session
+This example needs Python and ALSA's library, but no sound card. Run it in a terminal, from the
+project's top folder.
+
+    stet build
     ALSA_DEVICE=null tmp/main examples/breakfast.txt --log tmp/cues.csv --results tmp/results.csv \
       --voice examples/tone-voice.py --player examples/alsa-player.py
 
-Leave out `ALSA_DEVICE=null` to hear it. For speech in place of tones, install espeak-ng and sox and
-use examples/espeak-voice.sh. That script is untried, and the player hasn't met a real sound card.
+It shows the first clue, and after five seconds it plays the first cue. Then press `y`, to say that
+you found the word, and `q`, to end the session. The screen will have shown this:
+
+    r repeat, s slower, m more help, y said it, n not yet, k skip, h hush, q quit
+
+    A hot, dark drink, made from beans.
+    Your turn
+
+    A hot, dark drink, made from beans.
+    Cue 1 of 3
+
+    Bread that's warm, brown and crisp.
+    Your turn
+
+The cue that was played is now listed in tmp/cues.csv, and your answer is in tmp/results.csv.
+
+Leave out `ALSA_DEVICE=null` to hear the cues. The example's voice only hums tones, so for speech,
+install espeak-ng and sox and use examples/espeak-voice.sh.
 
 | Key | What it does |
 |-|-|
@@ -23,18 +46,21 @@ use examples/espeak-voice.sh. That script is untried, and the player hasn't met 
 | y, n | "I said it" and "not yet", which follow the therapist's branches |
 | k | Skips the step |
 | h | Hushes the cue, and stays where it is |
-| q, Ctrl-C | Ends the session |
+| q, Ctrl-C, Ctrl-D | Ends the session |
+
+If a cue isn't ready yet, the screen adds `(one moment)`, and it plays as soon as it has been made.
 
 `--allowance` is the most unplayed sound that the player may hold, and so the most of an old cue that
 can follow a key. It's 200ms by default, and should be more than the player's own latency, or the
-sound stutters. If the voice can only make one cue at a time, use `--jobs 1`. If it hands its work to
-a server, which finishes it even after the run is stopped, use `--guesses 0`, or the cue that the
-learner asks for may wait behind guesses. `--help` has the other options.
+sound stutters. `--guesses` is how many later cues to have ready, and `--jobs` is how many to work on
+at once. If the voice can only make one cue at a time, use `--jobs 1`. `--help` has the other options.
 
 Keys that are already waiting on a terminal when a session begins are dropped, apart from a quit. All
 piped input counts.
 
-## An exercise
+## Writing an exercise
+An exercise is a text file, with a step for each word or phrase. examples/breakfast.txt has three.
+
     step coffee
       show A hot, dark drink, made from beans.
       wait 5s
@@ -66,7 +92,7 @@ first cue plays at once, and each of the others needs a key.
 Wireless speakers and hearing aids doze off in a silence, and swallow the start of the next sound,
 which is most of a cue such as "kuh". If the learner's cues seem to be missing their start, add
 `--lead-in 300ms`, and lengthen it until a first sound comes through whole. It takes 0s to 2s, and is
-0s by default.
+0s by default. It doesn't help with the example's player, as "Known limits" explains.
 
 Each cue, whether it's the first, a repeat, more help or a hint, then follows that much blank sound,
 which is the same at every speed. That delays the cue by as long, so use the shortest that works.
@@ -87,11 +113,13 @@ Sound is raw, with no header: mono, signed 16-bit and little-endian, at `--rate`
   That can come at any moment, so a voice should catch SIGTERM before it takes a lock.
 - **The player** is run once, as `PLAYER RATE`. It plays the samples that it reads without waiting
   for more. Every 10 ms or so of sound, and when it runs out, it prints a line with the number of
-  samples that it has played since it started. It exits when it has played all of its input.
+  samples that it has played since it started. That *confirms* them. It exits when it has played all
+  of its input.
 
 ## The list of cues
 Each session adds to the CSV file that `--log` names. A cue's result is `heard` if the player
-confirmed its last sample, and `cut short` if it confirmed only some.
+confirmed its last sample, and `cut short` if it confirmed only some. If it confirmed none, the cue
+isn't listed.
 
     time,step,cue,text,speed,result,samples_played,samples
     2027-01-07T20:46:35.674321Z,coffee,1,kuh,100,heard,9921,9921
@@ -118,73 +146,114 @@ So `said it` with help 0 is a word that was found unaided. Only a step with a `w
 chance of that. A row is saved as soon as its help is known. If either file can't be saved, the
 session ends and says so.
 
-## What's proved, and what's tested
-The numbers are those of the rules in NOTES.md. REVIEWS.md has the bugs that are known, which are all
-in parts that aren't proved.
+## Known limits
+**The saved files**
+- A second SIGINT ends the program at once, and loses the row of the cue that was playing. If the keys
+  come from a terminal, Ctrl-C is a key and not a SIGINT, so pressing it twice is safe.
+- A list that's torn inside quotes, as by a power cut, swallows later rows into that cell.
+- A pipe that's given as `--log` or `--results` gets the header again at each save.
 
-1. **Skipping.** *Proved:* each key that's read once the session has begun is acted on, in order,
-   before any more sound is sent. After a choice, a hush or a quit, none of the old cue is left to
-   send. A key that comes after the session's end does nothing. *Only tested:* that keys are read at
-   once, without Enter, and are recognized, and that a signal stops the cue.
-2. **The allowance.** *Proved:* the sound that has been sent to the player is never more than the
-   allowance ahead of what it has confirmed. The program doesn't wait while it has sound to send and
-   the allowance and the player's pipe have room. *Checked on every write:* that the pipe takes a
-   piece of sound whole or not at all. The program crashes if it doesn't.
-3. **Priority.** *Proved:* while the learner waits for a cue, it's the voice's only job, and every
-   other run of the voice is told to stop first. A guess that finishes or fails doesn't cancel the
-   request, or stop a cue that's playing. Keys get a turn between the starts of any two runs. *Only
-   tested:* that the stopped runs really end, how soon the cue starts, and that a request which
-   failed beside a guess is made again. *Not covered:* work that a voice has handed to a server.
-4. **Heard.** *Proved:* a cue is only called heard if all of it was sent and the player's count has
-   reached its last sample. A count that goes backward or past what was sent is refused. *Only
-   tested:* reading the player's output as lines. Nothing can check that its count is truthful.
-5. **The right sound.** *Proved:* a cue's sound is all that one successful run of the voice wrote, and
-   that run was started for the same text and speed. Only the cue that was asked for last is sent,
-   from its start. *Only tested:* that the voice is given that text and speed, that it and the player
-   are given `--rate`, and that a cue which nobody stops is made and played to its end.
-6. **The list.** *Proved:* each cue that the player confirmed any of gets one row, in order, from its
-   own count of samples. *Only tested:* waiting for the player's last confirmations.
-7. **Hints.** *Proved:* a hint is only given once its step's whole wait has passed with no cue
-   awaited, being sent or unconfirmed. It's the next cue of the current step, at the current speed.
-   No silence from before a choice counts toward it, so none is left over from an earlier visit.
-   After a hush, or the failure of a cue that was asked for, only a choice brings hints back. *Only
-   tested:* that hints do come, and on time, and that a key which is waiting is read first.
-8. **Results.** *Proved:* each answer ends one visit, and so does stopping the session. Each visit
-   gets one row, in order. Its help is the highest of its cues that the player confirmed any of, and
-   the row waits for as long as the player could confirm a higher one. *Only tested:* the seconds.
-9. **The lead-in.** *Proved:* nothing is sent for a cue until it's ready. What's then sent is the
-   whole lead-in, rounded down to whole samples, and the voice's unchanged sound, or the start of
-   those if the cue is cut short. Every cue in the list had a whole lead-in just before it, and its
-   counts leave that out. Rules 1 and 2 cover a lead-in too. *Only tested:* how soon a lead-in begins.
-10. **Stopping the voice.** *Proved:* whether the session ends or fails, the voice's runs are stopped
-    and waited for. *Only tested:* that they get SIGTERM and their 250 ms, and that no guess takes the
-    place of one that has yet to go.
-11. **Keys on a terminal.** *Proved:* of the keys that are found waiting at the start, just a quit is
-    acted on, and no piped key is dropped. *Only tested:* that all the waiting keys are found, and that
-    keys work after a suspension or a stray sequence.
-12. **The right file.** *Checked before every save:* that the file is empty or begins with its header.
-    The check itself is only tested, and another program could replace the file in the instant
-    between the two.
+**The voice**
+- A voice can't start its own server, since that counts as leaving a process running.
+- If it uses a server that finishes work even after a run is stopped, the learner's cue may wait behind
+  guesses. Use `--guesses 0` for such a voice.
+- A `#` after a cue doesn't begin a comment, so the rest of the line is spoken.
+- Guesses reach only three choices ahead, however large `--guesses` is.
+- The voice's messages can reach the screen through a pipe, as with `2>&1 | tee`, and give words away.
+- A run that's stopped with over 64 KB of its text still unread is killed with no time to clean up.
 
-The rows of rules 6 and 8 are proved to be made when the session ends or fails, but not if the program
-is killed, as it is by SIGKILL or a second SIGINT. How a row is written out, and that the rows reach
-their file in order, are only tested.
+**The player and the lead-in**
+- A player that prints messages can stall on a frozen screen, which ends the session.
+- examples/alsa-player.py already fills each silence with zeros, so with it a lead-in only delays the
+  cue.
+- An answer late in a lead-in can count as helped, since the player already has the start of the cue.
+- No real speaker has been tried, with or without a lead-in, and nor has examples/espeak-voice.sh.
+
+## What's proved, and what's only tested
+Stet's prover has checked each sentence under *Proved*, for every exercise and every order of events.
+Those under *Only tested* held in the cases that the tests tried. The numbers match NOTES.md's rules.
+
+1. **A key stops the old cue.**
+   - *Proved:* Keys that have been read are acted on in order, before any more sound is sent. After a
+     choice, a hush or a quit, no more of the old cue is sent.
+   - *Only tested:* Keys are read at once and recognized. A signal stops the cue too.
+2. **The player is never far ahead.**
+   - *Proved:* The player never has more unconfirmed sound than the allowance. The program doesn't
+     hold sound back while there's room for it.
+   - *Checked on every write:* The player's pipe takes a piece of sound whole or not at all. The
+     program crashes if it doesn't.
+3. **The learner's cue comes before any guess.**
+   - *Proved:* While the learner waits for a cue, the voice is given nothing else, and its other runs
+     are told to stop first. A guess that finishes or fails doesn't cancel or stop the learner's cue.
+   - *Only tested:* The stopped runs really end, and the cue starts promptly. A cue that failed beside
+     a guess is made again.
+4. **`heard` means the whole cue.**
+   - *Proved:* A cue is only called heard once the player has confirmed its last sample. A count that
+     goes backward, or past what was sent, is refused.
+   - *Only tested:* The player's output is split into lines correctly. Nothing can check that its
+     count is truthful.
+5. **The learner hears the cue that they asked for.**
+   - *Proved:* Only the latest cue is sent, from its start. Its sound is all that one successful run of
+     the voice wrote, and that run was started for the same text and speed.
+   - *Only tested:* The voice receives that text and speed, and both programs receive `--rate`. A cue
+     that nobody stops is made and played to its end.
+6. **The list is complete.**
+   - *Proved:* Each cue that the player confirmed any of gets one row, in order, even if the session
+     fails. That doesn't cover a program that's killed.
+   - *Only tested:* The program waits for the player's last confirmations. The rows are written out
+     correctly, and reach the file in order.
+7. **A hint never comes early.**
+   - *Proved:* A hint only comes after the whole wait has passed in silence, and each choice starts
+     the wait afresh. It's the current step's next cue, at the current speed. After a hush, or a
+     message that the voice failed, only a choice brings hints back.
+   - *Only tested:* Hints do come, and on time. A key that's waiting is read first.
+8. **The results are fair.**
+   - *Proved:* Each answer ends one visit to a step, and so does stopping the session. Unless the
+     program is killed, each visit gets one row, in order. Its help is the highest cue that the player
+     confirmed any of.
+   - *Only tested:* The seconds are right, and the rows reach the file as in rule 6.
+9. **Each cue has its whole lead-in.**
+   - *Proved:* Nothing is sent until a cue is ready. Then its lead-in is sent, and the voice's sound
+     follows unchanged. The list's counts leave the lead-in out. Rules 1 and 2 cover lead-ins too.
+   - *Only tested:* A lead-in begins promptly.
+10. **A voice gets to clean up.**
+    - *Proved:* Whether the session ends or fails, the voice's runs are stopped and waited for. No guess
+      is started while `--jobs` runs have yet to go, even if they've been stopped.
+    - *Only tested:* A stopped run gets SIGTERM and its 250 ms.
+11. **An earlier key doesn't answer a word.**
+    - *Proved:* Of the keys that are found waiting on a terminal at the start, only a quit counts. No
+      piped key is dropped, but a key that comes after the session's end does nothing.
+    - *Only tested:* All the waiting keys are found. Keys work after the program has been suspended, or
+      the terminal has sent a stray sequence.
+12. **Rows only go into the right file.**
+    - *Checked before every save:* The file is empty, or begins with its header. The check itself is
+      only tested, and another program could replace the file in the instant before the save.
 
 These are proved too:
 - No branch or choice leads outside the exercise.
-- Each choice, but no hint, counts toward the learner's habits before the next guesses are picked.
-- Unless the learner is waiting, a hint that's being prepared ahead has the voice's first job. No
-  other job is left free while a guess is untried, unless that hint is being made alone or a
-  stopped run has yet to go. *Only tested:* that a hint is prepared ahead at all, and when it's made alone.
+- The guesses are picked afresh after each choice, and take it into account. A hint that plays by
+  itself doesn't count as a choice.
+- Unless the learner is waiting, a hint that's being prepared comes before every guess. Guesses get
+  all the jobs that are free, except while a cue that failed is being made again alone.
 - The code that handles the keys and the sound never writes to the screen itself.
-- The voice's output and messages never go straight to a terminal. They can still get there through
-  a pipe, as with `2>&1 | tee`.
+- The voice's output and messages never go straight to a terminal.
 
-These are only tested: reading the options and the exercise, which cue or step a choice leads to, how
-the habits rank the guesses, that guesses start promptly, what the screen says, the time limits and
-the exit codes.
+Everything else is only tested. That includes reading the options and the exercise, which cue or step
+a choice leads to, which guesses are likeliest, when a hint is prepared ahead, what the screen says,
+the time limits and the exit codes. The proofs don't rule out a crash or a hang. They trust the system
+and Stet's library to say truly what a pipe took, and what each run of the voice did.
 
-The proofs don't rule out a crash or a hang, and they trust the system and Stet's library to say
-truly what a pipe took and which run of the voice wrote what. The tests run the whole program on a
-simulated machine, with faults and with generated key presses, and the scripts in test/ run it on a
-real one.
+## Changing the program
+NOTES.md has the rules to keep. To check a change, run `stet prove --thorough` and then
+`stet test --thorough --scripts`.
+
+| Where | What's there |
+|-|-|
+| src/runner.stet | The loop that waits for the keys, the player and the voice, and the session's end |
+| src/session.stet | The state of a session, and what each choice does to it |
+| src/voice_work.stet, src/voice.stet | Deciding what the voice works on, and running it |
+| src/playback.stet, src/player.stet | Deciding which samples to send, and sending them |
+| src/keyboard.stet, src/key_parser.stet | Reading the keys, and turning them into actions |
+| src/records.stet | Checking and saving the list and the results |
+| src/scenes/ | Tests of the whole program on a simulated machine, sorted by rule |
+| test/ | Tests of the built program, with real pipes, signals and terminals |
