@@ -217,9 +217,9 @@ Those under *Only tested* held in the cases that the tests tried. The numbers ma
      follows unchanged. The list's counts leave the lead-in out. Rules 1 and 2 cover lead-ins too.
    - *Only tested:* A lead-in begins promptly.
 10. **A voice gets to clean up.**
-    - *Proved:* Whether the session ends or fails, the voice's runs are stopped and waited for. No guess
-      is started while `--jobs` runs have yet to go, even if they've been stopped.
-    - *Only tested:* A stopped run gets SIGTERM and its 250 ms.
+    - *Proved:* Whether the session ends or fails, the voice's runs are stopped and waited for.
+    - *Only tested:* A stopped run gets SIGTERM and its 250 ms, and no guess takes its job until it
+      has gone.
 11. **An earlier key doesn't answer a word.**
     - *Proved:* Of the keys that are found waiting on a terminal at the start, only a quit counts. No
       piped key is dropped, but a key that comes after the session's end does nothing.
@@ -233,8 +233,8 @@ These are proved too:
 - No branch or choice leads outside the exercise.
 - The guesses are picked afresh after each choice, and take it into account. A hint that plays by
   itself doesn't count as a choice.
-- Unless the learner is waiting, a hint that's being prepared comes before every guess. Guesses get
-  all the jobs that are free, except while a cue that failed is being made again alone.
+- Unless the learner is waiting, a hint that's being prepared comes before every guess. No job is
+  left free while a guess is untried, unless a cue that failed is being made again alone.
 - The code that handles the keys and the sound never writes to the screen itself.
 - The voice's output and messages never go straight to a terminal.
 

@@ -74,11 +74,17 @@ pub fn Voice.new(options: Options) -> Voice {
 }
 
 pub fn Voice.running(self) -> List<Prompt> {
+  claim every prompt: Prompt { result.has(prompt) == @is_working_on(prompt) }
+
   @runs.filter_map((_, run) => if run.is_abandoned { none } else { run.prompt })
 }
 
 // This includes the runs that were stopped, until they've gone.
-pub fn Voice.run_count(self) -> Size { @runs.size }
+pub fn Voice.run_count(self) -> Size {
+  claim result == @runs.size
+
+  @runs.size
+}
 
 spec fn Voice.is_working_on(self, prompt: Prompt) -> Bool {
   any _, run in @runs { run.prompt == prompt and not run.is_abandoned }
